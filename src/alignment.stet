@@ -1,0 +1,65 @@
+// The offsets in a buffer at which a packet may start, if the stages ahead are to be aligned.
+
+must only panic explicitly
+
+pub const max_boundary = 1 << 30
+
+pub type Boundary = Int where 1 <= it <= max_boundary and it.is_power_of_two()
+
+// The offsets that are `remainder` bytes past a multiple of `boundary`. Because boundaries are
+// powers of two, what several stages ask for together is either one of these or impossible.
+pub data Alignment { boundary: Boundary, remainder: Size } where remainder < boundary
+
+pub const anywhere = Alignment { boundary: 1, remainder: 0 }
+
+pub spec fn allows(alignment: Alignment, offset: Int) -> Bool {
+  (offset - alignment.remainder) % alignment.boundary == 0
+}
+
+// Where a packet has to start now, if it's to be aligned after it gains `growth` bytes in front.
+pub fn Alignment.before(self, growth: i32) -> Alignment {
+  claim result.boundary == @boundary
+  claim every offset: Int { allows(result, offset) == allows(self, offset - growth) }
+
+  Alignment { boundary: @boundary, remainder: (@remainder + growth).floor_mod(@boundary) }
+}
+
+// Whether `other` allows every offset that this one does.
+pub fn Alignment.implies(self, other: Alignment) -> Bool {
+  claim if result { @boundary >= other.boundary }
+  claim every offset: Int {
+    if @boundary >= other.boundary and allows(self, offset) { allows(other, offset) == result }
+  } by {
+    stricter_decides(self, other, offset)
+  }
+
+  @boundary >= other.boundary and @remainder & (other.boundary - 1) == other.remainder
+}
+
+// All the offsets that an alignment allows look the same to a smaller boundary.
+proof fn stricter_decides(strict: Alignment, loose: Alignment, offset: Int) {
+  require strict.boundary >= loose.boundary, allows(strict, offset)
+  claim allows(loose, offset) == (strict.remainder % loose.boundary == loose.remainder)
+
+  prove strict.boundary % loose.boundary == 0
+
+  spec multiple = (offset - strict.remainder) / strict.boundary * (strict.boundary / loose.boundary)
+  prove offset == multiple * loose.boundary + strict.remainder
+}
+
+// The offsets that both allow, or none if they conflict.
+pub fn Alignment.both(self, other: Alignment) -> Alignment? {
+  claim every offset: Int {
+    (result is some(merged) and allows(merged, offset))
+      == (allows(self, offset) and allows(other, offset))
+  }
+
+  if @implies(other) { self } else if other.implies(self) { other } else { none }
+}
+
+// The lowest allowed offset that leaves `headroom` bytes free.
+pub fn Alignment.first_from(self, headroom: Size) -> Int {
+  claim headroom <= result < headroom + @boundary and allows(self, result)
+
+  headroom + (@remainder - headroom).floor_mod(@boundary)
+}
