@@ -59,10 +59,12 @@ pub table StageError  | message: Str {
   alignments_conflict | "no offset meets all of this stage's own alignments"
 }
 
+pub fn Stage.empty() -> Stage { Stage {} }
+
 pub fn Stage.of(steps: [Step]) -> Stage {
   claim if succeeds { result.steps == steps }
 
-  var stage = Stage {}
+  var stage = Stage.empty()
   for done, step in steps {
     invariant stage.steps == steps[..done]
 

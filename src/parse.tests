@@ -1,0 +1,70 @@
+fn refusal(text: Str) -> Text {
+  _ = parse(text) catch e { return "{e.line else 0}: {e.message}" }
+  "accepted"
+}
+
+test "declarations come in any order, with comments and loose spacing" {
+  pipeline = parse("""
+    route in->vlan  # The share defaults to all of the traffic.
+    route vlan -> vlan 2.5% limit 2
+
+    stage vlan : strip 12,add 16 , align 2
+    entry in payload 1500
+    """)
+  expect pipeline.nodes.map(node => node.name) == ["vlan", "in"]
+  expect pipeline.nodes[0].stage.steps == [:strip(12), :add(16), :align(2)]
+  expect pipeline.entries() == [1] and pipeline.nodes[1].max_payload == 1500
+  expect pipeline.routes == [
+    Route { from: 1, to: 0, line: 1, share: 100, limit: none },
+    Route { from: 0, to: 0, line: 2, share: 2.5, limit: 2 },
+  ]
+}
+
+test "a file from Windows is read" {
+  expect refusal("\u{feff}entry in payload 1\r\nstage a\r\nroute in -> a limit 1\r\n") == "accepted"
+}
+
+test "a line that can't be read is refused" {
+  expect refusal("\nnode a") == "2: expected entry, stage or route, but found 'node'"
+  expect refusal("entry in 1500") == "1: expected 'entry NAME payload BYTES'"
+  expect refusal("stage a add 4") == "1: expected 'stage NAME' or 'stage NAME: STEP, STEP'"
+  expect refusal("stage a/b") == "1: a name has only letters, digits, _, - and ., unlike 'a/b'"
+  expect refusal("stage a: add 4 align 2")
+    == "1: expected add, strip, append, trim or align and a number, but found 'add 4 align 2'"
+  expect refusal(each("route a b", "route -> b", "route a ->", "route a -> b 1% 2%"))
+    == "1: expected 'route FROM -> TO [SHARE%] [limit TIMES]'"
+}
+
+test "a size out of range is refused" {
+  size = each("-1", "1073741825", "99999999999999999999", "4k")
+  expect refusal("stage a: add {size}")
+    == "1: expected a size from 0 to 1073741824, but found '{size}'"
+}
+
+test "a boundary that isn't a power of two is refused" {
+  boundary = each("0", "12", "2147483648")
+  expect refusal("stage a: align {boundary}")
+    == "1: expected a power of two up to 1073741824, but found '{boundary}'"
+}
+
+test "a share or a limit out of range is refused" {
+  share = each("50", "-1%", "100.1%", "0.0000001%", "%")
+  expect refusal("route a -> b {share}")
+    == "1: expected a share from 0% to 100%, with up to 6 decimals, but found '{share}'"
+  expect refusal("route a -> b limit 0") == "1: expected a limit of 1 or more, but found '0'"
+}
+
+test "a graph that makes no sense is refused" {
+  start = "entry in payload 1\nstage a\nroute in -> a 60%\n"
+  expect refusal("# nothing") == "0: there's no entry point"
+  expect refusal("{start}stage in") == "4: in is already declared on line 1"
+  expect refusal("{start}route a -> b") == "4: 'b' isn't declared"
+  expect refusal("{start}route b -> a") == "4: 'b' isn't declared"
+  expect refusal("{start}route a -> in") == "4: a route can't lead into the entry point in"
+  expect refusal("{start}route in -> a 1%") == "4: there's already a route in -> a"
+  expect refusal("{start}stage b") == "4: no path from an entry point reaches b"
+  expect refusal("{start}stage b\nroute in -> b 40.000001%")
+    == "5: the shares out of in add up to more than 100%"
+  expect refusal("stage b: align 2, add 1, align 2")
+    == "1: no offset meets all of this stage's own alignments"
+}

@@ -1,0 +1,43 @@
+// The graph of stages, as an engineer describes it.
+
+import graph
+import ./stage { ByteCount, Stage }
+
+pub type Share = Decimal(6)
+pub type Percent = Share where 0 <= it <= 100
+pub type Limit = Int where it >= 1
+
+// A stage or an entry point. An entry point has a payload, and its stage has no steps.
+pub data Node { name: Text, line: Size, stage: Stage, max_payload: ByteCount? }
+
+pub data Route {
+  from: Size,
+  to: Size,
+  line: Size,
+  share: Percent,  // of the packets that leave `from`
+  limit: Limit?,   // how often one packet may take this route
+}
+
+pub data Pipeline { nodes: List<Node>, routes: List<Route> }
+
+// Why a description is refused, and the line to look at, if there's one.
+pub data Mistake { line: Size?, message: Text }
+
+pub fn Pipeline.entries(self) -> List<Int> {
+  var entries = List<Int>()
+  for id, node in @nodes {
+    if node.max_payload is not none { entries.push(id) }
+  }
+
+  entries
+}
+
+pub fn Pipeline.route_name(self, route: Route) -> Text {
+  "{@nodes[route.from].name} -> {@nodes[route.to].name}"
+}
+
+// Each edge has the number of its route.
+pub fn Pipeline.network(self) -> graph.Network {
+  graph.Network.from_edges(@nodes.size, @routes.map(route => (Int(route.from), Int(route.to))))
+    else panic("routes join declared nodes")
+}
