@@ -19,6 +19,7 @@ pub data Link { from: u32, to: u32, route: u32 }
 pub type Paths {
   pub readonly nodes: List<u32>,  // each place's node
   pub readonly links: List<Link>,
+  pub readonly links_of_route: List<List<u32>>,
   pub readonly forward: graph.Network,  // Its edges have the numbers of the links.
   pub readonly backward: graph.Network,
   pub readonly loops: graph.Components,  // The last to be reached come first.
@@ -51,15 +52,19 @@ pub fn Unroller.paths_from(self, pipeline: Pipeline, entry: Size) -> Paths {
     from += 1
   }
 
-  Paths.new(places.map(((node, _)) => node), links)
+  Paths.new(places.map(((node, _)) => node), links, pipeline.routes.size)
 }
 
-fn Paths.new(take nodes: List<u32>, take links: List<Link>) -> Paths {
+fn Paths.new(take nodes: List<u32>, take links: List<Link>, route_count: Size) -> Paths {
+  var links_of_route = List.filled(route_count, List<u32>())
+  for id, link in links { links_of_route[link.route].push(u32(id)) }
+
   forward = graph.Network.from_edges(nodes.size, links.map(link => (Int(link.from), Int(link.to))))
     else panic("links join places that were found")
   Paths {
     nodes,
     links,
+    links_of_route,
     backward: forward.reversed(),
     loops: forward.graph.strongly_connected_components(),
     forward,
