@@ -1,0 +1,35 @@
+import ./helpers { unrolled }
+
+// The traffic on each of these routes, which follow a route from the entry point to `a`.
+fn traffic_on(routes: Str) -> Text {
+  (pipeline, paths) =
+    unrolled("entry in payload 9\nstage a\nstage b\nstage c\nroute in -> a\n{routes}")
+  estimate(pipeline, paths)[1..].map(amount => amount.to_fixed(4)).join(" ")
+}
+
+test "shares multiply along a path, and add up where paths meet" {
+  expect traffic_on("route a -> b 30%\nroute a -> c 60%\nroute b -> c 50%")
+    == "0.3000 0.6000 0.1500"
+  expect traffic_on("route a -> b 30%\nroute a -> c 70%\nroute b -> c\nroute c -> c 50% limit 1")
+    == "0.3000 0.7000 0.3000 0.5000"
+}
+
+test "a packet counts each time that it goes round" {
+  expect traffic_on("route a -> b\nroute b -> a 20%\nroute b -> c 80%") == "1.2500 0.2500 1.0000"
+}
+
+test "even a loop that's hardly ever left passes all of its traffic on" {
+  expect traffic_on("route a -> b\nroute b -> a 99.999%\nroute b -> c 0.001%")
+    == "100000.0000 99999.0000 1.0000"
+}
+
+test "a closed route's share goes to the others" {
+  expect traffic_on("route a -> a 50% limit 2\nroute a -> b 40%\nroute a -> c 10%")
+    == "0.7500 0.8000 0.2000"
+  expect traffic_on("route a -> a 100% limit 3\nroute a -> b 0%\nroute a -> c 0%")
+    == "3.0000 0.5000 0.5000"
+}
+
+test "a loop that's never left counts for a fixed number of rounds" {
+  expect traffic_on("route a -> b\nroute b -> a\nroute b -> c 0%") == "1000.0000 1000.0000 0.0000"
+}
