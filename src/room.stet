@@ -1,0 +1,90 @@
+// Propagates packet lengths forward along the paths, and the room that they need backward.
+//
+// Each of these is a longest walk. It's finite, because no loop that's left in the paths grows.
+
+import ./paths { Link, Paths, start }
+import ./pipeline { Mistake, Pipeline }
+
+// The longest packet that can arrive at each place. It may be negative at a place that only
+// follows more stripping than any packet could survive.
+pub fn max_lengths(pipeline: Pipeline, paths: Paths, payload: Size) -> List<Int> {
+  growth = List.filled_by(paths.size(), place => paths.stage(pipeline, place).length_growth())
+  var lengths = List.filled(paths.size(), unknown)
+  lengths[start] = payload
+  raise(edit lengths, paths, :forward, link => growth[link.from])
+  check_long_enough(pipeline, paths, lengths)
+  lengths
+}
+
+// A stage may drop a short packet, but one that would drop them all is a mistake in the
+// description.
+fn check_long_enough(pipeline: Pipeline, paths: Paths, lengths: [Int]) {
+  var longest_at_node = Map<u32, Int>()
+  for place, node in paths.nodes {
+    edit longest = longest_at_node.get_or_insert(node, lengths[place])
+    longest = max(longest, lengths[place])
+  }
+
+  for id, longest in longest_at_node {
+    node = pipeline.nodes[id]
+    if longest < node.stage.min_length {
+      entry = pipeline.nodes[paths.nodes[start]].name
+      removed = node.stage.min_length.with_noun("byte", "bytes")
+      message = "{node.name} removes {removed}, but no packet from {entry} is that long there"
+      fail Mistake { line: node.line, message }
+    }
+  }
+}
+
+// The free bytes that a packet needs at each place, to last until it ends or is copied.
+pub data Room { head: List<Int>, tail: List<Int> }
+
+pub fn Room.needed(pipeline: Pipeline, paths: Paths, is_copied: [Bool]) -> Room {
+  var head = List.filled_by(paths.size(), place => Int(paths.stage(pipeline, place).headroom))
+  raise(edit head, paths, :backward, link => if is_copied[link.route] {
+    none
+  } else {
+    paths.stage(pipeline, link.from).head_growth
+  })
+
+  var tail = List.filled_by(paths.size(), place => Int(paths.stage(pipeline, place).tailroom))
+  raise(edit tail, paths, :backward, link => if is_copied[link.route] {
+    none
+  } else {
+    paths.stage(pipeline, link.from).tail_growth
+  })
+
+  Room { head, tail }
+}
+
+type Direction = forward | backward
+
+const unknown = Int.min_value()
+
+// Raises each place's value until no link offers it more. A link offers the value at its other end
+// plus its gain, if it has one. Each loop is finished before the next is begun, so a place that's
+// in no loop is visited once.
+fn raise(edit values: [Int], paths: Paths, direction: Direction, gain_of: fn(Link) -> Int?) {
+  is_forward = direction == :forward
+  network = if is_forward { paths.forward } else { paths.backward }
+  loops = paths.loops
+  var due = Deque<u32>(), is_due = List.filled(paths.size(), true)
+  for step in 0..loops.count {
+    for place in loops.members(if is_forward { loops.count - 1 - step } else { step }) {
+      if is_forward { due.push_front(place) } else { due.push_back(place) }
+    }
+
+    while due.pop_front() is some(place) {
+      is_due[place] = false
+      if values[place] == unknown { continue }
+      for id in network.out_edges(place) {
+        link = paths.links[id]
+        offer = values[place] + (gain_of(link) else continue)
+        next = if is_forward { link.to } else { link.from }
+        if offer <= values[next] { continue }
+        values[next] = offer
+        if not replace(edit is_due[next], true) { due.push_back(next) }
+      }
+    }
+  }
+}
