@@ -1,0 +1,70 @@
+import server/scenarios { CommandResult, run_command }
+
+const two_entries = """
+  entry data payload 1500
+  entry control payload 60
+  stage vlan: add 2
+  stage mac: add 14, append 4
+  stage dma: align 8
+  route data -> mac 95%
+  route data -> vlan 5%
+  route vlan -> mac
+  route control -> vlan
+  route mac -> dma
+  """
+
+// Only `data` has a conflict, so `control` takes the copied route without being copied.
+const two_entries_report = """
+  buffer                 traffic  offset  size  base alignment
+  entry data             100.00%      14  1518               8
+    copy on vlan -> mac    5.00%      14  1520               8
+  entry control          100.00%      16    80               8
+
+  """
+
+fn with_tool(scene: fn()) {
+  scenarios.run(main, autostart: false, files: [("radio", two_entries)], scene)
+}
+
+test "a description comes from a file or from standard input" with scenarios {
+  with_tool(() => {
+    printed = CommandResult { stdout: two_entries_report }
+    expect run_command("radio") == printed
+    expect run_command("", input: two_entries) == printed
+    expect run_command("-", input: two_entries) == printed
+  })
+}
+
+test "an entry point with no routes needs only its payload" {
+  expect report_for("entry in payload 0").lines()[1].words().list()
+    == ["entry", "in", "100.00%", "0", "0", "1"]
+}
+
+test "a refused description exits with 1, and prints no plan" with scenarios {
+  with_tool(() => {
+    expect run_command("", input: "")
+      == CommandResult { exit_code: 1, stderr: "headroom: there's no entry point\n" }
+    expect run_command("", input: "{two_entries}\nroute vlan -> vlan 0%") == CommandResult {
+      exit_code: 1,
+      stderr: "headroom: line 11: the loop vlan -> vlan adds 2 bytes of header on each turn, so one of its routes needs a limit\n",
+    }
+  })
+}
+
+test "a file that can't be read exits with 2" with scenarios {
+  with_tool(() => {
+    expect run_command("x")
+      == CommandResult { exit_code: 2, stderr: "headroom: \"x\": no such file or folder\n" }
+  })
+}
+
+test "a damaged description is planned or refused, and never crashes" (position: u16, byte: u8?) {
+  var input = copy "{two_entries}\nroute vlan -> vlan 0% limit 2".bytes
+  index = Int(position) % input.size
+  if byte is some(replacement) { input[index] = replacement } else { input.truncate(index) }
+  _ = report_for(input) catch _ {}
+}
+
+test "bytes that aren't text are refused" {
+  expect report_for([0xff]) fails Mistake { line: none, message: "the description isn't UTF-8" }
+}

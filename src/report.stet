@@ -1,0 +1,31 @@
+// Prints the plans as a table, with a row for each buffer.
+
+import unicode
+import ./pipeline { Pipeline }
+import ./plan { Buffer, EntryPlan }
+
+pub fn format(pipeline: Pipeline, plans: [EntryPlan]) -> Text {
+  var rows: List<List<Text>> = [["buffer", "traffic", "offset", "size", "base alignment"]]
+  for entry_plan in plans {
+    rows.push(row("entry {pipeline.nodes[entry_plan.entry].name}", 1.0, entry_plan.buffer))
+    for route_copy in entry_plan.copies {
+      route = pipeline.route_name(pipeline.routes[route_copy.route])
+      rows.push(row("  copy on {route}", route_copy.traffic, route_copy.buffer))
+    }
+  }
+
+  unicode.format_table(rows, [:left, :right, :right, :right, :right])
+}
+
+fn row(title: Str, traffic: F64, buffer: Buffer) -> List<Text> {
+  [title, percent(traffic), "{buffer.offset}", "{buffer.size}", "{buffer.boundary}"]
+}
+
+fn percent(traffic: F64) -> Text {
+  digits = (traffic * 100.0).to_fixed(2)
+  if digits == "0.00" and traffic > 0.0 { "<0.01%" } else { "{digits}%" }
+}
+
+test "a little traffic isn't shown as none" {
+  expect percent(0.0) == "0.00%" and percent(0.00001) == "<0.01%" and percent(0.125) == "12.50%"
+}
