@@ -1,4 +1,5 @@
 import server/scenarios { CommandResult, run_command }
+import ./model { Sketch, random_sketch }
 
 const two_entries = """
   entry data payload 1500
@@ -67,4 +68,82 @@ test "a damaged description is planned or refused, and never crashes" (position:
 
 test "bytes that aren't text are refused" {
   expect report_for([0xff]) fails Mistake { line: none, message: "the description isn't UTF-8" }
+}
+
+// A row of the report. `route` is none for the entry point's own buffer.
+data Row { route: Int?, offset: Int, size: Int, boundary: Int }
+
+// Returns each entry point's rows.
+fn read_report(sketch: Sketch, printed: Str) -> List<List<Row>> {
+  var entries = List<List<Row>>()
+  for line in printed.lines()[1..] {
+    words = line.words().list()
+    if words[0] == "entry" { entries.push([]) }
+    route = sketch.edges.find_where(edge => line.contains("copy on n{edge.from} -> n{edge.to} "))
+    [offset, size, boundary] = words.last_items(3).filter_map(word => word.to_int())
+      else panic("a row ends with three numbers")
+    entries[entries.size - 1].push(Row { route, offset, size, boundary })
+  }
+
+  entries
+}
+
+fn expect_rules_hold(sketch: Sketch, entry: Int, rows: [Row]) {
+  copies = rows.filter_map(row => row.route)
+  expect copies.is_empty() == sketch.can_align(entry, [])
+  for route in copies {
+    expect not sketch.can_align(entry, copies.filter(other => other != route))
+  }
+
+  // The largest packet goes wherever a smaller one does, and reaches farther.
+  trial = sketch.send(entry, sketch.payloads[entry], copies)
+  for route, used in trial.by_buffer {
+    row = rows.first_where(each_row => each_row.route == route) else panic("each buffer has a row")
+    expect row.offset + used.lowest >= 0 and row.offset + used.highest <= row.size
+    for (position, boundary) in used.aligned {
+      expect row.boundary % boundary == 0 and (row.offset + position) % boundary == 0
+    }
+
+    // Room is kept for the whole of a path, even if packets are too short to finish it.
+    if trial.dropped_at.is_empty() {
+      expect row.offset + used.lowest < row.boundary and row.offset + used.highest == row.size
+      expect row.boundary == (used.aligned.map(((_, boundary)) => boundary).max() else 1)
+    }
+  }
+}
+
+fn has_impassable_stage(sketch: Sketch) -> Bool {
+  for entry, payload in sketch.payloads {
+    trial = sketch.send(entry, payload, [])
+    if not trial.passed.has_all(trial.dropped_at) { return true }
+  }
+
+  false
+}
+
+type Outcome = refused | no_copies | copies
+
+fn compare_with_model(sketch: Sketch) -> Outcome {
+  printed = report_for(sketch.description()) catch mistake {
+    expect mistake.message.ends_with("needs a limit") == sketch.has_unlimited_growth()
+    expect sketch.has_unlimited_growth() or has_impassable_stage(sketch)
+    return :refused
+  }
+
+  expect not sketch.has_unlimited_growth()
+  entries = read_report(sketch, printed)
+  expect entries.size == sketch.payloads.size
+  for entry, rows in entries { expect_rules_hold(sketch, entry, rows) }
+  if printed.contains("copy") { :copies } else { :no_copies }
+}
+
+test "the printed plan keeps the rules on every path" (seed: Int) {
+  set_time_limit(120s)
+  _ = compare_with_model(random_sketch(seed))
+}
+
+test "it does so on 2,000 fixed graphs, with many of each outcome" {
+  set_time_limit(120s)
+  outcomes = List.filled_by(2000, seed => compare_with_model(random_sketch(seed)))
+  for outcome in Outcome.all { expect outcomes.count(found => found == outcome) >= 200 }
 }
