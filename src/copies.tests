@@ -1,9 +1,10 @@
 import ./helpers { unrolled }
+import ./model { random_sketch }
 import ./traffic
 
-fn copied_routes(text: Str) -> Text {
+fn copied_routes(text: Str, max_steps: Int = search_steps) -> Text {
   (pipeline, paths) = unrolled(text)
-  demands = choose(pipeline, paths, traffic.estimate(pipeline, paths))
+  demands = choose(pipeline, paths, traffic.estimate(pipeline, paths), max_steps)
   var names = List<Text>()
   for id, route in pipeline.routes {
     if demands.is_copied[id] { names.push(pipeline.route_name(route)) }
@@ -49,4 +50,47 @@ test "a stage that a limit lets a packet reach only once needs no copy" {
   stages = "entry in payload 9\nstage a\nstage b: align 8, add 4\nroute in -> a\nroute b -> a\n"
   expect copied_routes("{stages}route a -> b 10% limit 1") == ""
   expect copied_routes("{stages}route a -> b 10% limit 2") == "a -> b"
+}
+
+// Three branches agree with each other, and conflict with the direct route.
+fn three_branches(direct_share: Int) -> Text {
+  var text = "entry in payload 9\nstage send: align 4\nroute in -> send {direct_share}%\n"
+  for name in ["a", "b", "c"] {
+    text.add("stage {name}: add 2\nroute in -> {name} 20%\nroute {name} -> send\n")
+  }
+
+  text
+}
+
+test "one copy replaces several whose total is as heavy or heavier" {
+  expect copied_routes(three_branches(40)) == "in -> send"
+  expect copied_routes("""
+    entry in payload 9
+    stage tag: add 2
+    stage a: align 4
+    stage b: align 4
+    route in -> a 45%
+    route in -> b 45%
+    route in -> tag 10%
+    route tag -> a 50%
+    route tag -> b 50%
+    """)
+    == "in -> tag"
+}
+
+test "a search that runs out of steps still resolves every conflict" {
+  expect copied_routes(three_branches(40), max_steps: 0) == "a -> send, b -> send, c -> send"
+}
+
+test "no single copy would do with less traffic than the ones that were chosen" {
+  set_time_limit(120s)
+  for seed in 0..2000 {
+    sketch = random_sketch(seed)
+    (pipeline, paths) = unrolled(sketch.description())
+    amounts = traffic.estimate(pipeline, paths)
+    chosen = cost(choose(pipeline, paths, amounts), amounts)
+    for route, amount in amounts {
+      if amount < chosen - 1e-6 { expect not sketch.can_align(0, [route]) }
+    }
+  }
 }
