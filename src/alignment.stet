@@ -12,6 +12,9 @@ pub data Alignment { boundary: Boundary, remainder: Size } where remainder < bou
 
 pub const anywhere = Alignment { boundary: 1, remainder: 0 }
 
+// Claims range over this, and not over Int, so that they cover offsets beyond 64 bits too.
+pub spec data Position { offset: Int }
+
 pub spec fn allows(alignment: Alignment, offset: Int) -> Bool {
   (offset - alignment.remainder) % alignment.boundary == 0
 }
@@ -19,7 +22,9 @@ pub spec fn allows(alignment: Alignment, offset: Int) -> Bool {
 // Where a packet has to start now, if it's to be aligned after it gains `growth` bytes in front.
 pub fn Alignment.before(self, growth: i32) -> Alignment {
   claim result.boundary == @boundary
-  claim every offset: Int { allows(result, offset) == allows(self, offset - growth) }
+  claim every at: Position {
+    allows(result, at.offset) == allows(self, at.offset - growth)
+  }
 
   Alignment { boundary: @boundary, remainder: (@remainder + growth).floor_mod(@boundary) }
 }
@@ -27,10 +32,12 @@ pub fn Alignment.before(self, growth: i32) -> Alignment {
 // Whether `other` allows every offset that this one does.
 pub fn Alignment.implies(self, other: Alignment) -> Bool {
   claim if result { @boundary >= other.boundary }
-  claim every offset: Int {
-    if @boundary >= other.boundary and allows(self, offset) { allows(other, offset) == result }
+  claim every at: Position {
+    if @boundary >= other.boundary and allows(self, at.offset) {
+      allows(other, at.offset) == result
+    }
   } by {
-    stricter_decides(self, other, offset)
+    stricter_decides(self, other, at.offset)
   }
 
   @boundary >= other.boundary and @remainder & (other.boundary - 1) == other.remainder
@@ -49,9 +56,9 @@ proof fn stricter_decides(strict: Alignment, loose: Alignment, offset: Int) {
 
 // The offsets that both allow, or none if they conflict.
 pub fn Alignment.both(self, other: Alignment) -> Alignment? {
-  claim every offset: Int {
-    (result is some(merged) and allows(merged, offset))
-      == (allows(self, offset) and allows(other, offset))
+  claim every at: Position {
+    (result is some(merged) and allows(merged, at.offset))
+      == (allows(self, at.offset) and allows(other, at.offset))
   }
 
   if @implies(other) { self } else if other.implies(self) { other } else { none }

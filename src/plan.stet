@@ -1,37 +1,43 @@
 // Chooses the offset and the buffer for each entry point, and for each copy that it needs.
 
-import ./alignment { Alignment, Boundary }
+import ./alignment { Alignment }
 import ./copies
+import ./layout { Buffer, EntryPlan, RouteCopy }
 import ./loops
 import ./paths { Paths, Unroller, start }
 import ./pipeline { Pipeline }
 import ./room { Room }
+import ./safety { Promise }
 import ./traffic
-
-// The buffer's address has to be a multiple of `boundary`, and the packet starts at `offset` in it.
-pub data Buffer { offset: Size, size: Size, boundary: Boundary }
-
-// `traffic` is how many times the entry point's average packet is copied here.
-pub data RouteCopy { route: Size, traffic: F64, buffer: Buffer }
-
-pub data EntryPlan { entry: Size, buffer: Buffer, copies: List<RouteCopy> }
 
 // Each entry point is planned alone, so one's conflict never costs another a copy.
 pub fn plan_all(pipeline: Pipeline) -> List<EntryPlan> {
   loops.check_bounded(pipeline)
   unroller = Unroller.new(pipeline)
-  pipeline.entries().map(entry => plan_entry(pipeline, unroller.paths_from(pipeline, entry)))
+  pipeline.entries().map(entry => {
+    payload = pipeline.nodes[entry].max_payload else panic("an entry point has a payload")
+    checked_plan(pipeline, unroller.paths_from(pipeline, entry), payload)
+  })
 }
 
-fn plan_entry(pipeline: Pipeline, paths: Paths) -> EntryPlan {
-  entry = paths.nodes[start]
-  payload = pipeline.nodes[entry].max_payload else panic("paths start at an entry point")
+fn checked_plan(pipeline: Pipeline, paths: Paths, payload: Size) -> EntryPlan {
+  claim if succeeds { safety.is_safe(pipeline, paths, result, payload) }
+
+  (entry_plan, promises) = propose(pipeline, paths, payload)
+  if not safety.check(pipeline, paths, entry_plan, payload, promises) {
+    panic("the planner made a plan that isn't safe")
+  }
+
+  entry_plan
+}
+
+fn propose(pipeline: Pipeline, paths: Paths, payload: Size) -> (EntryPlan, List<Promise>) {
   lengths = room.max_lengths(pipeline, paths, payload)
   route_traffic = traffic.estimate(pipeline, paths)
   demands = copies.choose(pipeline, paths, route_traffic)
   needed = Room.needed(pipeline, paths, demands.is_copied)
 
-  var route_copies = List<RouteCopy>()
+  var route_copies = Map<Size, RouteCopy>()
   for route, is_copied in demands.is_copied {
     if not is_copied { continue }
 
@@ -45,12 +51,19 @@ fn plan_entry(pipeline: Pipeline, paths: Paths) -> EntryPlan {
     }
 
     buffer = smallest_buffer(demands.of_copy(paths, route), headroom, extent)
-    route_copies.push(RouteCopy { route, traffic: route_traffic[route], buffer })
+    route_copies[route] = RouteCopy { traffic: route_traffic[route], buffer }
   }
 
-  buffer =
-    smallest_buffer(demands.at_place(start), needed.head[start], payload + needed.tail[start])
-  EntryPlan { entry, buffer, copies: route_copies }
+  promises = List.filled_by(paths.size(), place => Promise {
+    headroom: needed.head[place],
+    tailroom: needed.tail[place],
+    max_length: lengths[place],
+    alignment: demands.at_place(place),
+  })
+
+  first = promises[start]
+  buffer = smallest_buffer(first.alignment, first.headroom, payload + first.tailroom)
+  (EntryPlan { entry: paths.nodes[start], buffer, copies: route_copies }, promises)
 }
 
 // `extent` is how far the packet's end can get from its starting offset.

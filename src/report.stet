@@ -1,15 +1,15 @@
 // Prints the plans as a table, with a row for each buffer.
 
 import unicode
+import ./layout { Buffer, EntryPlan }
 import ./pipeline { Pipeline }
-import ./plan { Buffer, EntryPlan }
 
 pub fn format(pipeline: Pipeline, plans: [EntryPlan]) -> Text {
   var rows: List<List<Text>> = [["buffer", "traffic", "offset", "size", "base alignment"]]
   for entry_plan in plans {
     rows.push(row("entry {pipeline.nodes[entry_plan.entry].name}", 1.0, entry_plan.buffer))
-    for route_copy in entry_plan.copies {
-      route = pipeline.route_name(pipeline.routes[route_copy.route])
+    for id, route_copy in entry_plan.copies {
+      route = pipeline.route_name(pipeline.routes[id])
       rows.push(row("  copy on {route}", route_copy.traffic, route_copy.buffer))
     }
   }

@@ -2,7 +2,7 @@
 
 must only panic explicitly
 
-import ./alignment { Alignment, Boundary, allows, anywhere }
+import ./alignment { Alignment, Boundary, Position, allows, anywhere }
 
 // This keeps every sum along a path far inside an Int.
 pub const max_bytes = 1 << 30
@@ -49,8 +49,8 @@ pub type Stage {
 
 // Whether a packet that arrives with this alignment is on the boundary after it has grown.
 pub spec fn meets(arrival: Alignment, growth: Int, boundary: Int) -> Bool {
-  1 <= boundary <= arrival.boundary and every offset: Int {
-    if allows(arrival, offset) { (offset - growth) % boundary == 0 }
+  1 <= boundary <= arrival.boundary and every at: Position {
+    if allows(arrival, at.offset) { (at.offset - growth) % boundary == 0 }
   }
 }
 

@@ -1,0 +1,12 @@
+// The answer for one entry point: its own buffer, and one for each copy.
+
+import ./alignment { Boundary }
+
+// The buffer's address has to be a multiple of `boundary`, and the packet starts at `offset` in it.
+pub data Buffer { offset: Size, size: Size, boundary: Boundary }
+
+// `traffic` is how many times the entry point's average packet is copied here.
+pub data RouteCopy { traffic: F64, buffer: Buffer }
+
+// The copies are keyed by their routes, in the order that those were declared.
+pub data EntryPlan { entry: Size, buffer: Buffer, copies: Map<Size, RouteCopy> }
