@@ -49,9 +49,6 @@ proof fn stricter_decides(strict: Alignment, loose: Alignment, offset: Int) {
   claim allows(loose, offset) == (strict.remainder % loose.boundary == loose.remainder)
 
   prove strict.boundary % loose.boundary == 0
-
-  spec multiple = (offset - strict.remainder) / strict.boundary * (strict.boundary / loose.boundary)
-  prove offset == multiple * loose.boundary + strict.remainder
 }
 
 // The offsets that both allow, or none if they conflict.

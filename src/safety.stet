@@ -220,13 +220,10 @@ proof fn promises_suffice(
   require 0 <= place < promises.size, keeps(packet, promises[place])
   claim is_safe_along(pipeline, paths, entry_plan, place, packet, path)
 
-  prove place_holds(pipeline, paths, promises, place)
-
   if not path.is_empty()
       and paths.links.get(path[0]) is some(link)
       and link.from == place
       and stage_at(pipeline, paths, place) is some(here) {
-    prove link_holds(pipeline, paths, entry_plan, promises, link)
     next = across(link, entry_plan, after(packet, here.steps))
     promises_suffice(pipeline, paths, entry_plan, promises, link.to, next, path[1..])
   }

@@ -65,11 +65,7 @@ pub fn Stage.of(steps: [Step]) -> Stage {
   claim if succeeds { result.steps == steps }
 
   var stage = Stage.empty()
-  for done, step in steps {
-    invariant stage.steps == steps[..done]
-
-    stage.push(step)
-  }
+  for step in steps { stage.push(step) }
 
   stage
 }
