@@ -14,6 +14,8 @@ fn check_end(pipeline: Pipeline, part: Str, growth_of: fn(Stage) -> Growth) {
   unlimited = Pipeline { ..pipeline, routes: pipeline.routes.filter(route => route.limit is none) }
   growth = unlimited.routes.map(route => growth_of(pipeline.nodes[route.from].stage))
   every_node = List.filled_by(pipeline.nodes.size, id => Int(id))
+
+  // allow(slow-guard): one pass over the nodes, which the search makes anyway
   _ = unlimited.network().bellman_ford(every_node, growth.map(bytes => i32(-bytes))) catch cycle {
     // The message starts at the loop's first route in the file, wherever the search came upon it.
     first = cycle.edges.find_min_by(edge => edge) else panic("a cycle has an edge")

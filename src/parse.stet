@@ -178,6 +178,7 @@ fn check_reachable(pipeline: Pipeline) {
     fail Mistake { line: none, message: "there's no entry point" }
   }
 
+  // allow(slow-guard): one pass over the entry points, for the whole description
   for id, is_reached in pipeline.network().graph.reached(entries) {
     node = pipeline.nodes[id]
     if not is_reached {

@@ -1,0 +1,46 @@
+#!/bin/sh
+# Runs the built program on the README's example, and on descriptions far larger than a real one.
+set -eu
+
+expect_same() {
+  [ "$1" = "$2" ] || { printf 'expected:\n%s\nbut got:\n%s\n' "$2" "$1"; exit 1; }
+}
+
+"$PROGRAM" "$(dirname "$0")/../examples/radio.stages" > out
+expect_same "$(cat out)" "\
+buffer                        traffic  offset  size  base alignment
+entry downlink                100.00%       2  1520               8
+  copy on compress -> cipher    8.00%       8  1475               8
+entry uplink                  100.00%     126  1632               8"
+
+# A chain of 50,000 forks. The light side of each adds a header of $1 bytes.
+forks() {
+  awk -v header="$1" 'BEGIN {
+    print "entry in payload 1500\nroute in -> s0\nstage s50000: align 4"
+    for (i = 0; i < 50000; i++) {
+      printf "stage s%d: align 4\nstage t%d: add %d\n", i, i, header
+      printf "route s%d -> s%d 99%%\nroute s%d -> t%d 1%%\n", i, i + 1, i, i
+      printf "route t%d -> s%d\n", i, i + 1
+    }
+  }'
+}
+
+forks 8 | "$PROGRAM" > out
+expect_same "$(sed 1d out | tr -s ' ')" "entry in 100.00% 400000 401500 4"
+
+forks 2 | "$PROGRAM" > out
+expect_same "$(grep -c 'copy on' out) $(grep -c 'copy on .* 1\.00%' out)" "50000 50000"
+
+tunnels() {
+  printf 'entry in payload 1500\nstage wrap: add 4, align 4\nroute in -> wrap\n'
+  printf 'route wrap -> wrap 1%% limit %s\n' "$1"
+}
+
+# This is the highest limit that a loop of one route can have.
+tunnels 4000001 | "$PROGRAM" > out
+expect_same "$(sed 1d out | tr -s ' ')" "entry in 100.00% 16000008 16001508 4"
+
+code=0
+tunnels 4000002 | "$PROGRAM" 2> err || code=$?
+expect_same "$code $(cat err)" \
+  "1 headroom: line 4: the limits in this route's loop allow too many combinations of turns to follow"
