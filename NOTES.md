@@ -17,3 +17,25 @@
 4. A loop that keeps adding headers or trailers is refused unless I declared a limit for it.
 5. A copy goes on a lightly used route, and there's no copy that I could simply leave out.
 6. A buffer is no larger than the paths through it need.
+
+## Other rules
+- A size, a boundary, and how far one stage moves either end of a packet are each at most 1 GiB.
+- A name has ASCII letters, digits, `_`, `-` and `.`. A share has up to six decimals. A limit is 1 or
+  more.
+- These are refused as mistakes: a description with no entry point, a stage that no entry point
+  reaches, a route into an entry point, a name or a route that's declared twice, shares out of one
+  stage that exceed 100%, and a stage whose own `align` steps conflict. Only the first is reported.
+- A stage is refused if an entry point reaches it, but even that entry point's largest packet is too
+  short for what it removes, by every path.
+- Otherwise every path counts, for room and for alignment, even if it has no traffic or its packets
+  would be too short to finish it.
+- Limits in the same loop multiply. A description is refused if unrolling them for one entry point
+  repeats more than 4,000,000 routes, or if one loop has 2^63 or more combinations of turns.
+- When a route has reached its limit, its share goes to the stage's other outcomes in proportion. If
+  those are all 0%, the open routes get equal shares.
+- Traffic counts packets, not bytes, and counts a packet each time it takes a route, so in a loop it
+  can exceed 100%. A loop with no limit is followed for up to 1,000 rounds and the rest is
+  extrapolated, so the figures for a loop that's seldom or never left are rough.
+- The search for lighter copies stops after a fixed number of steps, so a description always gets the
+  same plan. Of two sets of copies with the same traffic, it prefers the smaller.
+- A buffer's size isn't rounded up to its base alignment.
