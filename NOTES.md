@@ -26,7 +26,7 @@
   reaches, a route into an entry point, a name or a route that's declared twice, shares out of one
   stage that exceed 100%, and a stage whose own `align` steps conflict. Only the first is reported.
 - A stage is refused if an entry point reaches it, but even that entry point's largest packet is too
-  short for what it removes, by every path.
+  short for what it removes, by every path. A packet that an earlier stage would drop doesn't count.
 - Otherwise every path counts, for room and for alignment, even if it has no traffic or its packets
   would be too short to finish it.
 - Limits in the same loop multiply. A description is refused if unrolling them for one entry point

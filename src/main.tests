@@ -112,13 +112,15 @@ fn expect_rules_hold(sketch: Sketch, entry: Int, rows: [Row]) {
   }
 }
 
-fn has_impassable_stage(sketch: Sketch) -> Bool {
+// Each entry point and stage such that packets from the one reach the other, and all are dropped.
+fn impassable_stages(sketch: Sketch) -> List<(Int, Int)> {
+  var found = List<(Int, Int)>()
   for entry, payload in sketch.payloads {
     trial = sketch.send(entry, payload, [])
-    if not trial.passed.has_all(trial.dropped_at) { return true }
+    for node in trial.dropped_at.difference(trial.passed) { found.push((entry, node)) }
   }
 
-  false
+  found
 }
 
 type Outcome = refused | no_copies | copies
@@ -126,11 +128,15 @@ type Outcome = refused | no_copies | copies
 fn compare_with_model(sketch: Sketch) -> Outcome {
   printed = report_for(sketch.description()) catch mistake {
     expect mistake.message.ends_with("needs a limit") == sketch.has_unlimited_growth()
-    expect sketch.has_unlimited_growth() or has_impassable_stage(sketch)
+    expect sketch.has_unlimited_growth() or impassable_stages(sketch).any(((entry, node)) => {
+      mistake.message.starts_with("n{node} removes ") and mistake.message.contains(" n{entry} is ")
+    })
+
     return :refused
   }
 
   expect not sketch.has_unlimited_growth()
+  expect impassable_stages(sketch) == []
   entries = read_report(sketch, printed)
   expect entries.size == sketch.payloads.size
   for entry, rows in entries { expect_rules_hold(sketch, entry, rows) }

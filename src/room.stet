@@ -5,14 +5,29 @@
 import ./paths { Link, Paths, start }
 import ./pipeline { Mistake, Pipeline }
 
-// The longest packet that can arrive at each place. It may be negative at a place that only
-// follows more stripping than any packet could survive.
+// The longest packet that can arrive at each place, if no stage drops it. It may be negative at a
+// place that only follows more stripping than any packet could survive.
 pub fn max_lengths(pipeline: Pipeline, paths: Paths, payload: Size) -> List<Int> {
   growth = List.filled_by(paths.size(), place => paths.stage(pipeline, place).length_growth())
   var lengths = List.filled(paths.size(), unknown)
   lengths[start] = payload
-  raise(edit lengths, paths, :forward, link => growth[link.from])
-  check_long_enough(pipeline, paths, lengths)
+  raise(edit lengths, paths, :forward, (link, length) => length + growth[link.from])
+  if any place, length in lengths { length < paths.stage(pipeline, place).min_length } {
+    check_long_enough(pipeline, paths, surviving_lengths(pipeline, paths, payload))
+  }
+
+  lengths
+}
+
+// The same, but a packet goes no farther than a stage that it's too short for.
+fn surviving_lengths(pipeline: Pipeline, paths: Paths, payload: Size) -> List<Int> {
+  var lengths = List.filled(paths.size(), unknown)
+  lengths[start] = payload
+  raise(edit lengths, paths, :forward, (link, length) => {
+    visited = paths.stage(pipeline, link.from)
+    if length < visited.min_length { none } else { length + visited.length_growth() }
+  })
+
   lengths
 }
 
@@ -21,6 +36,7 @@ pub fn max_lengths(pipeline: Pipeline, paths: Paths, payload: Size) -> List<Int>
 fn check_long_enough(pipeline: Pipeline, paths: Paths, lengths: [Int]) {
   var longest_at_node = Map<u32, Int>()
   for place, node in paths.nodes {
+    if lengths[place] == unknown { continue }
     edit longest = longest_at_node.get_or_insert(node, lengths[place])
     longest = max(longest, lengths[place])
   }
@@ -41,17 +57,17 @@ pub data Room { head: List<Int>, tail: List<Int> }
 
 pub fn Room.needed(pipeline: Pipeline, paths: Paths, is_copied: [Bool]) -> Room {
   var head = List.filled_by(paths.size(), place => Int(paths.stage(pipeline, place).headroom))
-  raise(edit head, paths, :backward, link => if is_copied[link.route] {
+  raise(edit head, paths, :backward, (link, room) => if is_copied[link.route] {
     none
   } else {
-    paths.stage(pipeline, link.from).head_growth
+    room + paths.stage(pipeline, link.from).head_growth
   })
 
   var tail = List.filled_by(paths.size(), place => Int(paths.stage(pipeline, place).tailroom))
-  raise(edit tail, paths, :backward, link => if is_copied[link.route] {
+  raise(edit tail, paths, :backward, (link, room) => if is_copied[link.route] {
     none
   } else {
-    paths.stage(pipeline, link.from).tail_growth
+    room + paths.stage(pipeline, link.from).tail_growth
   })
 
   Room { head, tail }
@@ -61,10 +77,10 @@ type Direction = forward | backward
 
 const unknown = Int.min_value()
 
-// Raises each place's value until no link offers it more. A link offers the value at its other end
-// plus its gain, if it has one. Each loop is finished before the next is begun, so a place that's
-// in no loop is visited once.
-fn raise(edit values: [Int], paths: Paths, direction: Direction, gain_of: fn(Link) -> Int?) {
+// Raises each place's value until no link offers it more. `offer_of` is given a link and the value
+// at its other end. Each loop is finished before the next is begun, so a place that's in no loop is
+// visited once.
+fn raise(edit values: [Int], paths: Paths, direction: Direction, offer_of: fn(Link, Int) -> Int?) {
   is_forward = direction == :forward
   network = if is_forward { paths.forward } else { paths.backward }
   loops = paths.loops
@@ -79,7 +95,7 @@ fn raise(edit values: [Int], paths: Paths, direction: Direction, gain_of: fn(Lin
       if values[place] == unknown { continue }
       for id in network.out_edges(place) {
         link = paths.links[id]
-        offer = values[place] + (gain_of(link) else continue)
+        offer = offer_of(link, values[place]) else continue
         next = if is_forward { link.to } else { link.from }
         if offer <= values[next] { continue }
         values[next] = offer

@@ -45,3 +45,32 @@ test "a stage that no packet is long enough for is refused" {
     message: "a removes 10 bytes, but no packet from in is that long there",
   }
 }
+
+// A packet that goes straight to `swap` is dropped there. If it weren't, it could come round again
+// and reach `unwrap` with 200 bytes. One that goes to `pad` first gets there with 115 at most.
+fn swap_then_unwrap(header: Int) -> Text {
+  """
+    entry in payload 10
+    stage pad: add 10
+    stage swap: strip 15, add 100
+    stage unwrap: strip {header}
+    route in -> pad 50%
+    route in -> swap 50%
+    route pad -> swap 50% limit 1
+    route swap -> pad
+    route pad -> unwrap 50%
+    """
+}
+
+test "a packet that was dropped on the way doesn't count as long enough" {
+  (pipeline, paths) = unrolled(swap_then_unwrap(116))
+  expect max_lengths(pipeline, paths, 10) fails Mistake {
+    line: 4,
+    message: "unwrap removes 116 bytes, but no packet from in is that long there",
+  }
+}
+
+test "but room is still kept for the path that it would have taken" {
+  (pipeline, paths) = unrolled(swap_then_unwrap(115))
+  expect max_lengths(pipeline, paths, 10).max() == 200
+}
