@@ -56,8 +56,7 @@ unrolling it and printing the numbers are only tested, and so is that the planne
 conflict where there's none. Carrying that through the graph is only tested.
 
 **Tested** on thousands of generated graphs, against a separate model that walks every path:
-- The printed offsets and sizes are safe. They're also the smallest that would do, where no packet
-  is dropped for being short.
+- The printed offsets and sizes are safe. They're also the smallest that would do.
 - An entry point gets a copy only if no single offset suits all of its paths.
 - No copy could be left out, and no single copy could replace them all with less traffic.
 - A loop is refused for lack of a limit exactly when it keeps growing.

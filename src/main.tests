@@ -95,28 +95,26 @@ fn expect_rules_hold(sketch: Sketch, entry: Int, rows: [Row]) {
     expect not sketch.can_align(entry, copies.filter(other => other != route))
   }
 
-  // The largest packet goes wherever a smaller one does, and reaches farther.
-  trial = sketch.send(entry, sketch.payloads[entry], copies)
-  for route, used in trial.by_buffer {
+  reaches = sketch.reach(entry, copies)
+  positions = sketch.aligned_positions(entry, copies)
+  expect rows.size == reaches.size
+  for route, reach in reaches {
     row = rows.first_where(each_row => each_row.route == route) else panic("each buffer has a row")
-    expect row.offset + used.lowest >= 0 and row.offset + used.highest <= row.size
-    for (position, boundary) in used.aligned {
+    for (position, boundary) in positions[route] {
       expect row.boundary % boundary == 0 and (row.offset + position) % boundary == 0
     }
 
-    // Room is kept for the whole of a path, even if packets are too short to finish it.
-    if trial.dropped_at.is_empty() {
-      expect row.offset + used.lowest < row.boundary and row.offset + used.highest == row.size
-      expect row.boundary == (used.aligned.map(((_, boundary)) => boundary).max() else 1)
-    }
+    // There's room at both ends, and no lower offset, size or base alignment would do.
+    expect 0 <= row.offset + reach.lowest < row.boundary and row.offset + reach.highest == row.size
+    expect row.boundary == (positions[route].map(((_, boundary)) => boundary).max() else 1)
   }
 }
 
 // Each entry point and stage such that packets from the one reach the other, and all are dropped.
 fn impassable_stages(sketch: Sketch) -> List<(Int, Int)> {
   var found = List<(Int, Int)>()
-  for entry, payload in sketch.payloads {
-    trial = sketch.send(entry, payload, [])
+  for entry in 0..sketch.payloads.size {
+    trial = sketch.send(entry)
     for node in trial.dropped_at.difference(trial.passed) { found.push((entry, node)) }
   }
 

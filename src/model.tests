@@ -3,7 +3,7 @@
 
 import random
 
-const largest_boundary = 8
+const largest_boundary = 1 << 30
 
 table Verb | front: Int | back: Int {
   add      | 1          | 0
@@ -102,18 +102,20 @@ fn Sketch.closes_growing_loop(self, path: [Int]) -> Bool {
 // which it was put in its buffer.
 data Packet { node: Int, taken: List<Int>, copied_on: Int?, head: Int, tail: Int }
 
-// Calls `pass_stage` on every packet that can arise. That returns none if it drops the packet.
+// Calls `pass_stage` on the packets that can arise. That returns none if it drops the packet.
+// A loop with no limit has endless paths, so a packet is only followed if `is_new` says that it
+// could show something that the earlier packets in the same situation couldn't.
 fn Sketch.explore(
   self,
   entry: Int,
-  payload: Int,
   copies: [Int],
+  is_new: fn(Packet, [Packet]) -> Bool,
   pass_stage: fn(Packet) -> Packet?,
 ) {
   taken = List.filled(@edges.size, 0)
-  var due: List<Packet> = [Packet { node: entry, taken, copied_on: none, head: 0, tail: payload }]
-  var seen = Set<Packet>()
-  while due.pop() is some(arriving) {
+  var due = Deque<Packet>(), seen = Map<(Int, List<Int>, Int?), List<Packet>>()
+  due.push_back(Packet { node: entry, taken, copied_on: none, head: 0, tail: @payloads[entry] })
+  while due.pop_front() is some(arriving) {
     packet = pass_stage(arriving) else continue
     for route, edge in @edges {
       if edge.from != packet.node or edge.limit == packet.taken[route] { continue }
@@ -123,52 +125,87 @@ fn Sketch.explore(
         next = Packet { ..next, copied_on: route, head: 0, tail: next.tail - next.head }
       }
 
-      if not seen.has(next) {
-        seen.add(next)
-        due.push(next)
+      edit earlier = seen.get_or_insert((next.node, next.taken, next.copied_on), [])
+      if is_new(next, earlier) {
+        earlier.push(next)
+        due.push_back(next)
       }
     }
   }
 }
 
-// Whether, with copies on just these routes, each buffer has an offset that suits all of its paths.
-pub fn Sketch.can_align(self, entry: Int, copies: [Int]) -> Bool {
-  var ruled_out = Map<Int?, Set<Int>>()
-  @explore(entry, 0, copies, packet => {
+// A packet that lies within an earlier one needs no more room, and is dropped no later.
+fn reaches_farther(packet: Packet, earlier: [Packet]) -> Bool {
+  not earlier.any(other => other.head <= packet.head and packet.tail <= other.tail)
+}
+
+// Where the first packet is aligned, another is too if the boundary divides their distance. So two
+// packets whose distances from the first are divisible by the same boundaries fare alike.
+fn aligns_differently(packet: Packet, earlier: [Packet]) -> Bool {
+  not earlier.any(other => {
+    first = earlier[0].head
+    (other.head - first).gcd(largest_boundary) == (packet.head - first).gcd(largest_boundary)
+  })
+}
+
+// For each buffer, the positions that have to be aligned, and to what.
+pub fn Sketch.aligned_positions(self, entry: Int, copies: [Int]) -> Map<Int?, List<(Int, Int)>> {
+  var by_buffer = Map<Int?, List<(Int, Int)>>()
+  @explore(entry, copies, aligns_differently, packet => {
+    edit positions = by_buffer.get_or_insert(packet.copied_on, [])
     var head = packet.head
     for (verb, bytes) in @steps[packet.node] {
       head -= verb.front * bytes
-      if verb != :align { continue }
-      for offset in 0..largest_boundary {
-        if (offset + head) % bytes != 0 {
-          ruled_out.get_or_insert(packet.copied_on, Set()).add(offset)
-        }
-      }
+      if verb == :align { positions.push((head, bytes)) }
     }
 
-    // Only the alignment matters here, and forgetting the rest lets the search end.
-    head = head.floor_mod(largest_boundary)
-    Packet { ..packet, head, tail: head }
+    Packet { ..packet, head }
   })
 
-  ruled_out.all((_, offsets) => offsets.size < largest_boundary)
+  by_buffer
 }
 
-// What packets did in one buffer, counted from its starting offset.
-pub data Use {
-  lowest: Int = 0,
-  highest: Int = 0,
-  aligned: Set<(Int, Int)> = Set(),  // each position that had to be aligned, and to what
+// The strictest boundary leaves only one offset to try, apart from multiples of itself.
+fn some_offset_aligns(positions: [(Int, Int)]) -> Bool {
+  (strictest, _) = positions.max_by(((_, boundary)) => boundary) else return true
+  positions.all(((position, boundary)) => (position - strictest) % boundary == 0)
 }
 
-pub data Trial { by_buffer: Map<Int?, Use>, dropped_at: Set<Int>, passed: Set<Int> }
+// Whether, with copies on just these routes, each buffer has an offset that suits all of its paths.
+pub fn Sketch.can_align(self, entry: Int, copies: [Int]) -> Bool {
+  @aligned_positions(entry, copies).all((_, positions) => some_offset_aligns(positions))
+}
 
-pub fn Sketch.send(self, entry: Int, payload: Int, copies: [Int]) -> Trial {
-  var trial = Trial { by_buffer: Map(), dropped_at: Set(), passed: Set() }
-  @explore(entry, payload, copies, packet => {
-    edit used = trial.by_buffer.get_or_insert(packet.copied_on, Use {})
+// How far packets get in one buffer.
+pub data Reach { lowest: Int = 0, highest: Int = 0 }
+
+// Room is kept for the whole of a path, even if packets are too short to finish it. The largest
+// packet reaches farthest.
+pub fn Sketch.reach(self, entry: Int, copies: [Int]) -> Map<Int?, Reach> {
+  var by_buffer = Map<Int?, Reach>()
+  @explore(entry, copies, reaches_farther, packet => {
+    edit reach = by_buffer.get_or_insert(packet.copied_on, Reach {})
     var head = packet.head, tail = packet.tail
-    used.highest = max(used.highest, tail)
+    reach.highest = max(reach.highest, tail)
+    for (verb, bytes) in @steps[packet.node] {
+      head -= verb.front * bytes
+      tail += verb.back * bytes
+      reach = Reach { lowest: min(reach.lowest, head), highest: max(reach.highest, tail) }
+    }
+
+    Packet { ..packet, head, tail }
+  })
+
+  by_buffer
+}
+
+// The stages at which the entry point's largest packet can be dropped, and those that it can pass.
+pub data Trial { dropped_at: Set<Int>, passed: Set<Int> }
+
+pub fn Sketch.send(self, entry: Int) -> Trial {
+  var trial = Trial { dropped_at: Set(), passed: Set() }
+  @explore(entry, [], reaches_farther, packet => {
+    var head = packet.head, tail = packet.tail
     for (verb, bytes) in @steps[packet.node] {
       head -= verb.front * bytes
       tail += verb.back * bytes
@@ -176,10 +213,6 @@ pub fn Sketch.send(self, entry: Int, payload: Int, copies: [Int]) -> Trial {
         trial.dropped_at.add(packet.node)
         return none
       }
-
-      used.lowest = min(used.lowest, head)
-      used.highest = max(used.highest, tail)
-      if verb == :align { used.aligned.add((head, bytes)) }
     }
 
     trial.passed.add(packet.node)
