@@ -1,5 +1,5 @@
 import ./helpers { unrolled }
-import ./model { random_sketch }
+import ./sketches { describe, random_sketch }
 import ./traffic
 
 fn copied_routes(text: Str, max_steps: Int = search_steps) -> Text {
@@ -85,8 +85,8 @@ test "a search that runs out of steps still resolves every conflict" {
 test "no single copy would do with less traffic than the ones that were chosen" {
   set_time_limit(120s)
   for seed in 0..2000 {
-    sketch = random_sketch(seed)
-    (pipeline, paths) = unrolled(sketch.description())
+    sketch = random_sketch(:small, seed)
+    (pipeline, paths) = unrolled(describe(sketch), "n0")
     amounts = traffic.estimate(pipeline, paths)
     chosen = cost(choose(pipeline, paths, amounts), amounts)
     for route, amount in amounts {

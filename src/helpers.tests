@@ -2,8 +2,9 @@ import ./parse { parse }
 import ./paths { Paths, Unroller }
 import ./pipeline { Pipeline }
 
-// Reads a description, and unrolls it from its first entry point.
-pub fn unrolled(text: Str) -> (Pipeline, Paths) {
+// Reads a description, and unrolls it from the entry point with this name.
+pub fn unrolled(text: Str, entry_name: Str = "in") -> (Pipeline, Paths) {
   pipeline = parse(text)
-  (pipeline, Unroller.new(pipeline).paths_from(pipeline, pipeline.entries()[0]))
+  entry = pipeline.nodes.find_where(node => node.name == entry_name) else panic("it's declared")
+  (pipeline, Unroller.new(pipeline).paths_from(pipeline, entry))
 }

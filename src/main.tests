@@ -1,5 +1,6 @@
 import server/scenarios { CommandResult, run_command }
-import ./model { Sketch, random_sketch }
+import ./model { Sketch, fault_in }
+import ./sketches { Scale, describe, random_sketch }
 
 const two_entries = """
   entry data payload 1500
@@ -75,14 +76,17 @@ data Row { route: Int?, offset: Int, size: Int, boundary: Int }
 
 // Returns each entry point's rows.
 fn read_report(sketch: Sketch, printed: Str) -> List<List<Row>> {
-  var entries = List<List<Row>>()
+  var entries = List.filled(sketch.payloads.size, List<Row>()), entry = -1
   for line in printed.lines()[1..] {
     words = line.words().list()
-    if words[0] == "entry" { entries.push([]) }
+    if words[0] == "entry" {
+      entry = words[1].trim_prefix("n").to_int() else panic("ni is node i")
+    }
+
     route = sketch.edges.find_where(edge => line.contains("copy on n{edge.from} -> n{edge.to} "))
     [offset, size, boundary] = words.last_items(3).filter_map(word => word.to_int())
       else panic("a row ends with three numbers")
-    entries[entries.size - 1].push(Row { route, offset, size, boundary })
+    entries[entry].push(Row { route, offset, size, boundary })
   }
 
   entries
@@ -121,33 +125,63 @@ fn impassable_stages(sketch: Sketch) -> List<(Int, Int)> {
   found
 }
 
-type Outcome = refused | no_copies | copies
+type Outcome = faulty_stage | unlimited_growth | too_short | no_copies | copies
+
+// Why the model would refuse a graph. Where it has several reasons, this is the one to report.
+fn due_refusal(sketch: Sketch) -> Outcome? {
+  if sketch.steps.any(steps => fault_in(steps) is not none) { return :faulty_stage }
+  if sketch.has_unlimited_growth() { return :unlimited_growth }
+  if not impassable_stages(sketch).is_empty() { return :too_short }
+  none
+}
+
+fn is_deserved(sketch: Sketch, reason: Outcome, line: Str, message: Str) -> Bool {
+  match reason {
+    :faulty_stage => any node, steps in sketch.steps {
+      line.starts_with("stage n{node}:") and match fault_in(steps) {
+        some(:moves_too_far) => message.ends_with("by more than 1 GiB")
+        some(:alignments_conflict) => message.ends_with("this stage's own alignments")
+        none => false
+      }
+    }
+    :unlimited_growth => message.ends_with("needs a limit") and not line.contains("limit")
+    :too_short => impassable_stages(sketch).any(((entry, node)) => {
+      message.starts_with("n{node} removes ") and message.contains(" n{entry} is ")
+    })
+    :no_copies | :copies => false
+  }
+}
 
 fn compare_with_model(sketch: Sketch) -> Outcome {
-  printed = report_for(sketch.description()) catch mistake {
-    expect mistake.message.ends_with("needs a limit") == sketch.has_unlimited_growth()
-    expect sketch.has_unlimited_growth() or impassable_stages(sketch).any(((entry, node)) => {
-      mistake.message.starts_with("n{node} removes ") and mistake.message.contains(" n{entry} is ")
-    })
-
-    return :refused
+  description = describe(sketch)
+  refusal = due_refusal(sketch)
+  printed = report_for(description) catch mistake {
+    reason = refusal else panic("the model has no reason for this refusal: {mistake.message}")
+    line = description.lines()[(mistake.line else 0) - 1]
+    expect is_deserved(sketch, reason, line, mistake.message)
+    return reason
   }
 
-  expect not sketch.has_unlimited_growth()
-  expect impassable_stages(sketch) == []
-  entries = read_report(sketch, printed)
-  expect entries.size == sketch.payloads.size
-  for entry, rows in entries { expect_rules_hold(sketch, entry, rows) }
+  expect refusal is none
+  for entry, rows in read_report(sketch, printed) { expect_rules_hold(sketch, entry, rows) }
   if printed.contains("copy") { :copies } else { :no_copies }
 }
 
-test "the printed plan keeps the rules on every path" (seed: Int) {
+test "the printed plan keeps the rules on every path" (scale: Scale, seed: Int) {
   set_time_limit(120s)
-  _ = compare_with_model(random_sketch(seed))
+  _ = compare_with_model(random_sketch(scale, seed))
 }
 
-test "it does so on 2,000 fixed graphs, with many of each outcome" {
+test "it does so on 2,000 small graphs, with many of each outcome" {
   set_time_limit(120s)
-  outcomes = List.filled_by(2000, seed => compare_with_model(random_sketch(seed)))
+  outcomes = List.filled_by(2000, seed => compare_with_model(random_sketch(:small, seed)))
+  expect outcomes.count(found => found is :unlimited_growth | :too_short) >= 200
+  expect outcomes.count(found => found == :no_copies) >= 200
+  expect outcomes.count(found => found == :copies) >= 200
+}
+
+test "and on 4,000 wide ones" {
+  set_time_limit(120s)
+  outcomes = List.filled_by(4000, seed => compare_with_model(random_sketch(:wide, seed)))
   for outcome in Outcome.all { expect outcomes.count(found => found == outcome) >= 200 }
 }

@@ -1,80 +1,38 @@
 // A slow model, written from the spec's words. It sends packets down every path a step at a time,
 // and calls nothing of the program's.
 
-import random
+pub const gibibyte = 1 << 30
 
-const largest_boundary = 1 << 30
-
-table Verb | front: Int | back: Int {
-  add      | 1          | 0
-  strip    | -1         | 0
-  append   | 0          | 1
-  trim     | 0          | -1
-  align    | 0          | 0
+pub table Verb | front: Int | back: Int {
+  add          | 1          | 0
+  strip        | -1         | 0
+  append       | 0          | 1
+  trim         | 0          | -1
+  align        | 0          | 0
 }
 
-pub data Edge { from: Int, to: Int, percent: Int, limit: Int? }
+// Shares are counted in millionths of a percent.
+pub const all_traffic = 100_000_000
+
+pub data Edge { from: Int, to: Int, share: Int = 0, limit: Int? = none }
 
 // Node i is called ni. The first nodes are the entry points, with one payload each.
-pub type Sketch {
-  pub readonly payloads: List<Int>,
-  steps: List<List<(Verb, Int)>>,
-  pub readonly edges: List<Edge>,
-}
+pub data Sketch { payloads: List<Int>, steps: List<List<(Verb, Int)>>, edges: List<Edge> }
 
-pub fn random_sketch(seed: Int) -> Sketch {
-  var rng = random.new(seed)
-  payloads = List.filled_by(1 + rng.below(2), _ => rng.below(40))
-  size = payloads.size + 2 + rng.below(5)
-  var steps = List.filled(size, List<(Verb, Int)>()), edges = List<Edge>()
-  for node in payloads.size..size {
-    for _ in 0..rng.below(3) {
-      verb = Verb.all[rng.below(4)]
-      steps[node].push((verb, rng.below(7)))
-    }
+pub type StageFault = moves_too_far | alignments_conflict
 
-    if rng.below(2) == 0 {
-      steps[node].insert(rng.below(steps[node].size + 1), (:align, 2 << rng.below(3)))
-    }
-
-    edges.push(Edge { from: rng.below(node), to: node, percent: 0, limit: none })
+// The first thing that's wrong with a stage's own steps.
+pub fn fault_in(steps: [(Verb, Int)]) -> StageFault? {
+  var head = 0, tail = 0, positions = List<(Int, Int)>()
+  for (verb, bytes) in steps {
+    head -= verb.front * bytes
+    tail += verb.back * bytes
+    if verb == :align { positions.push((head, bytes)) }
+    if head.abs() > gibibyte or tail.abs() > gibibyte { return :moves_too_far }
+    if not some_offset_aligns(positions) { return :alignments_conflict }
   }
 
-  for _ in 0..rng.below(6) {
-    (from, to) = (rng.below(size), payloads.size + rng.below(size - payloads.size))
-    if edges.any(edge => edge.from == from and edge.to == to) { continue }
-    edges.push(Edge { from, to, percent: 0, limit: none })
-  }
-
-  rng.shuffle(edit edges)
-  var unshared = List.filled(size, 100)
-  for edit edge in edges {
-    edge.percent = rng.below(unshared[edge.from] + 1)
-    unshared[edge.from] -= edge.percent
-    if rng.chance(if edge.to <= edge.from { 0.6 } else { 0.1 }) { edge.limit = 1 + rng.below(2) }
-  }
-
-  Sketch { payloads, steps, edges }
-}
-
-pub fn Sketch.description(self) -> Text {
-  var text = ""
-  for node, steps in @steps {
-    text.add(
-      if node < @payloads.size {
-        "entry n{node} payload {@payloads[node]}\n"
-      } else {
-        "stage n{node}: {steps.map(((verb, bytes)) => "{verb.name} {bytes}").join(", ")}\n"
-      }
-    )
-  }
-
-  for edge in @edges {
-    limit = if edge.limit is some(times) { " limit {times}" } else { "" }
-    text.add("route n{edge.from} -> n{edge.to} {edge.percent}%{limit}\n")
-  }
-
-  text
+  none
 }
 
 pub fn Sketch.has_unlimited_growth(self) -> Bool {
@@ -144,7 +102,7 @@ fn reaches_farther(packet: Packet, earlier: [Packet]) -> Bool {
 fn aligns_differently(packet: Packet, earlier: [Packet]) -> Bool {
   not earlier.any(other => {
     first = earlier[0].head
-    (other.head - first).gcd(largest_boundary) == (packet.head - first).gcd(largest_boundary)
+    (other.head - first).gcd(gibibyte) == (packet.head - first).gcd(gibibyte)
   })
 }
 

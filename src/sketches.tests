@@ -1,0 +1,139 @@
+// Generates graphs for the model, and writes them as descriptions.
+
+import random
+import ./model { Edge, Sketch, Verb, all_traffic, fault_in, gibibyte }
+
+// Small graphs have small numbers, which often tie. Wide ones have numbers of every size that's
+// allowed, several alignments in a stage, higher limits and shares with decimals.
+pub type Scale = small | wide
+
+pub fn random_sketch(scale: Scale, seed: Int) -> Sketch {
+  var rng = random.new(seed)
+  match scale {
+    :small => small_sketch(edit rng)
+    :wide => wide_sketch(edit rng)
+  }
+}
+
+fn small_sketch(edit rng: random.Rng) -> Sketch {
+  payloads = List.filled_by(1 + rng.below(2), _ => rng.below(40))
+  size = payloads.size + 2 + rng.below(5)
+  var steps = List.filled(size, List<(Verb, Int)>()), edges = List<Edge>()
+  for node in payloads.size..size {
+    for _ in 0..rng.below(3) {
+      verb = Verb.all[rng.below(4)]
+      steps[node].push((verb, rng.below(7)))
+    }
+
+    if rng.below(2) == 0 {
+      steps[node].insert(rng.below(steps[node].size + 1), (:align, 2 << rng.below(3)))
+    }
+
+    edges.push(Edge { from: rng.below(node), to: node })
+  }
+
+  add_edges(edit rng, edit edges, rng.below(6), payloads.size, size)
+  var unshared = List.filled(size, 100)
+  for edit edge in edges {
+    percent = rng.below(unshared[edge.from] + 1)
+    unshared[edge.from] -= percent
+    edge.share = percent * all_traffic / 100
+    if rng.chance(if edge.to <= edge.from { 0.6 } else { 0.1 }) { edge.limit = 1 + rng.below(2) }
+  }
+
+  Sketch { payloads, steps, edges }
+}
+
+// Tries `count` times to add an edge that isn't there yet, and then shuffles them all.
+fn add_edges(edit rng: random.Rng, edit edges: List<Edge>, count: Int, entries: Int, size: Int) {
+  for _ in 0..count {
+    (from, to) = (rng.below(size), entries + rng.below(size - entries))
+    if not edges.any(edge => edge.from == from and edge.to == to) { edges.push(Edge { from, to }) }
+  }
+
+  rng.shuffle(edit edges)
+}
+
+// The model keeps every limited route's count, so its work grows with the product of the limits.
+const max_combinations = 200
+
+fn wide_sketch(edit rng: random.Rng) -> Sketch {
+  // Most of a graph's numbers are multiples of one unit, or large boundaries would always conflict.
+  unit = 1 << rng.below(if rng.chance(0.5) { 8 } else { 29 })
+  payloads = List.filled_by(1 + rng.below(3), _ => match rng.below(4) {
+    0 => rng.below(gibibyte + 1)
+    1 => gibibyte
+    else => min(unit * rng.below(40), gibibyte)
+  })
+
+  size = payloads.size + 2 + rng.below(8)
+  var steps = List.filled(size, List<(Verb, Int)>()), edges = List<Edge>()
+  for node in payloads.size..size {
+    // A faulty stage is often drawn again, since it hides the rest of the graph.
+    steps[node] = wide_steps(edit rng, unit)
+    while fault_in(steps[node]) is not none and rng.chance(0.4) {
+      steps[node] = wide_steps(edit rng, unit)
+    }
+
+    edges.push(Edge { from: rng.below(node), to: node })
+  }
+
+  add_edges(edit rng, edit edges, rng.below(9), payloads.size, size)
+  var unshared = List.filled(size, all_traffic), combinations = 1
+  for edit edge in edges {
+    edge.share = match rng.below(8) {
+      0 => 0
+      1 => unshared[edge.from]
+      else => rng.below(unshared[edge.from] + 1)
+    }
+
+    unshared[edge.from] -= edge.share
+    limit = 1 + rng.below(if rng.chance(0.2) { 60 } else { 5 })
+    is_limited = rng.chance(if edge.to <= edge.from { 0.8 } else { 0.1 })
+    if is_limited and combinations * (limit + 1) <= max_combinations {
+      edge.limit = limit
+      combinations *= limit + 1
+    }
+  }
+
+  Sketch { payloads, steps, edges }
+}
+
+fn wide_steps(edit rng: random.Rng, unit: Int) -> List<(Verb, Int)> {
+  List.filled_by(rng.below(7), _ => {
+    verb = Verb.all[rng.below(Verb.all.size)]
+    bytes = if verb == :align {
+      if rng.chance(0.1) { 1 << rng.below(31) } else { max((unit << rng.below(5)) / 4, 1) }
+    } else if rng.chance(0.05) {
+      rng.below(unit * 8)
+    } else {
+      unit * rng.below(8)
+    }
+
+    (verb, min(bytes, gibibyte))
+  })
+}
+
+// The nodes are declared in a rotated order, so that entry points aren't always the first.
+pub fn describe(sketch: Sketch) -> Text {
+  var text = ""
+  for index in 0..sketch.steps.size {
+    node = (index + sketch.edges.size) % sketch.steps.size
+    steps = sketch.steps[node].map(((verb, bytes)) => "{verb.name} {bytes}").join(", ")
+    text.add(
+      if sketch.payloads.get(node) is some(payload) {
+        "entry n{node} payload {payload}\n"
+      } else {
+        "stage n{node}: {steps}\n"
+      }
+    )
+  }
+
+  for edge in sketch.edges {
+    share = "{edge.share / 1_000_000}.{(edge.share % 1_000_000).zero_pad(6)}%"
+    limit = if edge.limit is some(times) { " limit {times}" } else { "" }
+    text.add("route n{edge.from} -> n{edge.to} {share}{limit}\n")
+  }
+
+  text
+}
