@@ -60,8 +60,9 @@ conflict where there's none. Carrying that through the graph is only tested.
 - An entry point gets a copy only if no single offset suits all of its paths.
 - No copy could be left out, and no single copy could replace them all with less traffic.
 - A loop is refused for lack of a limit exactly when it keeps growing.
+- The traffic figures are right, except for a loop that's seldom left.
 
-The traffic figures are tested on examples. Finding the lightest set of copies is a hard problem, so
+Finding the lightest set of copies is a hard problem, so
 the search is a heuristic, and a set of several copies may not be the very lightest.
 
 A graph of 100,000 stages usually takes about a second. It takes longer if many conflicts each span a

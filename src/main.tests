@@ -72,7 +72,7 @@ test "bytes that aren't text are refused" {
 }
 
 // A row of the report. `route` is none for the entry point's own buffer.
-data Row { route: Int?, offset: Int, size: Int, boundary: Int }
+data Row { route: Int?, percent: Text, offset: Int, size: Int, boundary: Int }
 
 // Returns each entry point's rows.
 fn read_report(sketch: Sketch, printed: Str) -> List<List<Row>> {
@@ -86,7 +86,7 @@ fn read_report(sketch: Sketch, printed: Str) -> List<List<Row>> {
     route = sketch.edges.find_where(edge => line.contains("copy on n{edge.from} -> n{edge.to} "))
     [offset, size, boundary] = words.last_items(3).filter_map(word => word.to_int())
       else panic("a row ends with three numbers")
-    entries[entry].push(Row { route, offset, size, boundary })
+    entries[entry].push(Row { route, percent: words[words.size - 4], offset, size, boundary })
   }
 
   entries
@@ -111,6 +111,31 @@ fn expect_rules_hold(sketch: Sketch, entry: Int, rows: [Row]) {
     // There's room at both ends, and no lower offset, size or base alignment would do.
     expect 0 <= row.offset + reach.lowest < row.boundary and row.offset + reach.highest == row.size
     expect row.boundary == (positions[route].map(((_, boundary)) => boundary).max() else 1)
+  }
+}
+
+fn expect_light_copies(sketch: Sketch, entry: Int, rows: [Row]) {
+  expect rows[0].route is none and rows[0].percent == "100.00%"
+  if rows.size == 1 { return }
+
+  traffic = sketch.traffic(entry)
+  if not traffic.is_whole { return }  // The figures for a loop that's seldom left are rough.
+
+  var total = 0.0
+  for row in rows[1..] {
+    amount = traffic.by_route[row.route else panic("an entry point has one buffer of its own")]
+    printed = row.percent.trim_suffix("%").trim_prefix("<").to_float() else panic("it's a number")
+    if row.percent == "<0.01%" {
+      expect amount * 100.0 < printed
+    } else {
+      expect (amount * 100.0 - printed).abs() < 0.005 + 1e-6
+    }
+
+    total += amount
+  }
+
+  for route, amount in traffic.by_route {
+    if amount < total - 1e-6 { expect not sketch.can_align(entry, [route]) }
   }
 }
 
@@ -163,7 +188,11 @@ fn compare_with_model(sketch: Sketch) -> Outcome {
   }
 
   expect refusal is none
-  for entry, rows in read_report(sketch, printed) { expect_rules_hold(sketch, entry, rows) }
+  for entry, rows in read_report(sketch, printed) {
+    expect_rules_hold(sketch, entry, rows)
+    expect_light_copies(sketch, entry, rows)
+  }
+
   if printed.contains("copy") { :copies } else { :no_copies }
 }
 

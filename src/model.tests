@@ -179,3 +179,44 @@ pub fn Sketch.send(self, entry: Int) -> Trial {
 
   trial
 }
+
+// For each route, how often the average packet takes it in its first 1,000 hops. If next to no
+// packets make more than that, these are the whole figures.
+pub data Traffic { by_route: List<F64>, is_whole: Bool }
+
+// Moves all of an entry point's traffic on together, a hop at a time.
+pub fn Sketch.traffic(self, entry: Int) -> Traffic {
+  var by_route = List.filled(@edges.size, 0.0)
+  var moving = Map.of_pairs([((entry, List.filled(@edges.size, 0)), 1.0)])
+  for _ in 0..1000 {
+    var moved = Map<(Int, List<Int>), F64>()
+    for (node, taken), amount in moving {
+      for route, chance in @chances(node, taken) {
+        edge = @edges[route]
+        var taken_after = copy taken
+        if edge.limit is not none { taken_after[route] += 1 }
+        by_route[route] += amount * chance
+        moved.get_or_insert((edge.to, taken_after), 0.0) += amount * chance
+      }
+    }
+
+    moving = moved
+    if moving.values().sum() < 1e-12 { return Traffic { by_route, is_whole: true } }
+  }
+
+  Traffic { by_route, is_whole: false }
+}
+
+// The chance of each route that's open to a packet. A closed route's share goes to the stage's
+// other outcomes in proportion, or if those have none, to the open routes equally.
+fn Sketch.chances(self, node: Int, taken: [Int]) -> Map<Int, F64> {
+  var open = Map<Int, Edge>(), remaining = all_traffic
+  for route, edge in @edges {
+    if edge.from != node { continue }
+    if edge.limit == taken[route] { remaining -= edge.share } else { open[route] = edge }
+  }
+
+  Map.of_pairs(open.map((route, edge) => {
+    (route, if remaining == 0 { 1.0 / F64(open.size) } else { F64(edge.share) / F64(remaining) })
+  }))
+}

@@ -1,4 +1,6 @@
 import ./helpers { unrolled }
+import ./model { fault_in }
+import ./sketches { Scale, describe, random_sketch }
 
 // The traffic on each of these routes, which follow a route from the entry point to `a`.
 fn traffic_on(routes: Str) -> Text {
@@ -32,4 +34,25 @@ test "a closed route's share goes to the others" {
 
 test "a loop that's never left counts for a fixed number of rounds" {
   expect traffic_on("route a -> b\nroute b -> a\nroute b -> c 0%") == "1000.0000 1000.0000 0.0000"
+}
+
+test "the figures agree with a model that moves traffic a hop at a time" {
+  set_time_limit(120s)
+  scale = each(Scale.all)
+  var whole_count = 0
+  for seed in 0..1000 {
+    sketch = random_sketch(scale, seed)
+    if sketch.steps.any(steps => fault_in(steps) is not none) { continue }
+
+    (pipeline, paths) = unrolled(describe(sketch), "n0")
+    expected = sketch.traffic(0)
+    if expected.is_whole { whole_count += 1 }
+    for route, amount in estimate(pipeline, paths) {
+      // A loop that's seldom left has rough figures, but they count at least the model's hops.
+      expect amount > expected.by_route[route] - 1e-8
+      if expected.is_whole { expect amount < expected.by_route[route] + 1e-8 }
+    }
+  }
+
+  expect whole_count >= 800
 }
