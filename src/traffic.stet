@@ -72,17 +72,20 @@ type Flow { waiting: List<F64>, visits: List<F64> }
 // A place that's in no loop counts as a loop of its own, and takes one round.
 fn Flow.pass_through(edit self, paths: Paths, chances: Chances, loop_id: Size) {
   members = paths.loops.members(loop_id)
-  entered = members.sum(place => @waiting[place])
-  var left = 0.0
-  for _ in 0..max_rounds {
-    for place in reverse members { left += @go_on_from(paths, chances, place) }
-    if members.sum(place => @waiting[place]) <= entered * negligible_part { break }
+  negligible = @waiting_at(members) * negligible_part
+  _ = @go_round(paths, chances, members, negligible)
+  if @waiting_at(members) > negligible {
+    // Whatever is still going round at the end is taken to behave as it did in the later rounds.
+    // The earlier ones would mislead, since they include the traffic that leaves at once.
+    early_visits = members.map(place => @visits[place])
+    left = @go_round(paths, chances, members, negligible)
+    repeats = if left > negligible { @waiting_at(members) / left } else { 0.0 }
+    for index, place in members {
+      @visits[place] += (@visits[place] - early_visits[index]) * repeats
+    }
   }
 
-  // Whatever is still going round is taken to behave like the traffic that has left.
-  scale = if left > entered * negligible_part { entered / left } else { 1.0 }
   for place in members {
-    @visits[place] *= scale
     for link in paths.forward.out_edges(place) {
       to = paths.links[link].to
       if paths.loops.labels[to] != loop_id {
@@ -90,6 +93,25 @@ fn Flow.pass_through(edit self, paths: Paths, chances: Chances, loop_id: Size) {
       }
     }
   }
+}
+
+fn Flow.waiting_at(self, places: [u32]) -> F64 { places.sum(place => @waiting[place]) }
+
+// Follows a loop's traffic for up to half of the rounds, and returns how much of it left the loop.
+fn Flow.go_round(
+  edit self,
+  paths: Paths,
+  chances: Chances,
+  members: [u32],
+  negligible: F64,
+) -> F64 {
+  var left = 0.0
+  for _ in 0..max_rounds / 2 {
+    for place in reverse members { left += @go_on_from(paths, chances, place) }
+    if @waiting_at(members) <= negligible { break }
+  }
+
+  left
 }
 
 // Passes on the traffic that stays in the place's loop, and returns how much doesn't stay.

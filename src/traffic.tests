@@ -25,6 +25,13 @@ test "even a loop that's hardly ever left passes all of its traffic on" {
     == "100000.0000 99999.0000 1.0000"
 }
 
+test "traffic that's slow to leave a loop isn't sent the way of traffic that leaves at once" {
+  routes = "route a -> c 30%\nroute a -> b 70%\nroute b -> a 0%\nroute b -> b"
+  expect traffic_on("{routes} 99.99%\nroute b -> c 0.01%")
+    == "0.3000 0.7000 0.0000 6999.3000 0.7000"
+  expect traffic_on("{routes} 100%") == "0.3000 0.7000 0.0000 700.0000"
+}
+
 test "a closed route's share goes to the others" {
   expect traffic_on("route a -> a 50% limit 2\nroute a -> b 40%\nroute a -> c 10%")
     == "0.7500 0.8000 0.2000"
