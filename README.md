@@ -52,6 +52,9 @@ largest, the packet never starts before its buffer or ends after it, and each `a
 The paths here are those of the graph after its limited loops are unrolled. Reading the description,
 unrolling it and printing the numbers are only tested, and so is that the planner's plans pass.
 
+So is the search for growing loops, whichever answer it gives: it's proved that a description is
+refused for lack of a limit exactly when a loop of routes with no limit keeps growing.
+
 **Proved.** Merging two alignments keeps exactly the offsets that suit both, so it never finds a
 conflict where there's none. Carrying that through the graph is only tested.
 

@@ -1,33 +1,112 @@
 // Refuses the loops that no buffer could hold, and counts a packet's turns in the limited ones.
 
+part proofs/ceilings
+
 import ./pipeline { Mistake, Pipeline, Route }
-import ./stage { Growth, Stage }
+import ./rules { Loop, growth_in, has_growing_loop, is_growing_loop, is_unlimited_chain }
+import ./stage { End, Growth }
 
 // Fails if a packet could keep growing at either end. It makes no difference that the other end
 // shrinks as much, since the packet would still creep out of its buffer.
 pub fn check_bounded(pipeline: Pipeline) {
-  check_end(pipeline, "header", visited => visited.head_growth)
-  check_end(pipeline, "trailer", visited => visited.tail_growth)
+  claim fails == (has_growing_loop(pipeline, :header) or has_growing_loop(pipeline, :trailer))
+
+  check_end(pipeline, :header)
+  check_end(pipeline, :trailer)
 }
 
-fn check_end(pipeline: Pipeline, part: Str, growth_of: fn(Stage) -> Growth) {
-  unlimited = Pipeline { ..pipeline, routes: pipeline.routes.filter(route => route.limit is none) }
-  growth = unlimited.routes.map(route => growth_of(pipeline.nodes[route.from].stage))
+fn check_end(pipeline: Pipeline, end: End) {
+  claim fails == has_growing_loop(pipeline, end)
+
+  // The search isn't proved, so whichever answer it gives is checked.
+  match search(pipeline, end) {
+    :bounded(ceilings) => {
+      if not rules_out_growth(pipeline, end, ceilings) { panic("the search missed a growing loop") }
+    }
+    :grows(route_ids) => {
+      if not keeps_growing(pipeline, end, route_ids) { panic("the search found a harmless loop") }
+      fail needs_a_limit(pipeline, end, route_ids.map(id => pipeline.routes[id]))
+    }
+  }
+}
+
+// A node's ceiling is the most that a packet can gain on its way there, by routes with no limit.
+type Finding = bounded(ceilings: List<Int>) | grows(route_ids: List<Size>)
+
+fn search(pipeline: Pipeline, end: End) -> Finding {
+  ids = List
+    .filled_by(pipeline.routes.size, id => id)
+    .filter(id => pipeline.routes[id].limit is none)
+  unlimited = Pipeline { ..pipeline, routes: ids.map(id => pipeline.routes[id]) }
+  costs = unlimited.routes.map(route => i32(-growth_before(pipeline, route, end)))
   every_node = List.filled_by(pipeline.nodes.size, id => Int(id))
 
   // allow(slow-guard): one pass over the nodes, which the search makes anyway
-  _ = unlimited.network().bellman_ford(every_node, growth.map(bytes => i32(-bytes))) catch cycle {
+  cheapest = unlimited.network().bellman_ford(every_node, costs) catch cycle {
     // The message starts at the loop's first route in the file, wherever the search came upon it.
     first = cycle.edges.find_min_by(edge => edge) else panic("a cycle has an edge")
-    routes = (cycle.edges[first..] + cycle.edges[..first]).map(edge => unlimited.routes[edge])
-    names = [routes[0].from] + routes.map(route => route.to)
-    path = names.map(id => pipeline.nodes[id].name).join(" -> ")
-    bytes = cycle.edges.sum(edge => Int(growth[edge])).with_noun("byte", "bytes")
-    fail Mistake {
-      line: routes[0].line,
-      message: "the loop {path} adds {bytes} of {part} on each turn, so one of its routes needs a limit",
+    return :grows((cycle.edges[first..] + cycle.edges[..first]).map(edge => ids[edge]))
+  }
+
+  :bounded(every_node.map(id => -(cheapest.cost(id) else panic("every node is a start"))))
+}
+
+fn needs_a_limit(pipeline: Pipeline, end: End, routes: [Route]) -> Mistake {
+  names = [routes[0].from] + routes.map(route => route.to)
+  path = names.map(id => pipeline.nodes[id].name).join(" -> ")
+  bytes = routes.sum(route => Int(growth_before(pipeline, route, end))).with_noun("byte", "bytes")
+  Mistake {
+    line: routes[0].line,
+    message: "the loop {path} adds {bytes} of {end.name} on each turn, so one of its routes needs a limit",
+  }
+}
+
+fn growth_before(pipeline: Pipeline, route: Route, end: End) -> Growth {
+  claim result == growth_in(pipeline, route.from, end)
+
+  pipeline.nodes[route.from].stage.growth_at(end)
+}
+
+fn keeps_growing(pipeline: Pipeline, end: End, route_ids: [Size]) -> Bool {
+  claim if result { has_growing_loop(pipeline, end) }
+
+  routes = route_ids.map(id => pipeline.routes[id])
+  last = routes.last() else return false
+  var node = last.to, gained = 0
+  for index, route in routes {
+    invariant is_unlimited_chain(pipeline, routes[..index])
+    invariant node == if index == 0 { last.to } else { routes[index - 1].to }
+    invariant index == 0 or routes[0].from == last.to
+    invariant gained == routes[..index].sum(done => growth_in(pipeline, done.from, end))
+
+    if route.from != node or route.limit is not none { return false }
+    gained += growth_before(pipeline, route, end)
+    node = route.to
+  }
+
+  prove if gained > 0 { is_growing_loop(pipeline, Loop { routes }.routes, end) }
+  gained > 0
+}
+
+fn rules_out_growth(pipeline: Pipeline, end: End, ceilings: [Int]) -> Bool {
+  claim if result { not has_growing_loop(pipeline, end) }
+
+  for id, route in pipeline.routes {
+    invariant every done in pipeline.routes[..id] { stays_under(pipeline, end, ceilings, done) }
+
+    if route.limit is not none { continue }
+    if ceilings[route.from] + growth_before(pipeline, route, end) > ceilings[route.to] {
+      return false
     }
   }
+
+  prove every found: Loop { not is_growing_loop(pipeline, found.routes, end) } by {
+    if found.routes.size > 0 and is_unlimited_chain(pipeline, found.routes) {
+      chain_stays_under(pipeline, end, ceilings, found.routes)
+    }
+  }
+
+  true
 }
 
 // How often a packet has taken each limited route of the loop that it's in, as the digits of one

@@ -29,6 +29,9 @@ pub table tail_growth(step: Step) -> Growth {
   else           => 0
 }
 
+// The two ends of a packet, by what's added there.
+pub type End = header | trailer
+
 pub type Stage {
   pub readonly steps: List<Step> = [],
   pub readonly head_growth: Growth = 0,
@@ -89,3 +92,10 @@ fn Stage.push(edit self, step: Step) {
 }
 
 pub fn Stage.length_growth(self) -> Int { @head_growth + @tail_growth }
+
+pub fn Stage.growth_at(self, end: End) -> Growth {
+  match end {
+    :header => @head_growth
+    :trailer => @tail_growth
+  }
+}

@@ -1,0 +1,39 @@
+// What the spec's rules mean, in terms of the stages, routes and limits that the engineer wrote.
+// Only claims use these definitions, and none of them is compiled.
+
+import ./pipeline { Pipeline, Route }
+import ./stage { End, Step, head_growth, tail_growth }
+
+pub spec fn steps_of(pipeline: Pipeline, node: Int) -> [Step] {
+  declared = pipeline.nodes.get(node) else return []
+  declared.stage.steps
+}
+
+// A loop that keeps growing
+
+pub spec data Loop { routes: List<Route> }
+
+pub spec fn growth_in(pipeline: Pipeline, node: Int, end: End) -> Int {
+  match end {
+    :header => steps_of(pipeline, node).sum(head_growth)
+    :trailer => steps_of(pipeline, node).sum(tail_growth)
+  }
+}
+
+// Whether each of these is a route with no limit, and starts where the one before it ends.
+pub spec fn is_unlimited_chain(pipeline: Pipeline, routes: [Route]) -> Bool {
+  (every route in routes { pipeline.routes.has(route) and route.limit is none })
+    and every index in 1..routes.size { routes[index - 1].to == routes[index].from }
+}
+
+// Whether a packet could take these routes again and again, and gain bytes at this end each time.
+pub spec fn is_growing_loop(pipeline: Pipeline, routes: [Route], end: End) -> Bool {
+  routes.size > 0
+    and is_unlimited_chain(pipeline, routes)
+    and routes[routes.size - 1].to == routes[0].from
+    and routes.sum(route => growth_in(pipeline, route.from, end)) > 0
+}
+
+pub spec fn has_growing_loop(pipeline: Pipeline, end: End) -> Bool {
+  any found: Loop { is_growing_loop(pipeline, found.routes, end) }
+}
