@@ -1,9 +1,11 @@
 // Refuses the loops that no buffer could hold, and counts a packet's turns in the limited ones.
 
-part proofs/ceilings
+part proofs/ceilings, proofs/turns
 
-import ./pipeline { Mistake, Pipeline, Route }
-import ./rules { Loop, growth_in, has_growing_loop, is_growing_loop, is_unlimited_chain }
+import ./pipeline { Limit, Mistake, Pipeline, Route }
+import ./rules {
+  Loop, growth_in, has_growing_loop, is_growing_loop, is_under_limit, is_unlimited_chain,
+}
 import ./stage { End, Growth }
 
 // Fails if a packet could keep growing at either end. It makes no difference that the other end
@@ -114,19 +116,42 @@ fn rules_out_growth(pipeline: Pipeline, end: End, ceilings: [Int]) -> Bool {
 // back, so its count starts again at 0, and the limits of separate loops don't multiply.
 pub type Turns = Int where it >= 0
 
-type Counting = leaves_loop | uncounted | counted(digit_value: Int, limit: Int)
+type DigitValue = Int where it >= 1
+type Counting = leaves_loop | uncounted | counted(digit_value: DigitValue, limit: Limit)
 
-pub type TurnCounter { by_route: List<Counting> }
+pub type TurnCounter { by_route: List<Counting>, loop_ids: ProofOnly<List<u32>> }
 
 pub fn TurnCounter.new(pipeline: Pipeline) -> TurnCounter {
+  claim if succeeds { result.is_for(pipeline) }
+
   loops = pipeline.network().graph.strongly_connected_components()
   var next_digit_value = List.filled(loops.count, 1), by_route = List<Counting>()
-  for route in pipeline.routes {
+  for id, route in pipeline.routes {
+    invariant by_route.size == id and next_digit_value.size == loops.count
+    invariant every value in next_digit_value { value >= 1 }
+    invariant every done in 0..id { suits(by_route[done], pipeline.routes[done], loops.labels) }
+    invariant every done in 0..id {
+      every other in 0..next_digit_value.size {
+        if loop_of(loops.labels, pipeline.routes[done].to) == other {
+          fits_below(by_route[done], next_digit_value[other])
+        }
+      }
+    }
+
+    invariant are_digits_apart(by_route, pipeline.routes, loops.labels)
+
     loop_id = loops.labels[route.from]
+    if loops.labels[route.to] > loop_id { panic("a route never leads to a loop with a higher id") }
     if loops.labels[route.to] != loop_id {
       by_route.push(:leaves_loop)
     } else if route.limit is some(limit) {
       digit_value = next_digit_value[loop_id]
+      prove every earlier in by_route {
+        if fits_below(earlier, digit_value) { fits_below(earlier, digit_value * (limit + 1)) }
+      } by {
+        fits_below_multiple(earlier, digit_value, limit + 1)
+      }
+
       by_route.push(:counted(digit_value, limit))
       next_digit_value[loop_id] =
         Int.of(i128(digit_value) * (i128(limit) + 1)) else fail too_many_turns(route)
@@ -135,11 +160,14 @@ pub fn TurnCounter.new(pipeline: Pipeline) -> TurnCounter {
     }
   }
 
-  TurnCounter { by_route }
+  TurnCounter { by_route, loop_ids: proof_only(loops.labels) }
 }
 
 // A packet's turns after it takes a route, or none if it has reached that route's limit.
 pub fn TurnCounter.after(self, turns: Turns, route_id: Size) -> Turns? {
+  claim (result is some(next) and @moves(turns, route_id, next))
+    or (result is none and not @is_open(turns, route_id))
+
   match @by_route[route_id] {
     :leaves_loop => 0
     :uncounted => turns

@@ -9,6 +9,17 @@ pub spec fn steps_of(pipeline: Pipeline, node: Int) -> [Step] {
   declared.stage.steps
 }
 
+// The paths that a packet may take
+
+// A path has the numbers of the routes that a packet has taken from its entry point, in order.
+// Claims range over this, and not over List, so that they cover paths of any length.
+pub spec data Journey { path: List<Int> }
+
+pub spec fn is_under_limit(route: Route, times_taken: Int) -> Bool {
+  limit = route.limit else return true
+  times_taken < limit
+}
+
 // A loop that keeps growing
 
 pub spec data Loop { routes: List<Route> }
