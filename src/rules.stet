@@ -20,6 +20,25 @@ pub spec fn is_under_limit(route: Route, times_taken: Int) -> Bool {
   times_taken < limit
 }
 
+// The node that a path leads to.
+pub spec fn end_of(pipeline: Pipeline, entry: Int, path: [Int]) -> Int {
+  last = path.last() else return entry
+  route = pipeline.routes.get(last) else return entry
+  route.to
+}
+
+pub spec fn may_take(pipeline: Pipeline, entry: Int, path: [Int], route_id: Int) -> Bool {
+  route = pipeline.routes.get(route_id) else return false
+  route.from == end_of(pipeline, entry, path) and is_under_limit(route, path.count_of(route_id))
+}
+
+// Shares play no part, so a route with no traffic counts too.
+pub spec fn is_path(pipeline: Pipeline, entry: Int, path: [Int]) -> Bool {
+  last = path.last() else return true
+  before = path[..path.size - 1]
+  is_path(pipeline, entry, before) and may_take(pipeline, entry, before, last)
+}
+
 // A loop that keeps growing
 
 pub spec data Loop { routes: List<Route> }
