@@ -49,8 +49,8 @@ for each size. Your stages have to drop a packet that's shorter than what they r
 **Checked on every run, by a check that's proved.** No plan is printed unless it passes a check.
 It's proved that passing means this: on every path of any length, with any payload up to the
 largest, the packet never starts before its buffer or ends after it, and each `align` step is met.
-The paths here are those of the graph after its limited loops are unrolled. Reading the description,
-unrolling it and printing the numbers are only tested, and so is that the planner's plans pass.
+The paths are those that your routes and limits allow. Reading the description and printing the
+numbers are only tested, and so is that the planner's plans pass.
 
 So is the search for growing loops, whichever answer it gives: it's proved that a description is
 refused for lack of a limit exactly when a loop of routes with no limit keeps growing.

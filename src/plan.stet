@@ -4,34 +4,61 @@ import ./alignment { Alignment }
 import ./copies
 import ./layout { Buffer, EntryPlan, RouteCopy }
 import ./loops
-import ./paths { Paths, Unroller, start }
+import ./paths { Paths, Unroller, start, unrolls }
 import ./pipeline { Pipeline }
 import ./room { Room }
+import ./rules { has_growing_loop, is_safe }
 import ./safety { Promise }
 import ./traffic
 
 // Each entry point is planned alone, so one's conflict never costs another a copy.
 pub fn plan_all(pipeline: Pipeline) -> List<EntryPlan> {
+  // A loop that keeps growing has to have a limit.
+  claim if has_growing_loop(pipeline, :header) or has_growing_loop(pipeline, :trailer) { fails }
+
+  // Each entry point gets a plan.
+  claim if succeeds {
+    every id, node in pipeline.nodes {
+      if node.max_payload is not none { result.any(entry_plan => entry_plan.entry == id) }
+    }
+  }
+
+  // On every path, the packet stays inside its buffer and each stage gets its alignment.
+  claim if succeeds {
+    every entry_plan in result { is_safe(pipeline, entry_plan) }
+  }
+
   loops.check_bounded(pipeline)
   unroller = Unroller.new(pipeline)
-  pipeline.entries().map(entry => {
-    payload = pipeline.nodes[entry].max_payload else panic("an entry point has a payload")
-    checked_plan(pipeline, unroller.paths_from(pipeline, entry), payload)
-  })
+  var plans = List<EntryPlan>()
+  for entry, node in pipeline.nodes {
+    payload = node.max_payload else continue
+    plans.push(checked_plan(pipeline, unroller.paths_from(pipeline, entry), entry, payload))
+  }
+
+  plans
 }
 
-fn checked_plan(pipeline: Pipeline, paths: Paths, payload: Size) -> EntryPlan {
-  claim if succeeds { safety.is_safe(pipeline, paths, result, payload) }
+fn checked_plan(pipeline: Pipeline, paths: Paths, entry: Size, payload: Size) -> EntryPlan {
+  proved require unrolls(paths.nodes, paths.links, pipeline, entry)
+  claim if succeeds { result.entry == entry and is_safe(pipeline, result) }
 
-  (entry_plan, promises) = propose(pipeline, paths, payload)
-  if not safety.check(pipeline, paths, entry_plan, payload, promises) {
+  (entry_plan, promises) = propose(pipeline, paths, entry, payload)
+  if not safety.check(pipeline, paths, entry_plan, promises) {
     panic("the planner made a plan that isn't safe")
   }
 
   entry_plan
 }
 
-fn propose(pipeline: Pipeline, paths: Paths, payload: Size) -> (EntryPlan, List<Promise>) {
+fn propose(
+  pipeline: Pipeline,
+  paths: Paths,
+  entry: Size,
+  payload: Size,
+) -> (EntryPlan, List<Promise>) {
+  claim if succeeds { result.0.entry == entry }
+
   lengths = room.max_lengths(pipeline, paths, payload)
   route_traffic = traffic.estimate(pipeline, paths)
   demands = copies.choose(pipeline, paths, route_traffic)
@@ -63,7 +90,7 @@ fn propose(pipeline: Pipeline, paths: Paths, payload: Size) -> (EntryPlan, List<
 
   first = promises[start]
   buffer = smallest_buffer(first.alignment, first.headroom, payload + first.tailroom)
-  (EntryPlan { entry: paths.nodes[start], buffer, copies: route_copies }, promises)
+  (EntryPlan { entry, buffer, copies: route_copies }, promises)
 }
 
 // `extent` is how far the packet's end can get from its starting offset.

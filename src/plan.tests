@@ -24,8 +24,8 @@ fn damaged(buffer: Buffer, damage: Damage) -> Buffer {
 
 test "the check refuses a plan with any buffer slightly wrong, or without its copy" {
   (pipeline, paths) = unrolled(fork)
-  (good, promises) = propose(pipeline, paths, 100)
-  expect safety.check(pipeline, paths, good, 100, promises)
+  (good, promises) = propose(pipeline, paths, 0, 100)
+  expect safety.check(pipeline, paths, good, promises)
 
   var bad = copy good
   edit route_copy = bad.copies.get(copied_route) else panic("the lighter side is copied")
@@ -35,5 +35,5 @@ test "the check refuses a plan with any buffer slightly wrong, or without its co
     else => bad.copies = Map()
   }
 
-  expect not safety.check(pipeline, paths, bad, 100, promises)
+  expect not safety.check(pipeline, paths, bad, promises)
 }

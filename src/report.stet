@@ -3,8 +3,12 @@
 import unicode
 import ./layout { Buffer, EntryPlan }
 import ./pipeline { Pipeline }
+import ./rules { is_safe }
 
 pub fn format(pipeline: Pipeline, plans: [EntryPlan]) -> Text {
+  // No caller can print a plan that isn't safe.
+  proved require every entry_plan in plans { is_safe(pipeline, entry_plan) }
+
   var rows: List<List<Text>> = [["buffer", "traffic", "offset", "size", "base alignment"]]
   for entry_plan in plans {
     rows.push(row("entry {pipeline.nodes[entry_plan.entry].name}", 1.0, entry_plan.buffer))

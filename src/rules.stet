@@ -1,6 +1,7 @@
 // What the spec's rules mean, in terms of the stages, routes and limits that the engineer wrote.
 // Only claims use these definitions, and none of them is compiled.
 
+import ./layout { Buffer, EntryPlan }
 import ./pipeline { Pipeline, Route }
 import ./stage { End, Step, head_growth, tail_growth }
 
@@ -37,6 +38,77 @@ pub spec fn is_path(pipeline: Pipeline, entry: Int, path: [Int]) -> Bool {
   last = path.last() else return true
   before = path[..path.size - 1]
   is_path(pipeline, entry, before) and may_take(pipeline, entry, before, last)
+}
+
+// What it means to be safe
+
+// A packet fills the bytes from `head` up to `tail` of a buffer.
+pub spec data Packet { buffer: Buffer, head: Int, tail: Int }
+
+pub spec fn placed_in(buffer: Buffer, length: Int) -> Packet {
+  Packet { buffer, head: buffer.offset, tail: buffer.offset + length }
+}
+
+pub spec fn after(packet: Packet, steps: [Step]) -> Packet {
+  Packet {
+    buffer: packet.buffer,
+    head: packet.head - steps.sum(head_growth),
+    tail: packet.tail + steps.sum(tail_growth),
+  }
+}
+
+spec fn is_inside(packet: Packet) -> Bool { 0 <= packet.head and packet.tail <= packet.buffer.size }
+
+spec fn is_aligned(packet: Packet, boundary: Int) -> Bool {
+  1 <= boundary <= packet.buffer.boundary and packet.head % boundary == 0
+}
+
+pub spec fn is_safe_in(steps: [Step], packet: Packet) -> Bool {
+  (every done in 0..=steps.size { is_inside(after(packet, steps[..done])) })
+    and every done, step in steps {
+      if step is :align(boundary) { is_aligned(after(packet, steps[..done]), boundary) }
+    }
+}
+
+pub spec fn across(route_id: Int, entry_plan: EntryPlan, packet: Packet) -> Packet {
+  route_copy = entry_plan.copies.get(route_id) else return packet
+  placed_in(route_copy.buffer, packet.tail - packet.head)
+}
+
+// Where a payload of this length is when it comes to the end of a path.
+pub spec fn arriving(
+  pipeline: Pipeline,
+  entry_plan: EntryPlan,
+  length: Int,
+  path: [Int],
+) -> Packet {
+  last = path.last() else return placed_in(entry_plan.buffer, length)
+  before = path[..path.size - 1]
+  steps = steps_of(pipeline, end_of(pipeline, entry_plan.entry, before))
+  across(last, entry_plan, after(arriving(pipeline, entry_plan, length, before), steps))
+}
+
+pub spec fn is_safe_at_end(
+  pipeline: Pipeline,
+  entry_plan: EntryPlan,
+  length: Int,
+  path: [Int],
+) -> Bool {
+  steps = steps_of(pipeline, end_of(pipeline, entry_plan.entry, path))
+  is_safe_in(steps, arriving(pipeline, entry_plan, length, path))
+}
+
+// The first part of a path is a path too, so this covers every stage along each one.
+pub spec fn is_safe(pipeline: Pipeline, entry_plan: EntryPlan) -> Bool {
+  entry = pipeline.nodes.get(entry_plan.entry) else return false
+  payload = entry.max_payload else return false
+  every length in 0..=payload {
+    every journey: Journey {
+      if is_path(pipeline, entry_plan.entry, journey.path) {
+        is_safe_at_end(pipeline, entry_plan, length, journey.path)
+      }
+    }
+  }
 }
 
 // A loop that keeps growing

@@ -2,90 +2,26 @@
 // proved to imply that every path is safe, however long it is. So the code that makes plans needs
 // no proof.
 
+part proofs/promises
+
 import ./alignment { Alignment, allows }
 import ./layout { Buffer, EntryPlan }
-import ./paths { Link, Paths, start }
+import ./paths { Link, Paths, reaches, start, unrolls }
 import ./pipeline { Pipeline }
-import ./stage { Stage, Step, head_growth, tail_growth }
-
-// What it means to be safe
-
-// A packet fills the bytes from `head` up to `tail` of a buffer.
-spec data Packet { buffer: Buffer, head: Int, tail: Int }
-
-spec fn placed_in(buffer: Buffer, length: Int) -> Packet {
-  Packet { buffer, head: buffer.offset, tail: buffer.offset + length }
+import ./rules {
+  Journey, Packet, across, after, arriving, is_path, is_safe, is_safe_at_end, is_safe_in, placed_in,
+  steps_of,
 }
-
-spec fn after(packet: Packet, steps: [Step]) -> Packet {
-  Packet {
-    buffer: packet.buffer,
-    head: packet.head - steps.sum(head_growth),
-    tail: packet.tail + steps.sum(tail_growth),
-  }
-}
-
-spec fn is_inside(packet: Packet) -> Bool { 0 <= packet.head and packet.tail <= packet.buffer.size }
-
-spec fn is_aligned(packet: Packet, boundary: Int) -> Bool {
-  1 <= boundary <= packet.buffer.boundary and packet.head % boundary == 0
-}
-
-spec fn is_safe_in(steps: [Step], packet: Packet) -> Bool {
-  (every done in 0..=steps.size { is_inside(after(packet, steps[..done])) })
-    and every done, step in steps {
-      if step is :align(boundary) { is_aligned(after(packet, steps[..done]), boundary) }
-    }
-}
-
-spec fn stage_at(pipeline: Pipeline, paths: Paths, place: Int) -> Stage? {
-  (try pipeline.nodes.get(try paths.nodes.get(place))).stage
-}
-
-spec fn across(link: Link, entry_plan: EntryPlan, packet: Packet) -> Packet {
-  route_copy = entry_plan.copies.get(link.route) else return packet
-  placed_in(route_copy.buffer, packet.tail - packet.head)
-}
-
-// `path` has the numbers of links. It's followed for as long as they join up.
-spec fn is_safe_along(
-  pipeline: Pipeline,
-  paths: Paths,
-  entry_plan: EntryPlan,
-  place: Int,
-  packet: Packet,
-  path: [Size],
-) -> Bool {
-  here = stage_at(pipeline, paths, place) else return false
-  if not is_safe_in(here.steps, packet) { return false }
-  if path.is_empty() { return true }
-  link = paths.links.get(path[0]) else return true
-  next = across(link, entry_plan, after(packet, here.steps))
-  link.from != place or is_safe_along(pipeline, paths, entry_plan, link.to, next, path[1..])
-}
-
-pub spec fn is_safe(pipeline: Pipeline, paths: Paths, entry_plan: EntryPlan, payload: Int) -> Bool {
-  every length in 0..=payload {
-    every path: List<Size> {
-      is_safe_along(pipeline, paths, entry_plan, start, placed_in(entry_plan.buffer, length), path)
-    }
-  }
-}
-
-// The check
+import ./stage { Stage }
 
 // What the planner says is true of every packet that arrives at a place.
 pub data Promise { headroom: Int, tailroom: Int, max_length: Int, alignment: Alignment }
 
-pub fn check(
-  pipeline: Pipeline,
-  paths: Paths,
-  entry_plan: EntryPlan,
-  payload: Size,
-  promises: [Promise],
-) -> Bool {
-  claim if result { is_safe(pipeline, paths, entry_plan, payload) }
+pub fn check(pipeline: Pipeline, paths: Paths, entry_plan: EntryPlan, promises: [Promise]) -> Bool {
+  proved require unrolls(paths.nodes, paths.links, pipeline, entry_plan.entry)
+  claim if result { is_safe(pipeline, entry_plan) }
 
+  payload = pipeline.nodes[entry_plan.entry].max_payload else return false
   if promises.size != paths.nodes.size or promises.is_empty() { return false }
   if not buffer_keeps(entry_plan.buffer, payload, promises[start]) { return false }
   for place, node in paths.nodes {
@@ -111,19 +47,13 @@ pub fn check(
   }
 
   prove every length in 0..=payload {
-    every path: List<Size> {
-      is_safe_along(pipeline, paths, entry_plan, start, placed_in(entry_plan.buffer, length), path)
+    every journey: Journey {
+      if is_path(pipeline, entry_plan.entry, journey.path) {
+        is_safe_at_end(pipeline, entry_plan, length, journey.path)
+      }
     }
   } by {
-    promises_suffice(
-      pipeline,
-      paths,
-      entry_plan,
-      promises,
-      start,
-      placed_in(entry_plan.buffer, length),
-      path,
-    )
+    promises_suffice(pipeline, paths, entry_plan, promises, length, journey.path)
   }
 
   true
@@ -169,62 +99,10 @@ fn stage_keeps(here: Promise, visited: Stage, next: Promise) -> Bool {
     and here.alignment.implies(on_arrival)
 }
 
-// Why the check is enough
-
 spec fn keeps(packet: Packet, promise: Promise) -> Bool {
   packet.head >= promise.headroom
     and packet.tail + promise.tailroom <= packet.buffer.size
     and packet.tail - packet.head <= promise.max_length
     and packet.buffer.boundary >= promise.alignment.boundary
     and allows(promise.alignment, packet.head)
-}
-
-// A packet that keeps the place's promise is safe there.
-spec fn place_holds(pipeline: Pipeline, paths: Paths, promises: [Promise], place: Int) -> Bool {
-  here = stage_at(pipeline, paths, place) else return false
-  promise = promises.get(place) else return false
-  every packet: Packet {
-    if keeps(packet, promise) { is_safe_in(here.steps, packet) }
-  }
-}
-
-// A packet that keeps the promise before a link keeps the one after it.
-spec fn link_holds(
-  pipeline: Pipeline,
-  paths: Paths,
-  entry_plan: EntryPlan,
-  promises: [Promise],
-  link: Link,
-) -> Bool {
-  here = stage_at(pipeline, paths, link.from) else return false
-  promise = promises.get(link.from) else return false
-  next = promises.get(link.to) else return false
-  every packet: Packet {
-    if keeps(packet, promise) {
-      keeps(across(link, entry_plan, after(packet, here.steps)), next)
-    }
-  }
-}
-
-proof fn promises_suffice(
-  pipeline: Pipeline,
-  paths: Paths,
-  entry_plan: EntryPlan,
-  promises: [Promise],
-  place: Int,
-  packet: Packet,
-  path: [Size],
-) {
-  require every other in 0..promises.size { place_holds(pipeline, paths, promises, other) }
-  require every link in paths.links { link_holds(pipeline, paths, entry_plan, promises, link) }
-  require 0 <= place < promises.size, keeps(packet, promises[place])
-  claim is_safe_along(pipeline, paths, entry_plan, place, packet, path)
-
-  if not path.is_empty()
-      and paths.links.get(path[0]) is some(link)
-      and link.from == place
-      and stage_at(pipeline, paths, place) is some(here) {
-    next = across(link, entry_plan, after(packet, here.steps))
-    promises_suffice(pipeline, paths, entry_plan, promises, link.to, next, path[1..])
-  }
 }
