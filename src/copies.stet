@@ -1,8 +1,9 @@
 // Chooses the routes on which an entry point's packets are copied.
 
 import ./demands { Demands }
-import ./paths { Paths }
+import ./paths { Paths, unrolls }
 import ./pipeline { Pipeline }
+import ./rules { one_offset_suits }
 
 // The search for a lighter set of copies stops after about this many steps. Steps are counted, and
 // not time, so that a description always gets the same plan.
@@ -18,6 +19,12 @@ pub fn choose(
   traffic: [F64],
   max_steps: Int = search_steps,
 ) -> Demands {
+  claim every entry: Size {
+    if unrolls(paths.nodes, paths.links, pipeline, entry) and one_offset_suits(pipeline, entry) {
+      result.has_no_copy()
+    }
+  }
+
   routes = List.filled_by(pipeline.routes.size, route => u32(route))
   var demands = Demands.with_every_copy(pipeline, paths)
   if demands.remove_copies(paths, routes) { return demands }

@@ -1,8 +1,12 @@
 // Propagates the stages' alignments backward, along the routes that have no copy.
 
-import ./alignment { Alignment, anywhere }
-import ./paths { Paths }
+part proofs/arrivals
+
+import ./alignment { Alignment, Position, allows, anywhere }
+import ./paths { Link, Paths, reaches, start, unrolls }
 import ./pipeline { Pipeline }
+import ./rules { Journey, gained_along, steps_of, suits_every_path }
+import ./stage { head_growth, is_aligned_in }
 
 // Where a packet may start, at each place and in each copy's buffer. At first every route has a
 // copy, which can't conflict. Copies are then removed, for as long as that stays true.
@@ -20,9 +24,32 @@ pub type Demands {
 type Conflict {}
 
 pub fn Demands.with_every_copy(pipeline: Pipeline, paths: Paths) -> Demands {
+  claim result.is_copied.size == pipeline.routes.size
+  claim every entry: Size {
+    every first: Position {
+      if unrolls(paths.nodes, paths.links, pipeline, entry)
+          and suits_every_path(pipeline, entry, first.offset) {
+        result.admits(paths, first.offset)
+      }
+    }
+  } by {
+    stages_admit(pipeline, paths, result.slots, result.head_growth, entry, first.offset)
+  }
+
   var slots = List.filled(paths.size() + pipeline.routes.size, anywhere)
-  for place in 0..paths.size() { slots[place] = paths.stage(pipeline, place).alignment }
-  for link in paths.links { slots[paths.size() + link.route] = slots[link.to] }
+  for place in 0..paths.size() {
+    invariant slots.size >= paths.size()
+      and every done in 0..place { asks_no_more(pipeline, paths.nodes[done], slots[done]) }
+
+    slots[place] = paths.stage(pipeline, place).alignment
+  }
+
+  for link in paths.links {
+    invariant slots.size >= paths.size()
+      and every place, node in paths.nodes { asks_no_more(pipeline, node, slots[place]) }
+
+    slots[paths.size() + link.route] = slots[link.to]
+  }
 
   Demands {
     is_copied: List.filled(pipeline.routes.size, true),
@@ -32,6 +59,15 @@ pub fn Demands.with_every_copy(pipeline: Pipeline, paths: Paths) -> Demands {
       place => i32(paths.stage(pipeline, place).head_growth),
     ),
   }
+}
+
+// Whether the demands let a packet that starts at this offset go everywhere without being copied.
+pub spec fn Demands.admits(self, paths: Paths, first: Int) -> Bool {
+  admit(@slots, @head_growth, paths, first)
+}
+
+pub spec fn Demands.has_no_copy(self) -> Bool {
+  every is_copied in @is_copied { not is_copied }
 }
 
 pub fn Demands.at_place(self, place: Size) -> Alignment { @slots[place] }
@@ -47,8 +83,22 @@ pub fn Demands.of_copy(self, paths: Paths, route: Size) -> Alignment {
 pub fn Demands.remove_copies(edit self, paths: Paths, routes: [u32]) -> Bool {
   require routes.all(route => @is_copied[route])
 
+  // Removing every copy works whenever some offset could do without them.
+  claim every first: Position {
+    if (old self).admits(paths, first.offset) and lists_all(routes, old @is_copied.size) {
+      result and @has_no_copy()
+    }
+  }
+
   @changes.clear()
-  for route in routes { @is_copied[route] = false }
+  for index, route in routes {
+    invariant @is_copied.size == old @is_copied.size
+    invariant every done in routes[..index] { @is_copied.get(done) == false }
+
+    @is_copied[route] = false
+  }
+
+  prove if lists_all(routes, @is_copied.size) { @has_no_copy() }
   @propagate(paths, routes) catch _ {
     for (slot, before) in reverse @changes { @slots[slot] = before }
     for route in routes { @is_copied[route] = true }
@@ -58,30 +108,69 @@ pub fn Demands.remove_copies(edit self, paths: Paths, routes: [u32]) -> Bool {
   true
 }
 
+pub spec fn lists_all(routes: [u32], count: Int) -> Bool {
+  routes.size == count and every index, route in routes { route == index }
+}
+
 // A slot changes only when its boundary grows, so this ends even in a loop. It goes breadth first,
 // so that it meets a nearby conflict before it has spread far.
 fn Demands.propagate(edit self, paths: Paths, routes: [u32]) {
+  claim @is_copied == old @is_copied
+  claim every first: Position {
+    if (old self).admits(paths, first.offset) and (old self).has_no_copy() {
+      succeeds and @admits(paths, first.offset)
+    }
+  }
+
   for route in routes {
-    for link in paths.links_of_route[route] { @pass_back(paths, link) }
+    invariant @is_copied == old @is_copied and keeps_admitting(old self, self, paths)
+
+    for link in paths.links_of_route[route] {
+      invariant @is_copied == old @is_copied and keeps_admitting(old self, self, paths)
+
+      @pass_back(paths, link)
+    }
   }
 
   var next = 0
   while next < @changes.size {
+    invariant @is_copied == old @is_copied and keeps_admitting(old self, self, paths)
+
     slot = @changes[next].0
     next += 1
     if slot >= paths.size() { continue }
-    for link in paths.backward.out_edges(slot) { @pass_back(paths, link) }
+    for link in paths.backward.out_edges(slot) {
+      invariant @is_copied == old @is_copied and keeps_admitting(old self, self, paths)
+
+      @pass_back(paths, link)
+    }
   }
 }
 
 fn Demands.pass_back(edit self, paths: Paths, link_id: u32) {
+  claim @is_copied == old @is_copied
+  claim every first: Position {
+    if (old self).admits(paths, first.offset) and (old self).has_no_copy() {
+      succeeds and @admits(paths, first.offset)
+    }
+  }
+
   @work_done += 1
   link = paths.links[link_id]
   ahead = @slots[link.to]
   if @is_copied[link.route] {
     @tighten(paths.size() + link.route, ahead)
   } else {
-    @tighten(link.from, ahead.before(@head_growth[link.from]))
+    demand = ahead.before(@head_growth[link.from])
+    prove every first: Position {
+      if @admits(paths, first.offset) {
+        allows_arrivals(demand, @head_growth, paths, first.offset, link.from)
+      }
+    } by {
+      demand_is_real(@slots, @head_growth, paths, first.offset, link, demand)
+    }
+
+    @tighten(link.from, demand)
   }
 }
 

@@ -7,7 +7,7 @@ import ./loops
 import ./paths { Paths, Unroller, start, unrolls }
 import ./pipeline { Pipeline }
 import ./room { Room }
-import ./rules { has_growing_loop, is_safe }
+import ./rules { has_growing_loop, is_safe, one_offset_suits }
 import ./safety { Promise }
 import ./traffic
 
@@ -28,6 +28,13 @@ pub fn plan_all(pipeline: Pipeline) -> List<EntryPlan> {
     every entry_plan in result { is_safe(pipeline, entry_plan) }
   }
 
+  // No copy is added when one starting offset can satisfy all paths.
+  claim if succeeds {
+    every entry_plan in result {
+      if one_offset_suits(pipeline, entry_plan.entry) { entry_plan.copies.is_empty() }
+    }
+  }
+
   loops.check_bounded(pipeline)
   unroller = Unroller.new(pipeline)
   var plans = List<EntryPlan>()
@@ -42,6 +49,7 @@ pub fn plan_all(pipeline: Pipeline) -> List<EntryPlan> {
 fn checked_plan(pipeline: Pipeline, paths: Paths, entry: Size, payload: Size) -> EntryPlan {
   proved require unrolls(paths.nodes, paths.links, pipeline, entry)
   claim if succeeds { result.entry == entry and is_safe(pipeline, result) }
+  claim if succeeds and one_offset_suits(pipeline, entry) { result.copies.is_empty() }
 
   (entry_plan, promises) = propose(pipeline, paths, entry, payload)
   if not safety.check(pipeline, paths, entry_plan, promises) {
@@ -57,7 +65,9 @@ fn propose(
   entry: Size,
   payload: Size,
 ) -> (EntryPlan, List<Promise>) {
+  proved require unrolls(paths.nodes, paths.links, pipeline, entry)
   claim if succeeds { result.0.entry == entry }
+  claim if succeeds and one_offset_suits(pipeline, entry) { result.0.copies.is_empty() }
 
   lengths = room.max_lengths(pipeline, paths, payload)
   route_traffic = traffic.estimate(pipeline, paths)
@@ -66,6 +76,8 @@ fn propose(
 
   var route_copies = Map<Size, RouteCopy>()
   for route, is_copied in demands.is_copied {
+    invariant if demands.has_no_copy() { route_copies.is_empty() }
+
     if not is_copied { continue }
 
     // One buffer serves every turn on which the route is taken.

@@ -1,9 +1,10 @@
 // What the spec's rules mean, in terms of the stages, routes and limits that the engineer wrote.
 // Only claims use these definitions, and none of them is compiled.
 
+import ./alignment { Position }
 import ./layout { Buffer, EntryPlan }
 import ./pipeline { Pipeline, Route }
-import ./stage { End, Step, head_growth, tail_growth }
+import ./stage { End, Step, head_growth, is_aligned_in, tail_growth }
 
 pub spec fn steps_of(pipeline: Pipeline, node: Int) -> [Step] {
   declared = pipeline.nodes.get(node) else return []
@@ -109,6 +110,61 @@ pub spec fn is_safe(pipeline: Pipeline, entry_plan: EntryPlan) -> Bool {
       }
     }
   }
+}
+
+// When no copy is needed
+
+// The bytes that a packet has gained in front when it comes to the end of a path.
+pub spec fn gained_along(pipeline: Pipeline, entry: Int, path: [Int]) -> Int {
+  if path.is_empty() { return 0 }
+  before = path[..path.size - 1]
+  gained_along(pipeline, entry, before)
+    + steps_of(pipeline, end_of(pipeline, entry, before)).sum(head_growth)
+}
+
+// Room is left out, since a buffer can be as large as it has to be.
+pub spec fn suits_every_path(pipeline: Pipeline, entry: Int, offset: Int) -> Bool {
+  every journey: Journey {
+    if is_path(pipeline, entry, journey.path) {
+      is_aligned_in(
+        steps_of(pipeline, end_of(pipeline, entry, journey.path)),
+        offset - gained_along(pipeline, entry, journey.path),
+      )
+    }
+  }
+}
+
+pub spec fn one_offset_suits(pipeline: Pipeline, entry: Int) -> Bool {
+  any at: Position { suits_every_path(pipeline, entry, at.offset) }
+}
+
+// So if a plan without copies could be safe, the planner is proved to make no copy.
+pub proof fn safe_offset_suits(pipeline: Pipeline, entry_plan: EntryPlan) {
+  require entry_plan.copies.is_empty(), is_safe(pipeline, entry_plan)
+  claim one_offset_suits(pipeline, entry_plan.entry)
+
+  spec first = Position { offset: entry_plan.buffer.offset }
+  prove every journey: Journey {
+    if is_path(pipeline, entry_plan.entry, journey.path) {
+      is_aligned_in(
+        steps_of(pipeline, end_of(pipeline, entry_plan.entry, journey.path)),
+        first.offset - gained_along(pipeline, entry_plan.entry, journey.path),
+      )
+    }
+  } by {
+    stays_in_place(pipeline, entry_plan, journey.path)
+    prove is_safe_at_end(pipeline, entry_plan, 0, journey.path)
+  }
+
+  prove suits_every_path(pipeline, entry_plan.entry, first.offset)
+}
+
+proof fn stays_in_place(pipeline: Pipeline, entry_plan: EntryPlan, path: [Int]) {
+  require entry_plan.copies.is_empty()
+  claim arriving(pipeline, entry_plan, 0, path).head
+    == entry_plan.buffer.offset - gained_along(pipeline, entry_plan.entry, path)
+
+  if not path.is_empty() { stays_in_place(pipeline, entry_plan, path[..path.size - 1]) }
 }
 
 // A loop that keeps growing

@@ -49,6 +49,17 @@ pub type Stage {
   claim every done, step in @steps {
     if step is :align(boundary) { meets(@alignment, @steps[..done].sum(head_growth), boundary) }
   }
+  // The alignment asks for no more than the steps do.
+  claim every at: Position {
+    if is_aligned_in(@steps, at.offset) { allows(@alignment, at.offset) }
+  }
+
+// Whether a packet that arrives at this offset meets each `align` among the steps.
+pub spec fn is_aligned_in(steps: [Step], offset: Int) -> Bool {
+  every done, step in steps {
+    if step is :align(boundary) { (offset - steps[..done].sum(head_growth)) % boundary == 0 }
+  }
+}
 
 // Whether a packet that arrives with this alignment is on the boundary after it has grown.
 pub spec fn meets(arrival: Alignment, growth: Int, boundary: Int) -> Bool {
