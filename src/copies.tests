@@ -78,6 +78,51 @@ test "one copy replaces several whose total is as heavy or heavier" {
     == "in -> tag"
 }
 
+test "the search goes round again after it has found a lighter set" {
+  expect copied_routes("""
+    entry in payload 100
+    stage a: align 2
+    stage b: add 1
+    stage c: strip 1
+    stage d: align 2
+    route in -> a 10%
+    route in -> b 40%
+    route in -> d 10%
+    route a -> c 10%
+    route b -> c 30%
+    route b -> d 40%
+    route c -> d 20%
+    """)
+    == "a -> c, b -> d"
+}
+
+test "a copy is left out if it was only needed for the sake of another" {
+  // A copy on the last route would have to suit `even` for some packets, and `odd` for others.
+  (pipeline, paths) = unrolled("""
+    entry in payload 100
+    stage pad: add 1
+    stage left
+    stage right
+    stage even: align 2, add 1
+    stage odd: add 1, align 2
+    stage back
+    stage hub
+    route in -> left 50%
+    route in -> pad 50%
+    route pad -> right
+    route hub -> left 50%
+    route hub -> right 50%
+    route left -> even limit 1
+    route right -> odd limit 1
+    route even -> back
+    route odd -> back
+    route back -> hub
+    """)
+  var demands = Demands.with_every_copy(pipeline, paths)
+  remove_in_order(edit demands, paths, List.filled_by(pipeline.routes.size, route => u32(route)))
+  expect not demands.is_copied.has(true)
+}
+
 test "a search that runs out of steps still resolves every conflict" {
   expect copied_routes(three_branches(40), max_steps: 0) == "a -> send, b -> send, c -> send"
 }

@@ -60,6 +60,13 @@ test "a file that can't be read exits with 2" with scenarios {
   })
 }
 
+test "so does a wrong argument" with scenarios {
+  with_tool(() => {
+    result = run_command(each("--fast", "radio radio"))
+    expect result.exit_code == 2 and result.stdout == ""
+  })
+}
+
 test "a damaged description is planned or refused, and never crashes" (position: u16, byte: u8?) {
   var input = copy "{two_entries}\nroute vlan -> vlan 0% limit 2".bytes
   index = Int(position) % input.size

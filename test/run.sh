@@ -44,3 +44,17 @@ code=0
 tunnels 4000002 | "$PROGRAM" 2> err || code=$?
 expect_same "$code $(cat err)" \
   "1 headroom: line 4: the limits in this route's loop allow too many combinations of turns to follow"
+
+# A plan that couldn't be written mustn't look like a success.
+if [ -w /dev/full ]; then
+  code=0
+  tunnels 1 | "$PROGRAM" > /dev/full 2> err || code=$?
+  expect_same "$code $(cut -d: -f1,2 err)" "3 headroom: output was lost"
+fi
+
+# The largest sizes, on each of a million turns.
+printf 'entry in payload %s\nstage wrap: add %s, append %s, align %s\n%s\n%s\n' \
+  1073741824 1073741824 1073741824 1073741824 'route in -> wrap' 'route wrap -> wrap limit 999999' |
+  "$PROGRAM" > out
+expect_same "$(sed 1d out | tr -s ' ')" \
+  "entry in 100.00% 1073741824000000 2147484721741824 1073741824"
