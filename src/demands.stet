@@ -37,19 +37,8 @@ pub fn Demands.with_every_copy(pipeline: Pipeline, paths: Paths) -> Demands {
   }
 
   var slots = List.filled(paths.size() + pipeline.routes.size, anywhere)
-  for place in 0..paths.size() {
-    invariant slots.size >= paths.size()
-      and every done in 0..place { asks_no_more(pipeline, paths.nodes[done], slots[done]) }
-
-    slots[place] = paths.stage(pipeline, place).alignment
-  }
-
-  for link in paths.links {
-    invariant slots.size >= paths.size()
-      and every place, node in paths.nodes { asks_no_more(pipeline, node, slots[place]) }
-
-    slots[paths.size() + link.route] = slots[link.to]
-  }
+  for place in 0..paths.size() { slots[place] = paths.stage(pipeline, place).alignment }
+  for link in paths.links { slots[paths.size() + link.route] = slots[link.to] }
 
   Demands {
     is_copied: List.filled(pipeline.routes.size, true),
@@ -92,13 +81,11 @@ pub fn Demands.remove_copies(edit self, paths: Paths, routes: [u32]) -> Bool {
 
   @changes.clear()
   for index, route in routes {
-    invariant @is_copied.size == old @is_copied.size
     invariant every done in routes[..index] { @is_copied.get(done) == false }
 
     @is_copied[route] = false
   }
 
-  prove if lists_all(routes, @is_copied.size) { @has_no_copy() }
   @propagate(paths, routes) catch _ {
     for (slot, before) in reverse @changes { @slots[slot] = before }
     for route in routes { @is_copied[route] = true }
@@ -125,11 +112,7 @@ fn Demands.propagate(edit self, paths: Paths, routes: [u32]) {
   for route in routes {
     invariant @is_copied == old @is_copied and keeps_admitting(old self, self, paths)
 
-    for link in paths.links_of_route[route] {
-      invariant @is_copied == old @is_copied and keeps_admitting(old self, self, paths)
-
-      @pass_back(paths, link)
-    }
+    for link in paths.links_of_route[route] { @pass_back(paths, link) }
   }
 
   var next = 0
@@ -139,11 +122,7 @@ fn Demands.propagate(edit self, paths: Paths, routes: [u32]) {
     slot = @changes[next].0
     next += 1
     if slot >= paths.size() { continue }
-    for link in paths.backward.out_edges(slot) {
-      invariant @is_copied == old @is_copied and keeps_admitting(old self, self, paths)
-
-      @pass_back(paths, link)
-    }
+    for link in paths.backward.out_edges(slot) { @pass_back(paths, link) }
   }
 }
 

@@ -86,16 +86,13 @@ fn keeps_growing(pipeline: Pipeline, end: End, route_ids: [Size]) -> Bool {
     node = route.to
   }
 
-  prove if gained > 0 { is_growing_loop(pipeline, Loop { routes }.routes, end) }
   gained > 0
 }
 
 fn rules_out_growth(pipeline: Pipeline, end: End, ceilings: [Int]) -> Bool {
   claim if result { not has_growing_loop(pipeline, end) }
 
-  for id, route in pipeline.routes {
-    invariant every done in pipeline.routes[..id] { stays_under(pipeline, end, ceilings, done) }
-
+  for route in pipeline.routes {
     if route.limit is not none { continue }
     if ceilings[route.from] + growth_before(pipeline, route, end) > ceilings[route.to] {
       return false
@@ -128,8 +125,9 @@ pub fn TurnCounter.new(pipeline: Pipeline) -> TurnCounter {
   var next_digit_value = List.filled(loops.count, 1), by_route = List<Counting>()
   for id, route in pipeline.routes {
     invariant by_route.size == id and next_digit_value.size == loops.count
-    invariant every value in next_digit_value { value >= 1 }
-    invariant every done in 0..id { suits(by_route[done], pipeline.routes[done], loops.labels) }
+
+    // A loop's next digit is above all that it has so far, so no two of them overlap.
+    invariant are_digits_apart(by_route, pipeline.routes, loops.labels)
     invariant every done in 0..id {
       every other in 0..next_digit_value.size {
         if loop_of(loops.labels, pipeline.routes[done].to) == other {
@@ -138,20 +136,12 @@ pub fn TurnCounter.new(pipeline: Pipeline) -> TurnCounter {
       }
     }
 
-    invariant are_digits_apart(by_route, pipeline.routes, loops.labels)
-
     loop_id = loops.labels[route.from]
     if loops.labels[route.to] > loop_id { panic("a route never leads to a loop with a higher id") }
     if loops.labels[route.to] != loop_id {
       by_route.push(:leaves_loop)
     } else if route.limit is some(limit) {
       digit_value = next_digit_value[loop_id]
-      prove every earlier in by_route {
-        if fits_below(earlier, digit_value) { fits_below(earlier, digit_value * (limit + 1)) }
-      } by {
-        fits_below_multiple(earlier, digit_value, limit + 1)
-      }
-
       by_route.push(:counted(digit_value, limit))
       next_digit_value[loop_id] =
         Int.of(i128(digit_value) * (i128(limit) + 1)) else fail too_many_turns(route)

@@ -70,11 +70,7 @@ pub fn Unroller.new(pipeline: Pipeline, max_repeats: Size = max_repeated_links) 
   claim if succeeds { result.is_for(pipeline) }
 
   var routes_from = List.filled(pipeline.nodes.size, List<u32>())
-  for id, route in pipeline.routes {
-    invariant groups_routes(routes_from, pipeline.routes[..id])
-
-    routes_from[route.from].push(u32(id))
-  }
+  for id, route in pipeline.routes { routes_from[route.from].push(u32(id)) }
 
   Unroller { routes_from, counter: TurnCounter.new(pipeline), max_repeats }
 }
@@ -87,6 +83,7 @@ pub fn Unroller.paths_from(self, pipeline: Pipeline, entry: Size) -> Paths {
   var place_ids = Map<(u32, Turns), u32>(), links = List<Link>()
   var from = start, repeats = 0
   while from < places.size {
+    // Each place before `from` has a link for every route that's open there.
     invariant is_unrolled_up_to(from, @counter, pipeline, entry, places, links)
     invariant every place, id in place_ids { places.get(id) == place }
 

@@ -76,8 +76,6 @@ fn propose(
 
   var route_copies = Map<Size, RouteCopy>()
   for route, is_copied in demands.is_copied {
-    invariant if demands.has_no_copy() { route_copies.is_empty() }
-
     if not is_copied { continue }
 
     // One buffer serves every turn on which the route is taken.

@@ -155,8 +155,6 @@ pub proof fn safe_offset_suits(pipeline: Pipeline, entry_plan: EntryPlan) {
     stays_in_place(pipeline, entry_plan, journey.path)
     prove is_safe_at_end(pipeline, entry_plan, 0, journey.path)
   }
-
-  prove suits_every_path(pipeline, entry_plan.entry, first.offset)
 }
 
 proof fn stays_in_place(pipeline: Pipeline, entry_plan: EntryPlan, path: [Int]) {

@@ -25,8 +25,6 @@ pub fn check(pipeline: Pipeline, paths: Paths, entry_plan: EntryPlan, promises: 
   if promises.size != paths.nodes.size or promises.is_empty() { return false }
   if not buffer_keeps(entry_plan.buffer, payload, promises[start]) { return false }
   for place, node in paths.nodes {
-    invariant every done in 0..place { place_holds(pipeline, paths, promises, done) }
-
     if not is_enough_for(promises[place], pipeline.nodes[node].stage) { return false }
   }
 

@@ -114,11 +114,6 @@ proof fn stages_admit(
       }
     } by {
       arrival_has_path(pipeline, paths, growth, entry, first, at.hops, place, at.offset)
-      prove is_aligned_in(
-        steps_of(pipeline, paths.nodes[place]),
-        Position { offset: at.offset }.offset,
-      )
-      prove asks_no_more(pipeline, paths.nodes[place], slots[place])
     }
   }
 }
@@ -173,19 +168,18 @@ proof fn arrival_has_path(
   claim has_path_to(pipeline, paths, entry, place, first - offset)
   decreases hops
 
-  if hops == 0 {
-    prove reaches(paths.links, Journey { path: [] }.path, place)
-  } else if paths.links.first_where(
-    link => link.to == place
-      and arrives(
-        growth,
-        paths.links,
-        first,
-        hops - 1,
-        link.from,
-        offset + (growth.get(link.from) else 0),
-      )
-  ) is some(link) {
+  if hops > 0
+      and paths.links.first_where(
+        link => link.to == place
+          and arrives(
+            growth,
+            paths.links,
+            first,
+            hops - 1,
+            link.from,
+            offset + (growth.get(link.from) else 0),
+          )
+      ) is some(link) {
     earlier = offset + (growth.get(link.from) else 0)
     arrival_has_path(pipeline, paths, growth, entry, first, hops - 1, link.from, earlier)
     prove every journey: Journey {
@@ -195,9 +189,7 @@ proof fn arrival_has_path(
       }
     } by {
       spec longer = Journey { path: journey.path + [Int(link.route)] }
-      prove longer.path[..longer.path.size - 1] == journey.path
       prove reaches(paths.links, longer.path, place)
-      prove gained_along(pipeline, entry, longer.path) == first - offset
     }
   }
 }

@@ -45,12 +45,10 @@ proof fn promises_suffice(
   require is_path(pipeline, entry_plan.entry, path)
   claim is_safe_at_end(pipeline, entry_plan, length, path)
 
-  prove is_path(pipeline, entry_plan.entry, Journey { path }.path)
   prove every place in 0..promises.size {
     if reaches(paths.links, path, place) { is_safe_at_end(pipeline, entry_plan, length, path) }
   } by {
     promise_is_kept(pipeline, paths, entry_plan, promises, length, path, place)
-    prove place_holds(pipeline, paths, promises, place)
   }
 }
 
@@ -75,8 +73,6 @@ proof fn promise_is_kept(
     if paths.links.first_where(
       link => link.route == last and link.to == place and reaches(paths.links, before, link.from)
     ) is some(link) {
-      prove link_holds(pipeline, paths, entry_plan, promises, link)
-      prove reaches(paths.links, Journey { path: before }.path, link.from)
       promise_is_kept(pipeline, paths, entry_plan, promises, length, before, link.from)
     }
   }

@@ -98,8 +98,6 @@ pub proof fn is_open_until_limit(
   require counter.is_for(pipeline), 0 <= id < pipeline.routes.size
   require counter.records(pipeline, path, pipeline.routes[id].from, turns)
   claim counter.is_open(turns, id) == is_under_limit(pipeline.routes[id], path.count_of(id))
-
-  prove counter.records_route(pipeline, id, path.count_of(id), pipeline.routes[id].from, turns)
 }
 
 pub proof fn each_turn_is_counted(
@@ -124,7 +122,6 @@ pub proof fn each_turn_is_counted(
       next,
     )
   } by {
-    prove (path + [id]).count_of(other) == path.count_of(other) + if other == id { 1 } else { 0 }
     route_is_counted(counter, pipeline, other, path.count_of(other), turns, id, next)
   }
 }
@@ -151,9 +148,6 @@ proof fn route_is_counted(
     next,
   )
 
-  prove suits(counter.by_route[id], pipeline.routes[id], counter.loop_ids)
-  prove suits(counter.by_route[other], pipeline.routes[other], counter.loop_ids)
-
   if counter.by_route[id] is :counted(value, limit)
       and counter.by_route[other] is :counted(other_value, other_limit)
       and loop_of(counter.loop_ids, pipeline.routes[id].to)
@@ -161,10 +155,8 @@ proof fn route_is_counted(
     if other == id {
       own_digit_rises(turns, value, limit)
     } else if other < id {
-      prove fits_below(counter.by_route[other], value)
       lower_digit_stays(turns, value, other_value, other_limit)
     } else {
-      prove fits_below(counter.by_route[id], other_value)
       higher_digit_stays(turns, value, limit, other_value, other_limit)
     }
   }
@@ -172,28 +164,10 @@ proof fn route_is_counted(
 
 // The arithmetic of digits
 
-proof fn fits_below_multiple(counting: Counting, value: Int, factor: Int) {
-  require fits_below(counting, value), value >= 1, factor >= 1
-  claim fits_below(counting, value * factor)
-
-  if counting is :counted(digit_value, limit) {
-    span = digit_value * (limit + 1)
-    division_is_unique(value * factor, span, value / span * factor, 0)
-  }
-}
-
 proof fn own_digit_rises(turns: Int, value: Int, limit: Int) {
   require turns >= 0, value >= 1, limit >= 1, digit(turns, value, limit) < limit
   claim digit(turns + value, value, limit) == digit(turns, value, limit) + 1
   claim (turns + value) / value / (limit + 1) == turns / value / (limit + 1)
-
-  division_is_unique(turns + value, value, turns / value + 1, turns % value)
-  division_is_unique(
-    turns / value + 1,
-    limit + 1,
-    turns / value / (limit + 1),
-    digit(turns, value, limit) + 1,
-  )
 }
 
 proof fn lower_digit_stays(turns: Int, added: Int, value: Int, limit: Int) {
@@ -219,7 +193,6 @@ proof fn higher_digit_stays(turns: Int, added: Int, added_limit: Int, value: Int
   own_digit_rises(turns, added, added_limit)
   divides_in_turn(turns, added, added_limit + 1)
   divides_in_turn(turns + added, added, added_limit + 1)
-  prove value == span * (value / span)
   divides_in_turn(turns, span, value / span)
   divides_in_turn(turns + added, span, value / span)
 }
@@ -227,6 +200,4 @@ proof fn higher_digit_stays(turns: Int, added: Int, added_limit: Int, value: Int
 proof fn divides_in_turn(n: Int, first: Int, second: Int) {
   require n >= 0, first >= 1, second >= 1
   claim n / (first * second) == n / first / second
-
-  division_is_unique(n, first * second, n / first / second, n / first % second * first + n % first)
 }

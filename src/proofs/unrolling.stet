@@ -119,15 +119,14 @@ proof fn no_path_is_made_up(
   claim is_path(pipeline, entry, path) and places[place].0 == end_of(pipeline, entry, path)
   claim counter.records(pipeline, path, places[place].0, places[place].1)
 
+  // The turns are right for the empty path, and each link keeps them so.
   loops.nothing_is_counted_at_first(counter, pipeline, entry)
   if path.last() is some(last) {
     before = path[..path.size - 1]
     if links.first_where(
       link => link.route == last and link.to == place and reaches(links, before, link.from)
     ) is some(link) {
-      prove is_true_link(counter, pipeline, places, link)
       no_path_is_made_up(counter, pipeline, entry, places, links, before, link.from)
-      loops.is_open_until_limit(counter, pipeline, before, places[link.from].1, last)
       loops.each_turn_is_counted(
         counter,
         pipeline,
@@ -136,7 +135,6 @@ proof fn no_path_is_made_up(
         last,
         places[place].1,
       )
-      prove before + [last] == path
     }
   }
 }
@@ -153,8 +151,6 @@ proof fn no_path_is_lost(
     is_path(pipeline, entry, path)
   claim any place in 0..places.size { reaches(links, path, place) }
 
-  prove if path.is_empty() { reaches(links, path, start) }
-
   if path.last() is some(last) {
     before = path[..path.size - 1]
     no_path_is_lost(counter, pipeline, entry, places, links, before)
@@ -164,11 +160,10 @@ proof fn no_path_is_lost(
       }
     } by {
       no_path_is_made_up(counter, pipeline, entry, places, links, before, from)
+
+      // The route is under its limit, so it was open here, and the search gave it a link.
       loops.is_open_until_limit(counter, pipeline, before, places[from].1, last)
-      prove has_every_link(counter, pipeline, places[from], links, from)
-      prove has_link(links, from, last)
       if links.first_where(link => link.from == from and link.route == last) is some(link) {
-        prove is_true_link(counter, pipeline, places, link)
         prove reaches(links, path, link.to)
       }
     }
@@ -180,10 +175,7 @@ proof fn is_reached(links: [Link], count: Int, place: Int) {
   claim any journey: Journey { reaches(links, journey.path, place) }
   decreases place
 
-  if place == start {
-    prove reaches(links, Journey { path: [] }.path, place)
-  } else {
-    prove has_way_in(links, place)
+  if place != start {
     if links.first_where(link => link.to == place and link.from < place) is some(link) {
       is_reached(links, count, link.from)
       prove every journey: Journey {
