@@ -46,27 +46,43 @@ for each size. Your stages have to drop a packet that's shorter than what they r
 
 ## What's proved, checked and tested
 
-**Checked on every run, by a check that's proved.** No plan is printed unless it passes a check.
-It's proved that passing means this: on every path of any length, with any payload up to the
-largest, the packet never starts before its buffer or ends after it, and each `align` step is met.
-The paths are those that your routes and limits allow. Reading the description and printing the
-numbers are only tested, and so is that the planner's plans pass.
+A path here is any that your routes and limits allow, however long it is, even if it has no traffic
+or its packets would be too short to finish it. src/rules.stet says exactly what each rule means.
 
-So is the search for growing loops, whichever answer it gives: it's proved that a description is
-refused for lack of a limit exactly when a loop of routes with no limit keeps growing.
+**Proved.**
+- If one starting offset meets every `align` on all of an entry point's paths, that entry point gets
+  no copy. So there's never a copy where a plan without one could be safe.
+- Unrolling the limited loops loses no path and makes none up. This needs a library to number the
+  loops in order, which is checked on every run.
+- If a description is planned, each of its entry points gets a plan.
 
-**Proved.** Merging two alignments keeps exactly the offsets that suit both, so it never finds a
-conflict where there's none. Carrying that through the graph is only tested.
+**Checked on every run, by checks that are proved.** If a check fails, the command crashes and
+prints no plan. That they pass is only tested.
+- On every path, with any payload up to the largest, the packet never starts before its buffer or
+  ends after it, and each `align` step is met.
+- No plan is made if a loop of routes with no limit keeps adding headers or trailers, and a loop is
+  only refused for lack of a limit if there is such a loop.
 
-**Tested** on thousands of generated graphs, against a separate model that walks every path:
-- The printed offsets and sizes are safe. They're also the smallest that would do.
-- An entry point gets a copy only if no single offset suits all of its paths.
-- No copy could be left out, and no single copy could replace them all with less traffic.
-- A loop is refused for lack of a limit exactly when it keeps growing.
-- The traffic figures are right, except for a loop that's seldom left.
+**Where the proofs stop.** They start from the stages and routes that were read, and end at the plan
+that's handed over to be printed. Reading and printing are only tested, and so is that a valid
+description is accepted. The proofs and the code share two short tables in src/stage.stet, of how far
+each step moves each end of a packet, so those are only tested too.
 
-Finding the lightest set of copies is a hard problem, so
-the search is a heuristic, and a set of several copies may not be the very lightest.
+**Tested** on thousands of generated graphs, against a separate model that follows packets a step at
+a time. The graphs have up to 12 stages and entry points, sizes and boundaries up to 1 GiB, several
+`align` steps in a stage, and limits up to 60.
+- The printed plan keeps the rules above, and its offsets, sizes and base alignments are the
+  smallest that would do for its copies.
+- No copy could be left out.
+- The traffic figures are the model's, and by those, no single copy could replace an entry point's
+  copies with less traffic. Where packets are still going round after 1,000 hops, the figures may be
+  rough, and are only tested against a lower bound and on examples.
+- A description is refused exactly when it has a growing loop with no limit, a stage that no packet
+  is long enough for, or a stage whose own steps conflict or move too far. The other refusals are
+  tested on examples.
+
+Finding the lightest set of copies is a hard problem, so the search is a heuristic, and a set of
+several copies may not be the very lightest.
 
 A graph of 100,000 stages usually takes about a second. It takes longer if many conflicts each span a
 long path: 20,000 of them, each across 20,000 stages, took 11 seconds.

@@ -1,5 +1,5 @@
 // What the spec's rules mean, in terms of the stages, routes and limits that the engineer wrote.
-// Only claims use these definitions, and none of them is compiled.
+// Only claims use these definitions, and none of them is compiled. plan.stet has the claims.
 
 import ./alignment { Position }
 import ./layout { Buffer, EntryPlan }
