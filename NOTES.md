@@ -35,8 +35,8 @@
   those are all 0%, the open routes get equal shares.
 - Traffic counts packets, not bytes, and counts a packet each time it takes a route, so in a loop it
   can exceed 100%. A loop with no limit is followed for up to 1,000 rounds and the rest is
-  extrapolated from the last 500. So the figures can be rough, in a loop and after it, if it's seldom
-  or never left.
+  extrapolated from the last 500. So the figures can be rough, in a loop and after it, if it's
+  seldom or never left.
 - The search for lighter copies stops after a fixed number of steps, so a description always gets the
   same plan. Of two sets of copies with the same traffic, it prefers the smaller.
 - A buffer's size isn't rounded up to its base alignment.

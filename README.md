@@ -65,8 +65,8 @@ prints no plan. That they pass is only tested.
 
 **Where the proofs stop.** They start from the stages and routes that were read, and end at the plan
 that's handed over to be printed. Reading and printing are only tested, and so is that a valid
-description is accepted. The proofs and the code share two short tables in src/stage.stet, of how far
-each step moves each end of a packet, so those are only tested too.
+description is accepted. The proofs and the code share two short tables in src/stage.stet, of how
+far each step moves each end of a packet, so those are only tested too.
 
 **Tested** on thousands of generated graphs, against a separate model that follows packets a step at
 a time. The graphs have up to 12 stages and entry points, sizes and boundaries up to 1 GiB, several

@@ -1,6 +1,6 @@
 // Checks a plan before it's printed. The check looks once at each place and each link, and is
 // proved to imply that every path is safe, however long it is. So the code that makes plans needs
-// no proof.
+// no proof of that.
 
 part proofs/promises
 
