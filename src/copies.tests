@@ -139,3 +139,26 @@ test "no single copy would do with less traffic than the ones that were chosen" 
     }
   }
 }
+
+test "a busy route isn't taken for a light one because its packets wait longer" {
+  // Of every 100 packets, 30 go by `fast` and 70 by `slow`.
+  expect copied_routes("""
+    entry in payload 1500
+    stage pick
+    stage fast
+    stage slow
+    stage tag: add 2
+    stage send: align 4
+    route in -> pick
+    route pick -> fast 30%
+    route pick -> slow 70%
+    route fast -> fast 99.9%
+    route slow -> slow 99.999%
+    route fast -> pick 0.000001%
+    route slow -> pick 0.000001%
+    route fast -> send 0.099999%
+    route slow -> tag 0.000999%
+    route tag -> send
+    """)
+    == "fast -> send"
+}
