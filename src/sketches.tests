@@ -114,6 +114,37 @@ fn wide_steps(edit rng: random.Rng, unit: Int) -> List<(Verb, Int)> {
   })
 }
 
+// A graph whose packets wait in its stages and loops, often for millions of hops. The shares out of
+// each node add up to 100%, and every packet ends at the last node or is trapped in the one before
+// it, whose only way out has a share of 0%.
+pub fn slow_sketch(seed: Int) -> Sketch {
+  var rng = random.new(seed)
+  size = 5 + rng.below(5)
+  (trap, last) = (size - 2, size - 1)
+  var edges: List<Edge> = [Edge { from: trap, to: trap, share: all_traffic }]
+  edges.push(Edge { from: trap, to: 1 + rng.below(trap - 1) })
+  edges.push(Edge { from: trap, to: last })
+  for from in 0..trap {
+    var targets = List.filled_by(3, _ => 1 + rng.below(last)).filter(to => to != from + 1)
+    if from > 0 and rng.chance(0.7) { targets.insert(0, from) }
+    targets.insert(min(rng.below(3), targets.size), from + 1)
+    (busiest, others) = (targets[0], Set.of(targets).keys()[1..])
+
+    var unshared = all_traffic
+    for to in others {
+      share = if to != from + 1 and rng.chance(0.2) { 0 } else { 10.pow(rng.below(8)) }
+      limit: Int? = if to <= from and rng.chance(0.1) { 1 + rng.below(3) } else { none }
+      edges.push(Edge { from, to, share, limit })
+      unshared -= share
+    }
+
+    edges.push(Edge { from, to: busiest, share: unshared })
+  }
+
+  rng.shuffle(edit edges)
+  Sketch { payloads: [9], steps: List.filled(size, List<(Verb, Int)>()), edges }
+}
+
 // The nodes are declared in a rotated order, so that entry points aren't always the first.
 pub fn describe(sketch: Sketch) -> Text {
   var text = ""

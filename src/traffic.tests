@@ -1,6 +1,6 @@
 import ./helpers { unrolled }
-import ./model { fault_in }
-import ./sketches { Scale, describe, random_sketch }
+import ./model { Sketch, fault_in }
+import ./sketches { Scale, describe, random_sketch, slow_sketch }
 
 // The traffic on each of these routes, which follow a route from the entry point to `a`.
 fn traffic_on(routes: Str) -> Text {
@@ -62,4 +62,41 @@ test "the figures agree with a model that moves traffic a hop at a time" {
   }
 
   expect whole_count >= 800
+}
+
+fn is_close(a: F64, b: F64) -> Bool { (a - b).abs() <= max(a, b) * 1e-9 }
+
+// The traffic that comes into a group of nodes, and the traffic that goes out of it.
+fn crossing(sketch: Sketch, amounts: [F64], is_member: fn(Int) -> Bool) -> (F64, F64) {
+  var incoming = if is_member(0) { 1.0 } else { 0.0 }, outgoing = 0.0
+  for route, edge in sketch.edges {
+    if is_member(edge.to) and not is_member(edge.from) { incoming += amounts[route] }
+    if is_member(edge.from) and not is_member(edge.to) { outgoing += amounts[route] }
+  }
+
+  (incoming, outgoing)
+}
+
+// Where there's no limit, only the true figures keep both of these laws.
+test "however long packets wait, none is lost or made up, and they split by their shares" {
+  set_time_limit(120s)
+  for seed in 0..1000 {
+    sketch = slow_sketch(seed)
+    (pipeline, paths) = unrolled(describe(sketch), "n0")
+    amounts = estimate(pipeline, paths)
+
+    // Every group of nodes is tried, apart from the last two, where packets stay.
+    for group in 0..(1 << (sketch.steps.size - 2)) {
+      (incoming, outgoing) = crossing(sketch, amounts, node => (group >> node) & 1 == 1)
+      expect is_close(incoming, outgoing)
+    }
+
+    for a, first in sketch.edges {
+      for b, second in sketch.edges {
+        if first.from == second.from and first.limit is none and second.limit is none {
+          expect is_close(amounts[a] * F64(second.share), amounts[b] * F64(first.share))
+        }
+      }
+    }
+  }
 }
