@@ -34,9 +34,10 @@
 - When a route has reached its limit, its share goes to the stage's other outcomes in proportion. If
   those are all 0%, the open routes get equal shares.
 - Traffic counts packets, not bytes, and counts a packet each time it takes a route, so in a loop it
-  can exceed 100%. A loop with no limit is followed for up to 1,000 rounds and the rest is
-  extrapolated from the last 500. So the figures can be rough, in a loop and after it, if it's
-  seldom or never left.
+  can exceed 100%.
+- A loop that's never left, or only after 10^18 turns, counts for 1,000 rounds.
+- A loop of more than 500 stages is followed for up to 1,000 rounds and the rest is extrapolated from
+  the last 500. So the figures can be rough, in such a loop and after it, if it's seldom left.
 - The search for lighter copies stops after a fixed number of steps, so a description always gets the
   same plan. Of two sets of copies with the same traffic, it prefers the smaller.
 - A buffer's size isn't rounded up to its base alignment.

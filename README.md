@@ -75,8 +75,8 @@ a time. The graphs have up to 12 stages and entry points, sizes and boundaries u
   smallest that would do for its copies.
 - No copy could be left out.
 - The traffic figures are the model's, and by those, no single copy could replace an entry point's
-  copies with less traffic. Where packets are still going round after 1,000 hops, the figures may be
-  rough, and are only tested against a lower bound and on examples.
+  copies with less traffic. Where packets go round for longer than the model waits, the figures are
+  tested to add up: what comes into any group of stages goes out again, split by the shares.
 - A description is refused exactly when it has a growing loop with no limit, a stage that no packet
   is long enough for, or a stage whose own steps conflict or move too far. The other refusals are
   tested on examples.

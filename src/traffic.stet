@@ -1,16 +1,25 @@
 // Estimates how much of an entry point's traffic takes each route. Only the choice among copies
 // depends on this. Safety doesn't, since a path counts however rare it is.
 
-import ./paths { Paths, start }
+import graph
+import ./balance { Equations }
+import ./paths { Link, Paths, start }
 import ./pipeline { Pipeline, Share }
 
-// Traffic is followed around a loop that has no limit until next to none is left in it, or for this
-// many rounds.
+// Solving a loop exactly can take the cube of its size.
+const max_solved_places = 500
+
+// In a larger loop, or one that's never left, traffic is followed until next to none is left in it,
+// or for this many rounds.
 const max_rounds = 1000
 const negligible_part = 1e-12
 
 // For each route, how many times the average packet takes it.
-pub fn estimate(pipeline: Pipeline, paths: Paths) -> List<F64> {
+pub fn estimate(
+  pipeline: Pipeline,
+  paths: Paths,
+  max_solved: Size = max_solved_places,
+) -> List<F64> {
   chances = link_chances(pipeline, paths)
   var flow = Flow {
     waiting: List.filled(paths.size(), 0.0),
@@ -18,7 +27,11 @@ pub fn estimate(pipeline: Pipeline, paths: Paths) -> List<F64> {
   }
 
   flow.waiting[start] = 1.0
-  for loop_id in reverse 0..paths.loops.count { flow.pass_through(paths, chances, loop_id) }
+  for loop_id in reverse 0..chances.loops.count {
+    members = chances.loops.members(loop_id)
+    if not flow.solve(paths, chances, members, max_solved) { flow.follow(paths, chances, members) }
+    flow.pass_out(paths, chances, members)
+  }
 
   var traffic = List.filled(pipeline.routes.size, 0.0)
   for id, link in paths.links {
@@ -29,7 +42,13 @@ pub fn estimate(pipeline: Pipeline, paths: Paths) -> List<F64> {
 }
 
 // What becomes of a packet at each place: it takes one of the links, or its path ends there.
-type Chances { of_link: List<F64>, of_ending: List<F64> }
+// `loops` leaves out the links that have no chance, so a part that's never left is a loop of its
+// own.
+type Chances { of_link: List<F64>, of_ending: List<F64>, loops: graph.Components }
+
+fn Chances.stays_in_loop(self, link: Link) -> Bool {
+  @loops.labels[link.from] == @loops.labels[link.to]
+}
 
 fn link_chances(pipeline: Pipeline, paths: Paths) -> Chances {
   all_traffic: Share = 100
@@ -59,7 +78,13 @@ fn link_chances(pipeline: Pipeline, paths: Paths) -> Chances {
     }
   }
 
-  Chances { of_link, of_ending }
+  taken = graph.Graph.filled_by(paths.size(), (edit successors, place) => {
+    for link in paths.forward.out_edges(place) {
+      if of_link[link] > 0.0 { successors.add(paths.links[link].to) }
+    }
+  })
+
+  Chances { of_link, of_ending, loops: taken.strongly_connected_components() }
 }
 
 fn share_units(pipeline: Pipeline, paths: Paths, link: u32) -> Int {
@@ -69,9 +94,34 @@ fn share_units(pipeline: Pipeline, paths: Paths, link: u32) -> Int {
 // For each place, the traffic that has yet to be passed on, and the traffic that has been.
 type Flow { waiting: List<F64>, visits: List<F64> }
 
-// A place that's in no loop counts as a loop of its own, and takes one round.
-fn Flow.pass_through(edit self, paths: Paths, chances: Chances, loop_id: Size) {
-  members = paths.loops.members(loop_id)
+// Works out a loop's visits exactly, or returns false if it's too large or is never left. A place
+// that's in no loop counts as a loop of its own.
+fn Flow.solve(edit self, paths: Paths, chances: Chances, members: [u32], max_solved: Size) -> Bool {
+  if members.size > max_solved { return false }
+
+  var equations = Equations {
+    moves: List.filled(members.size, List.filled(members.size, 0.0)),
+    leaving: members.map(place => chances.of_ending[place]),
+    arriving: members.map(place => @waiting[place]),
+  }
+
+  for from, place in members {
+    for link in paths.forward.out_edges(place) {
+      if members.find(paths.links[link].to) is some(to) {
+        equations.moves[from][to] += chances.of_link[link]
+      } else {
+        equations.leaving[from] += chances.of_link[link]
+      }
+    }
+  }
+
+  visits = balance.solve(equations) else return false
+  for index, place in members { @visits[place] = visits[index] }
+
+  true
+}
+
+fn Flow.follow(edit self, paths: Paths, chances: Chances, members: [u32]) {
   negligible = @waiting_at(members) * negligible_part
   _ = @go_round(paths, chances, members, negligible)
   if @waiting_at(members) > negligible {
@@ -84,12 +134,14 @@ fn Flow.pass_through(edit self, paths: Paths, chances: Chances, loop_id: Size) {
       @visits[place] += (@visits[place] - early_visits[index]) * repeats
     }
   }
+}
 
+// Passes on the traffic that leaves a loop, once its visits are known.
+fn Flow.pass_out(edit self, paths: Paths, chances: Chances, members: [u32]) {
   for place in members {
     for link in paths.forward.out_edges(place) {
-      to = paths.links[link].to
-      if paths.loops.labels[to] != loop_id {
-        @waiting[to] += @visits[place] * chances.of_link[link]
+      if not chances.stays_in_loop(paths.links[link]) {
+        @waiting[paths.links[link].to] += @visits[place] * chances.of_link[link]
       }
     }
   }
@@ -120,9 +172,8 @@ fn Flow.go_on_from(edit self, paths: Paths, chances: Chances, place: u32) -> F64
   @visits[place] += amount
   var leaving = chances.of_ending[place]
   for link in paths.forward.out_edges(place) {
-    to = paths.links[link].to
-    if paths.loops.labels[to] == paths.loops.labels[place] {
-      @waiting[to] += amount * chances.of_link[link]
+    if chances.stays_in_loop(paths.links[link]) {
+      @waiting[paths.links[link].to] += amount * chances.of_link[link]
     } else {
       leaving += chances.of_link[link]
     }

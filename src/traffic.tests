@@ -3,10 +3,10 @@ import ./model { Sketch, fault_in }
 import ./sketches { Scale, describe, random_sketch, slow_sketch }
 
 // The traffic on each of these routes, which follow a route from the entry point to `a`.
-fn traffic_on(routes: Str) -> Text {
+fn traffic_on(routes: Str, max_solved: Size = max_solved_places) -> Text {
   (pipeline, paths) =
     unrolled("entry in payload 9\nstage a\nstage b\nstage c\nroute in -> a\n{routes}")
-  estimate(pipeline, paths)[1..].map(amount => amount.to_fixed(4)).join(" ")
+  estimate(pipeline, paths, max_solved)[1..].map(amount => amount.to_fixed(4)).join(" ")
 }
 
 test "shares multiply along a path, and add up where paths meet" {
@@ -17,11 +17,14 @@ test "shares multiply along a path, and add up where paths meet" {
 }
 
 test "a packet counts each time that it goes round" {
-  expect traffic_on("route a -> b\nroute b -> a 20%\nroute b -> c 80%") == "1.2500 0.2500 1.0000"
+  max_solved = each(0, max_solved_places)
+  expect traffic_on("route a -> b\nroute b -> a 20%\nroute b -> c 80%", max_solved)
+    == "1.2500 0.2500 1.0000"
 }
 
 test "even a loop that's hardly ever left passes all of its traffic on" {
-  expect traffic_on("route a -> b\nroute b -> a 99.999%\nroute b -> c 0.001%")
+  max_solved = each(0, max_solved_places)
+  expect traffic_on("route a -> b\nroute b -> a 99.999%\nroute b -> c 0.001%", max_solved)
     == "100000.0000 99999.0000 1.0000"
 }
 
@@ -30,6 +33,12 @@ test "traffic that's slow to leave a loop isn't sent the way of traffic that lea
   expect traffic_on("{routes} 99.99%\nroute b -> c 0.01%")
     == "0.3000 0.7000 0.0000 6999.3000 0.7000"
   expect traffic_on("{routes} 100%") == "0.3000 0.7000 0.0000 700.0000"
+}
+
+test "nor is it in a loop that's too large to solve" {
+  fork = "route a -> c 30%\nroute a -> b 70%\nroute b -> a 0.000001%\n"
+  expect traffic_on("{fork}route b -> b 99.99%\nroute b -> c 0.009999%", max_solved: 0)
+    == "0.3000 0.7000 0.0001 6999.7900 0.7000"
 }
 
 test "a closed route's share goes to the others" {
@@ -43,9 +52,20 @@ test "a loop that's never left counts for a fixed number of rounds" {
   expect traffic_on("route a -> b\nroute b -> a\nroute b -> c 0%") == "1000.0000 1000.0000 0.0000"
 }
 
+test "so does one that would take longer to leave than a float can count" {
+  var text = "entry in payload 9\nroute in -> s0\nstage s50\n"
+  for i in 0..50 {
+    text.add("stage s{i}\nroute s{i} -> s{i + 1} 0.000001%\nroute s{i} -> s0 99.999999%\n")
+  }
+
+  (pipeline, paths) = unrolled(text)
+  amounts = estimate(pipeline, paths)
+  expect amounts[2].to_fixed(2) == "1000.00" and amounts.sum().to_fixed(2) == "1001.00"
+}
+
 test "the figures agree with a model that moves traffic a hop at a time" {
   set_time_limit(120s)
-  scale = each(Scale.all)
+  (scale, max_solved) = (each(Scale.all), each(0, max_solved_places))
   var whole_count = 0
   for seed in 0..1000 {
     sketch = random_sketch(scale, seed)
@@ -54,8 +74,8 @@ test "the figures agree with a model that moves traffic a hop at a time" {
     (pipeline, paths) = unrolled(describe(sketch), "n0")
     expected = sketch.traffic(0)
     if expected.is_whole { whole_count += 1 }
-    for route, amount in estimate(pipeline, paths) {
-      // A loop that's seldom left has rough figures, but they count at least the model's hops.
+    for route, amount in estimate(pipeline, paths, max_solved) {
+      // The model doesn't wait for a loop that's seldom left, so it only gives a lower bound there.
       expect amount > expected.by_route[route] - 1e-8
       if expected.is_whole { expect amount < expected.by_route[route] + 1e-8 }
     }

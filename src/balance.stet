@@ -1,0 +1,42 @@
+// Solves the balance equations of a loop: each place is visited as often as packets come to it.
+
+// `moves[from][to]` is the chance that a packet goes from one of the loop's places to another, and
+// `leaving` is the chance that it goes to none of them. `arriving` is the traffic from outside.
+pub data Equations { moves: List<List<F64>>, leaving: List<F64>, arriving: List<F64> }
+
+// A loop that's visited more often than this is as good as never left, and could overflow a float.
+const max_visits = 1e18
+
+// Returns each place's visits, or none if packets never leave.
+//
+// This is Gaussian elimination in the form of Grassmann, Taksar and Heyman. It never subtracts, so
+// it keeps its precision however small the chance of leaving is.
+pub fn solve(take equations: Equations) -> List<F64>? {
+  var moves = take equations.moves, leaving = take equations.leaving
+  var arriving = take equations.arriving, moving_on = List.filled(moves.size, 0.0)
+
+  // Each place is taken out in turn, and whatever came to it goes straight to where it leads.
+  for place in reverse 0..moves.size {
+    onward = copy moves[place][..place]
+    moving_on[place] = leaving[place] + onward.sum()
+    if moving_on[place] == 0.0 { return none }
+
+    for other in 0..place {
+      arriving[other] += arriving[place] * onward[other] / moving_on[place]
+      passed_on = moves[other][place] / moving_on[place]
+      if passed_on == 0.0 { continue }
+      leaving[other] += passed_on * leaving[place]
+      for to, chance in onward { moves[other][to] += passed_on * chance }
+    }
+  }
+
+  // Then they're put back, and each one's visits follow from those of the places before it.
+  var visits = List<F64>()
+  for place in 0..moves.size {
+    var incoming = arriving[place]
+    for other, amount in visits { incoming += amount * moves[other][place] }
+    visits.push(incoming / moving_on[place])
+  }
+
+  if visits.all(amount => amount <= max_visits) { visits } else { none }
+}
