@@ -78,6 +78,19 @@ test "one copy replaces several whose total is as heavy or heavier" {
     == "in -> tag"
 }
 
+test "two copies replace many whose total is heavier" {
+  var text = "entry in payload 1500\nstage send: align 4\n"
+  for i in 0..2 {
+    text.add("stage tag{i}: add 2\nroute tag{i} -> send\nroute in -> tag{i} 12%\n")
+  }
+
+  for i in 0..8 {
+    text.add("stage q{i}\nroute q{i} -> send\nroute in -> q{i} 9.5%\n")
+  }
+
+  expect copied_routes(text) == "in -> tag0, in -> tag1"
+}
+
 test "the search goes round again after it has found a lighter set" {
   expect copied_routes("""
     entry in payload 100
