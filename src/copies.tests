@@ -1,5 +1,5 @@
 import ./helpers { unrolled }
-import ./sketches { describe, random_sketch }
+import ./sketches { describe, random_sketch, tangled_sketch }
 import ./traffic
 
 fn copied_routes(text: Str, max_steps: Int = search_steps) -> Text {
@@ -174,4 +174,22 @@ test "a busy route isn't taken for a light one because its packets wait longer" 
     route tag -> send
     """)
     == "fast -> send"
+}
+
+test "no set of copies would do with less traffic, or with as little and fewer buffers" {
+  set_time_limit(120s)
+  var several_count = 0
+  for seed in 0..300 {
+    sketch = tangled_sketch(seed)
+    (pipeline, paths) = unrolled(describe(sketch), "n0")
+    demands = choose(pipeline, paths, traffic.estimate(pipeline, paths))
+    chosen = List.filled_by(sketch.edges.size, id => Int(id)).filter(id => demands.is_copied[id])
+    if chosen.size >= 3 { several_count += 1 }
+
+    costs = sketch.traffic(0).by_route.map(amount => amount + 1e-9)
+    expect sketch.can_align(0, chosen)
+    expect not sketch.can_align_for(0, costs, chosen.sum(route => costs[route]) - 0.6e-9)
+  }
+
+  expect several_count >= 100
 }

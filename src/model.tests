@@ -134,6 +134,24 @@ pub fn Sketch.can_align(self, entry: Int, copies: [Int]) -> Bool {
   @aligned_positions(entry, copies).all((_, positions) => some_offset_aligns(positions))
 }
 
+// Whether any set of copies would do that costs less than `budget`. Each set is tried that has
+// `copies`, and otherwise only routes after them.
+pub fn Sketch.can_align_for(
+  self,
+  entry: Int,
+  costs: [F64],
+  budget: F64,
+  copies: [Int] = [],
+) -> Bool {
+  if budget <= 0.0 { return false }
+  if @can_align(entry, copies) { return true }
+  for route in ((copies.last() else -1) + 1)..@edges.size {
+    if @can_align_for(entry, costs, budget - costs[route], copies + [route]) { return true }
+  }
+
+  false
+}
+
 // How far packets get in one buffer.
 pub data Reach { lowest: Int = 0, highest: Int = 0 }
 

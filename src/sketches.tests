@@ -114,6 +114,29 @@ fn wide_steps(edit rng: random.Rng, unit: Int) -> List<(Verb, Int)> {
   })
 }
 
+// A graph with one entry point and many conflicts, which share their routes. Shares often tie.
+pub fn tangled_sketch(seed: Int) -> Sketch {
+  var rng = random.new(seed)
+  size = 6 + rng.below(3)
+  var steps = List.filled(size, List<(Verb, Int)>()), edges = List<Edge>()
+  for node in 1..size {
+    steps[node].push((:strip, rng.below(4)))
+    if rng.chance(0.4) { steps[node].push((:align, 2 << rng.below(2))) }
+    for from in Set.of(List.filled_by(3, _ => rng.below(node))) {
+      edges.push(Edge { from, to: node })
+    }
+  }
+
+  add_edges(edit rng, edit edges, rng.below(3), 1, size)
+  for id in 0..edges.size {
+    siblings = edges.count(edge => edge.from == edges[id].from)
+    edges[id].share = all_traffic / siblings / 10 * (4 + rng.below(6))
+    if rng.chance(0.15) { edges[id].limit = 1 }
+  }
+
+  Sketch { payloads: [1000], steps, edges }
+}
+
 // A graph whose packets wait in its stages and loops, often for millions of hops. The shares out of
 // each node add up to 100%, and every packet ends at the last node or is trapped in the one before
 // it, whose only way out has a share of 0%.
