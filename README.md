@@ -74,15 +74,16 @@ a time. The graphs have up to 12 stages and entry points, sizes and boundaries u
 - The printed plan keeps the rules above, and its offsets, sizes and base alignments are the
   smallest that would do for its copies.
 - No copy could be left out.
-- The traffic figures are the model's, and by those, no single copy could replace an entry point's
-  copies with less traffic. Where packets go round for longer than the model waits, the figures are
+- The traffic figures are the model's, and by those, no other set of copies would have less
+  traffic. Where packets go round for longer than the model waits, the figures are
   tested to add up: what comes into any group of stages goes out again, split by the shares.
 - A description is refused exactly when it has a growing loop with no limit, a stage that no packet
   is long enough for, or a stage whose own steps conflict or move too far. The other refusals are
   tested on examples.
 
-Finding the lightest set of copies is a hard problem, so the search is a heuristic, and a set of
-several copies may not be the very lightest.
+Finding the lightest set of copies is a hard problem, so the search stops after a fixed number of
+steps. That's usually enough for 40 stages with many conflicts. On a larger graph, the plan is still
+safe, but it may copy much more traffic than it has to, and there's no warning of that.
 
 A graph of 100,000 stages usually takes about a second. It takes longer if many conflicts each span a
 long path: 20,000 of them, each across 20,000 stages, took 11 seconds.

@@ -1,12 +1,13 @@
 // Chooses the routes on which an entry point's packets are copied.
 
+import ./conflicts
 import ./demands { Demands }
 import ./paths { Paths, unrolls }
 import ./pipeline { Pipeline }
 import ./rules { one_offset_suits }
 
-// The search for a lighter set of copies stops after about this many steps. Steps are counted, and
-// not time, so that a description always gets the same plan.
+// The quick search for a lighter set of copies stops after about this many steps. Steps are
+// counted, and not time, so that a description always gets the same plan.
 const search_steps = 20_000_000
 
 // Each copy costs a little beyond its traffic, so that one copy beats two with the same total.
@@ -33,26 +34,105 @@ pub fn choose(
   busiest_first = routes.sorted_by(route => -traffic[route])
   remove_in_order(edit demands, paths, busiest_first)
 
-  // That can leave several light copies where one would be lighter than their total. So try a copy
-  // on each other route, and keep it if it makes enough of them unnecessary.
-  var best_cost = cost(demands, traffic), steps = 0
-  loop {
-    cost_before = best_cost
-    for route in reverse busiest_first {
-      if traffic[route] >= best_cost or steps >= max_steps { break }
-      if demands.is_copied[route] or paths.links_of_route[route].is_empty() { continue }
+  // That can leave several light copies where a few would be lighter than their total. The full
+  // search finds the lightest set, but may not finish on a large graph, so a quick one goes first.
+  var search = Search {
+    pipeline,
+    paths,
+    traffic,
+    busiest_first,
+    best_cost: cost(demands, traffic),
+    best: demands,
+    steps_left: max_steps,
+  }
 
-      var trial = Demands.with_every_copy(pipeline, paths)
-      remove_in_order(edit trial, paths, order_that_prefers(route, demands, busiest_first))
-      steps += trial.work_done + paths.size() + routes.size
-      trial_cost = cost(trial, traffic)
-      if trial_cost < best_cost - cost_of_a_buffer / 2.0 {
-        (demands, best_cost) = (trial, trial_cost)
-      }
+  search.try_single_copies()
+
+  // It usually finishes early or not at all, so more steps would gain little.
+  search.steps_left = max_steps / 5
+  search.try_every_set([], Set())
+  search.best
+}
+
+type Search {
+  pipeline: read Pipeline,
+  paths: read Paths,
+  traffic: [F64],
+  busiest_first: [u32],
+  best: Demands,
+  best_cost: F64,
+  steps_left: Int,
+}
+
+fn Search.is_improvement(self, new_cost: F64) -> Bool {
+  new_cost < @best_cost - cost_of_a_buffer / 2.0
+}
+
+fn Search.keep_if_lighter(edit self, take trial: Demands) {
+  @steps_left -= trial.work_done + @paths.size() + @traffic.size
+  trial_cost = cost(trial, @traffic)
+  if @is_improvement(trial_cost) {
+    @best = trial
+    @best_cost = trial_cost
+  }
+}
+
+// Tries a copy on each other route, and keeps it if it makes enough of the current ones
+// unnecessary.
+fn Search.try_single_copies(edit self) {
+  loop {
+    cost_before = @best_cost
+    for route in reverse @busiest_first {
+      if @traffic[route] >= @best_cost or @steps_left <= 0 { break }
+      if @best.is_copied[route] or @paths.links_of_route[route].is_empty() { continue }
+
+      var trial = Demands.with_every_copy(@pipeline, @paths)
+      remove_in_order(edit trial, @paths, order_that_prefers(route, @best, @busiest_first))
+      @keep_if_lighter(trial)
     }
 
-    if best_cost == cost_before { return demands }
+    if @best_cost == cost_before { return }
   }
+}
+
+// Tries the sets that have all of `copies` and none of `direct`, by branch and bound.
+fn Search.try_every_set(edit self, copies: [u32], take direct: Set<u32>) {
+  // Each conflict needs a copy, which costs at least as much as its cheapest route. That much is
+  // charged to each of its routes, and a route that's paid for takes part in no later conflict. So
+  // no cost is counted twice, and no set can cost less than the sum of the charges.
+  var unpaid = @traffic.map(amount => amount + cost_of_a_buffer), least_cost = 0.0
+  for route in copies { least_cost += replace(edit unpaid[route], 0.0) }
+
+  var found = List<List<u32>>()  // for each conflict, the routes that could have its copy
+  while @is_worth_trying(least_cost) {
+    @steps_left -= @paths.size() + @paths.links.size
+    conflict = conflicts.find(@pipeline, @paths, copies, route => unpaid[route] > 0.0) else break
+    choices = Set.of(conflict).keys().filter(route => not direct.has(route))
+    charge = choices.map(route => unpaid[route]).min() else return
+    for route in choices { unpaid[route] -= charge }
+    least_cost += charge
+    found.push(choices)
+  }
+
+  if not @is_worth_trying(least_cost) { return }
+
+  // The routes that were paid for are usually a good set themselves.
+  var trial = Demands.with_every_copy(@pipeline, @paths)
+  if trial.remove_copies(@paths, @busiest_first.filter(route => unpaid[route] > 0.0)) {
+    remove_in_order(edit trial, @paths, @busiest_first.filter(route => unpaid[route] == 0.0))
+    @keep_if_lighter(trial)
+  }
+
+  fewest_choices = found.min_by(choices => choices.size) else return
+  for route in fewest_choices.sorted_by(route => unpaid[route]) {
+    if not @is_worth_trying(least_cost) { return }
+    @try_every_set(copies + [route], copy direct)
+    direct.add(route)
+  }
+}
+
+fn Search.is_worth_trying(self, least_cost: F64) -> Bool {
+  @steps_left > 0 and @is_improvement(least_cost)
 }
 
 // An order of removal that leaves a copy on `route`, if that lets any of the current copies go.

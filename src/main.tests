@@ -141,9 +141,7 @@ fn expect_light_copies(sketch: Sketch, entry: Int, rows: [Row]) {
     total += amount
   }
 
-  for route, amount in traffic.by_route {
-    if amount < total - 1e-6 { expect not sketch.can_align(entry, [route]) }
-  }
+  expect not sketch.can_align_for(entry, traffic.by_route, total - 1e-6)
 }
 
 // Each entry point and stage such that packets from the one reach the other, and all are dropped.
