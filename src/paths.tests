@@ -28,3 +28,10 @@ test "a loop that unrolls too far is refused" {
   expect places("route a -> b\nroute b -> b limit 4", max_repeats: 3) == "in a b b b b b"
   expect places("route a -> b\nroute b -> b limit 5", max_repeats: 3) fails Mistake { line: 6, .. }
 }
+
+test "the refusal points at the limit, and not at a route that leaves its loop" {
+  expect places("route a -> b 95%\nroute a -> a 5% limit 9", max_repeats: 4) fails Mistake {
+    line: 6,
+    ..,
+  }
+}
