@@ -1,3 +1,4 @@
+import random
 import ./parse { parse }
 import ./pipeline { Mistake }
 
@@ -34,4 +35,27 @@ test "the refusal points at the limit, and not at a route that leaves its loop" 
     line: 6,
     ..,
   }
+}
+
+test "whenever it gives up, and in whatever order the routes are, it names the loop's highest limit" (
+  seed: Int,
+  max_repeats: u8,
+) {
+  highest = "route b -> a 10% limit {each(1000, 1 << 62)}"
+  var routes: List<Text> = [
+    highest,
+    "route a -> b 10%",
+    "route a -> a 10% limit 3",
+    "route b -> c 10% limit {Int.max_value()}",  // This one is in no loop.
+  ]
+
+  var rng = random.new(seed)
+  rng.shuffle(edit routes)
+  line = 5 + (routes.find(highest) else panic("it's still there"))
+  _ = places("{routes.join("\n")}\nstage c", max_repeats) catch mistake {
+    expect mistake.line == line
+    return
+  }
+
+  panic("the loop repeats more than 255 routes")
 }
