@@ -30,7 +30,8 @@
 - Otherwise every path counts, for room and for alignment, even if it has no traffic or its packets
   would be too short to finish it.
 - Limits in the same loop multiply. A description is refused if unrolling them for one entry point
-  repeats more than 4,000,000 routes, or if one loop has 2^63 or more combinations of turns.
+  repeats more than 4,000,000 routes, or if one loop has 2^63 or more combinations of turns. The
+  refusal gives the line of that loop's highest limit.
 - When a route has reached its limit, its share goes to the stage's other outcomes in proportion. If
   those are all 0%, the open routes get equal shares.
 - Traffic counts packets, not bytes, and counts a packet each time it takes a route, so in a loop it

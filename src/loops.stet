@@ -144,7 +144,7 @@ pub fn TurnCounter.new(pipeline: Pipeline) -> TurnCounter {
       digit_value = next_digit_value[loop_id]
       by_route.push(:counted(digit_value, limit))
       next_digit_value[loop_id] =
-        Int.of(i128(digit_value) * (i128(limit) + 1)) else fail too_many_turns(route)
+        Int.of(i128(digit_value) * (i128(limit) + 1)) else fail too_many_turns(pipeline, route.from)
     } else {
       by_route.push(:uncounted)
     }
@@ -169,9 +169,15 @@ pub fn TurnCounter.after(self, turns: Turns, route_id: Size) -> Turns? {
   }
 }
 
-pub fn too_many_turns(route: Route) -> Mistake {
+// Points at the highest limit in the node's loop, which is the likeliest to be the cause.
+pub fn too_many_turns(pipeline: Pipeline, node: Size) -> Mistake {
+  loop_ids = pipeline.network().graph.strongly_connected_components().labels
+  in_loop = pipeline.routes.filter(
+    route => loop_ids[route.from] == loop_ids[node] and loop_ids[route.to] == loop_ids[node]
+  )
+  highest = in_loop.max_by(route => route.limit else 0) else panic("turns are only made in a loop")
   Mistake {
-    line: route.line,
+    line: highest.line,
     message: "the limits in this route's loop allow too many combinations of turns to follow",
   }
 }

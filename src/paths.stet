@@ -98,7 +98,7 @@ pub fn Unroller.paths_from(self, pipeline: Pipeline, entry: Size) -> Paths {
 
       turns_after = @counter.after(turns, route) else continue
       if turns > 0 { repeats += 1 }
-      if repeats > @max_repeats { fail too_many_turns(pipeline.routes[route]) }
+      if repeats > @max_repeats { fail too_many_turns(pipeline, node) }
 
       place = (u32(pipeline.routes[route].to), turns_after)
       to = place_ids.get_or_insert(place, u32(places.size))
