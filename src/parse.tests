@@ -24,6 +24,11 @@ test "a file from Windows is read" {
   expect refusal("\u{feff}entry in payload 1\r\nstage a\r\nroute in -> a limit 1\r\n") == "accepted"
 }
 
+test "a comment doesn't swallow the lines after a lone carriage return" {
+  expect refusal("entry in payload 100 # radio\rstage a: add 40\rroute in -> a\r")
+    == "1: a line has to end with LF or CR LF"
+}
+
 test "a line that can't be read is refused" {
   expect refusal("\nnode a") == "2: expected entry, stage or route, but found 'node'"
   expect refusal("entry in 1500") == "1: expected 'entry NAME payload BYTES'"
