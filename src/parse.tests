@@ -29,6 +29,20 @@ test "a comment doesn't swallow the lines after a lone carriage return" {
     == "1: a line has to end with LF or CR LF"
 }
 
+test "whatever ends a line, the next one is read or the description is refused" {
+  ending = each("\n", "\r\n", "\r\r\n", "\r", "\u{b}", "\u{c}", "\u{85}", "\u{2028}", "\u{2029}")
+  comment = each("", "#", " # a # b ")
+  last_line = each("route a -> a limit 2", "entry other payload 9")
+  pipeline = parse(
+    "entry in payload 1\nstage a\nroute in -> a{comment}{ending}{last_line}"
+  ) catch _ {
+    expect not ending.ends_with("\n")
+    return
+  }
+
+  expect pipeline.nodes.size + pipeline.routes.size == 4
+}
+
 test "a line that can't be read is refused" {
   expect refusal("\nnode a") == "2: expected entry, stage or route, but found 'node'"
   expect refusal("entry in 1500") == "1: expected 'entry NAME payload BYTES'"
