@@ -22,6 +22,7 @@
 - A size, a boundary, and how far one stage moves either end of a packet are each at most 1 GiB.
 - A name has ASCII letters, digits, `_`, `-` and `.`. A share has up to six decimals. A limit is 1 or
   more.
+- A line ends with LF or CR LF. A comment is refused if it has another kind of line break in it.
 - These are refused as mistakes: a description with no entry point, a stage that no entry point
   reaches, a route into an entry point, a name or a route that's declared twice, shares out of one
   stage that exceed 100%, and a stage whose own `align` steps conflict. Only the first is reported.

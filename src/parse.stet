@@ -15,7 +15,7 @@ pub fn parse(text: Str) -> Pipeline {
   var nodes = List<Node>(), routes = List<NamedRoute>()
   for index, whole_line in text.trim_prefix("\u{feff}").lines() {
     line = index + 1
-    content = whole_line.cut('#').0.trim()
+    content = without_comment(whole_line, line).trim()
     keyword = content.words().first() else continue
     rest = content.trim_prefix(keyword)
     match keyword {
@@ -32,6 +32,18 @@ pub fn parse(text: Str) -> Pipeline {
   pipeline = Pipeline { routes: resolve(routes, nodes), nodes }
   check_reachable(pipeline)
   pipeline
+}
+
+// An editor may start a new line at any of these, so a comment with one could hide a declaration.
+const other_line_breaks: List<Text> = ["\r", "\u{b}", "\u{c}", "\u{85}", "\u{2028}", "\u{2029}"]
+
+fn without_comment(text: Str, line: Size) -> Str {
+  (content, some(comment)) = text.cut('#') else return text
+  if other_line_breaks.any(line_break => comment.trim_end().contains(line_break)) {
+    fail Mistake { line, message: "a line has to end with LF or CR LF" }
+  }
+
+  content
 }
 
 fn parse_entry(text: Str, line: Size) -> Node {
