@@ -31,6 +31,11 @@ expect_same "$(sed 1d out | tr -s ' ')" "entry in 100.00% 400000 401500 4"
 forks 2 | "$PROGRAM" > out
 expect_same "$(grep -c 'copy on' out) $(grep -c 'copy on .* 1\.00%' out)" "50000 50000"
 
+# The same forks in one loop, which takes off all that they can add. This takes about a second.
+{ forks 8; printf 'stage back: strip 400000\nroute s50000 -> back 50%%\nroute back -> s0\n'; } |
+  timeout 20 "$PROGRAM" > out
+expect_same "$(sed 1d out | tr -s ' ')" "entry in 100.00% 400000 401500 4"
+
 tunnels() {
   printf 'entry in payload 1500\nstage wrap: add 4, align 4\nroute in -> wrap\n'
   printf 'route wrap -> wrap 1%% limit %s\n' "$1"
