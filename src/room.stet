@@ -79,18 +79,26 @@ const unknown = Int.min_value()
 
 // Raises each place's value until no link offers it more. `offer_of` is given a link and the value
 // at its other end. Each loop is finished before the next is begun, so a place that's in no loop is
-// visited once.
+// visited once. A loop is swept in the order of its links, and only one that leads back against
+// that order calls for another sweep.
 fn raise(edit values: [Int], paths: Paths, direction: Direction, offer_of: fn(Link, Int) -> Int?) {
   is_forward = direction == :forward
   network = if is_forward { paths.forward } else { paths.backward }
+  var ranks = List.filled(paths.size(), 0)
+
+  // allow(slow-guard): there's only one start to check
+  for index, place in paths.forward.graph.postorder([start]) {
+    ranks[place] = if is_forward { -index } else { index }
+  }
+
   loops = paths.loops
-  var due = Deque<u32>(), is_due = List.filled(paths.size(), true)
+  var due = Heap<Visit>(), is_due = List.filled(paths.size(), true)
   for step in 0..loops.count {
     for place in loops.members(if is_forward { loops.count - 1 - step } else { step }) {
-      if is_forward { due.push_front(place) } else { due.push_back(place) }
+      due.push(Visit { sweep: 0, rank: ranks[place], place }, is_sooner)
     }
 
-    while due.pop_front() is some(place) {
+    while due.pop(is_sooner) is some(Visit { sweep, rank, place }) {
       is_due[place] = false
       if values[place] == unknown { continue }
       for id in network.out_edges(place) {
@@ -99,8 +107,14 @@ fn raise(edit values: [Int], paths: Paths, direction: Direction, offer_of: fn(Li
         next = if is_forward { link.to } else { link.from }
         if offer <= values[next] { continue }
         values[next] = offer
-        if not replace(edit is_due[next], true) { due.push_back(next) }
+        if replace(edit is_due[next], true) { continue }
+        next_sweep = if ranks[next] > rank { sweep } else { sweep + 1 }
+        due.push(Visit { sweep: next_sweep, rank: ranks[next], place: next }, is_sooner)
       }
     }
   }
 }
+
+type Visit { sweep: Int, rank: Int, place: u32 }
+
+fn is_sooner(a: Visit, b: Visit) -> Bool { (a.sweep, a.rank) < (b.sweep, b.rank) }
