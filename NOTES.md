@@ -9,6 +9,20 @@
 - **What does a loop's limit count?** Here it's how often one packet may take one route.
 - **What if a packet is shorter than the header that a stage strips?** The stage is assumed to drop
   it, since the spec asks for no limit on a loop that only strips.
+- **Should a stage that's too long for one entry point's packets be refused?** Here it is, even if
+  another entry point's packets pass it. So a 14-byte entry point can't share a classifier that leads
+  to `strip 20`. It could instead be refused only if no entry point's packets pass.
+- **Does a path count if no packet is long enough to finish it?** Here it does, so a loop of
+  `strip 14, align 4` gets a copy even if a 20-byte payload can't pass it twice. Leaving such paths
+  out would save that copy, but the plan would then depend on the stages dropping those packets.
+- **How many limits may one loop have?** Here they multiply, so a hub with three routes of
+  `limit 255`, or eighteen of `limit 1`, is refused. One limit on a route that they all share works,
+  but may reserve more room.
+- **Should the command say when a plan may not be the lightest?** Here it's silent when its search
+  runs out of steps. With 4,096 queues in conflict with two routes, it copies 75% of the packets
+  where 24% would do. It could print a warning, or take an option to search for longer.
+- **Is a loop that's never left a mistake?** Here it's planned, though its traffic is really endless,
+  so a copy's figure there means little. It could be refused instead.
 
 ## Rules that must always hold
 1. On every path, my packet stays inside its buffer, even on a route with no traffic.

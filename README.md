@@ -52,8 +52,8 @@ or its packets would be too short to finish it. src/rules.stet says exactly what
 **Proved.**
 - If one starting offset meets every `align` on all of an entry point's paths, that entry point gets
   no copy. So there's never a copy where a plan without one could be safe.
-- Unrolling the limited loops loses no path and makes none up. This needs a library to number the
-  loops in order, which is checked on every run.
+- The planner follows exactly the paths that your routes and limits allow. This needs a library to
+  number the loops in order, which is checked on every run.
 - If a description is planned, each of its entry points gets a plan.
 
 **Checked on every run, by checks that are proved.** If a check fails, the command crashes and
@@ -65,8 +65,9 @@ prints no plan. That they pass is only tested.
 
 **Where the proofs stop.** They start from the stages and routes that were read, and end at the plan
 that's handed over to be printed. Reading and printing are only tested, and so is that a valid
-description is accepted. The proofs and the code share two short tables in src/stage.stet, of how
-far each step moves each end of a packet, so those are only tested too.
+description is accepted. Nothing is proved about how small the buffers are, or, where there's a
+conflict, how many copies there are and how light. The proofs and the code share two short tables in
+src/stage.stet, of how far each step moves each end of a packet, so those are only tested too.
 
 **Tested** on thousands of generated graphs, against a separate model that follows packets a step at
 a time. The graphs have up to 12 stages and entry points, sizes and boundaries up to 1 GiB, several
@@ -86,4 +87,5 @@ steps. That's usually enough for 40 stages with many conflicts. On a larger grap
 safe, but it may copy much more traffic than it has to, and there's no warning of that.
 
 A graph of 100,000 stages usually takes about a second. It takes longer if many conflicts each span a
-long path: 20,000 of them, each across 20,000 stages, took 11 seconds.
+long path: 20,000 of them, each across 20,000 stages, took 11 seconds. Each entry point also takes
+time for the whole graph: 4,096 with a conflict each took a second, and 20,000 took 30 seconds.

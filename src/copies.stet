@@ -48,7 +48,7 @@ pub fn choose(
 
   search.try_single_copies()
 
-  // It usually finishes early or not at all, so more steps would gain little.
+  // The full search usually finishes early or not at all, so more steps would gain little.
   search.steps_left = max_steps / 5
   search.try_every_set([], Set())
   search.best

@@ -126,7 +126,7 @@ fn expect_light_copies(sketch: Sketch, entry: Int, rows: [Row]) {
   if rows.size == 1 { return }
 
   traffic = sketch.traffic(entry)
-  if not traffic.is_whole { return }  // The figures for a loop that's seldom left are rough.
+  if not traffic.is_whole { return }  // The model doesn't wait for a loop that's seldom left.
 
   var total = 0.0
   for row in rows[1..] {
