@@ -1,25 +1,32 @@
 // Reads a description, which has one declaration on each line, in any order:
 //
-//   entry NAME payload BYTES
+//   pool NAME size BYTES align BYTES
+//   entry NAME payload BYTES pool NAME
 //   stage NAME: STEP BYTES, STEP BYTES, ...
 //   route NAME -> NAME SHARE% limit TIMES
 
 import ./alignment { Boundary, max_boundary }
-import ./pipeline { Limit, Mistake, Node, Percent, Pipeline, Route, Share }
+import ./pipeline { Limit, Mistake, Node, Percent, Pipeline, Pool, Route, Share }
 import ./stage { ByteCount, Stage, Step, max_bytes }
 
 // A route whose ends may not have been declared yet.
 type NamedRoute { from: Str, to: Str, line: Size, share: Percent, limit: Limit? }
 
 pub fn parse(text: Str) -> Pipeline {
-  var nodes = List<Node>(), routes = List<NamedRoute>()
+  var nodes = List<Node>(), routes = List<NamedRoute>(), pools = List<Pool>()
+  var pool_names = Map<Size, Str>()  // for each entry point that names one
   for index, whole_line in text.trim_prefix("\u{feff}").lines() {
     line = index + 1
     content = without_comment(whole_line, line).trim()
     keyword = content.words().first() else continue
     rest = content.trim_prefix(keyword)
     match keyword {
-      "entry" => nodes.push(parse_entry(rest, line))
+      "pool" => pools.push(parse_pool(rest, line))
+      "entry" => {
+        (entry, pool_name) = parse_entry(rest, line)
+        if pool_name is some(name) { pool_names[nodes.size] = name }
+        nodes.push(entry)
+      }
       "stage" => nodes.push(parse_stage(rest, line))
       "route" => routes.push(parse_route(rest, line))
       else => fail Mistake {
@@ -29,7 +36,8 @@ pub fn parse(text: Str) -> Pipeline {
     }
   }
 
-  pipeline = Pipeline { routes: resolve(routes, nodes), nodes }
+  resolve_pools(pool_names, pools, edit nodes)
+  pipeline = Pipeline { routes: resolve(routes, nodes), nodes, pools }
   check_reachable(pipeline)
   pipeline
 }
@@ -46,15 +54,33 @@ fn without_comment(text: Str, line: Size) -> Str {
   content
 }
 
-fn parse_entry(text: Str, line: Size) -> Node {
-  [name, "payload", size] = text.words().list()
-    else fail Mistake { line, message: "expected 'entry NAME payload BYTES'" }
-  Node {
+fn parse_pool(text: Str, line: Size) -> Pool {
+  [name, "size", size, "align", boundary] = text.words().list()
+    else fail Mistake { line, message: "expected 'pool NAME size BYTES align BYTES'" }
+  Pool {
+    name: parse_name(name, line),
+    line,
+    size: parse_bytes(size, line),
+    boundary: parse_boundary(boundary, line),
+  }
+}
+
+// Also returns the name of the entry point's pool, which may not have been declared yet.
+fn parse_entry(text: Str, line: Size) -> (Node, Str?) {
+  (name, size, pool_name): (Str, Str, Str?) = match text.words().list() {
+    [name, "payload", size] => (name, size, none)
+    [name, "payload", size, "pool", pool_name] => (name, size, pool_name)
+    else => fail Mistake { line, message: "expected 'entry NAME payload BYTES'" }
+  }
+
+  entry = Node {
     name: parse_name(name, line),
     line,
     stage: Stage.empty(),
     max_payload: parse_bytes(size, line),
   }
+
+  (entry, pool_name)
 }
 
 fn parse_stage(text: Str, line: Size) -> Node {
@@ -153,6 +179,22 @@ fn number_nodes(nodes: [Node]) -> Map<Text, Size> {
   }
 
   ids
+}
+
+fn resolve_pools(pool_names: Map<Size, Str>, pools: [Pool], edit nodes: [Node]) {
+  var ids = Map<Text, Size>()
+  for id, pool in pools {
+    first = ids.get_or_insert(pool.name, id)
+    if first != id {
+      message = "the pool {pool.name} is already declared on line {pools[first].line}"
+      fail Mistake { line: pool.line, message }
+    }
+  }
+
+  for entry, name in pool_names {
+    nodes[entry].pool = ids.get(name)
+      else fail Mistake { line: nodes[entry].line, message: "the pool '{name}' isn't declared" }
+  }
 }
 
 fn resolve(named_routes: [NamedRoute], nodes: [Node]) -> List<Route> {

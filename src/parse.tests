@@ -87,3 +87,43 @@ test "a graph that makes no sense is refused" {
   expect refusal("stage b: align 2, add 1, align 2")
     == "1: no offset meets all of this stage's own alignments"
 }
+
+test "pools come anywhere, may share a name with a stage or an entry point, and may go unused" {
+  pipeline = parse("""
+    pool a size 0 align 1
+    entry in payload 9 pool in
+    entry pool payload 9
+    stage a
+    route in -> a
+    pool in size 1073741824 align 1073741824
+    """)
+  expect pipeline.pools == [
+    Pool { name: "a", line: 1, size: 0, boundary: 1 },
+    Pool { name: "in", line: 6, size: 1 << 30, boundary: 1 << 30 },
+  ]
+  expect pipeline.nodes.map(node => node.pool) == [1, none, none]
+}
+
+test "a pool line needs a size and then an alignment" {
+  words = each("", "p", "p size 8", "p align 8", "size 8 align 8", "p align 8 size 8")
+  expect refusal("\npool {words}") == "2: expected 'pool NAME size BYTES align BYTES'"
+}
+
+test "a pool that makes no sense is refused" {
+  expect refusal("pool a/b size 8 align 8")
+    == "1: a name has only letters, digits, _, - and ., unlike 'a/b'"
+  expect refusal("pool p size 1073741825 align 8")
+    == "1: expected a size from 0 to 1073741824, but found '1073741825'"
+  expect refusal("pool p size 8 align 12")
+    == "1: expected a power of two up to 1073741824, but found '12'"
+  expect refusal("pool p size 8 align 8\nentry in payload 1\npool p size 8 align 8")
+    == "3: the pool p is already declared on line 1"
+}
+
+test "an entry point can only name a pool that's declared" {
+  pools = each("", "pool rx size 2048 align 8")
+  expect refusal("entry radio payload 1500 pool jumbo\nstage send\nroute radio -> send\n{pools}")
+    == "1: the pool 'jumbo' isn't declared"
+  expect refusal("entry radio payload 1500 pool\n{pools}")
+    == "1: expected 'entry NAME payload BYTES'"
+}

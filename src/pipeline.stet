@@ -1,6 +1,7 @@
 // The graph of stages, as an engineer describes it.
 
 import graph
+import ./alignment { Boundary }
 import ./stage { ByteCount, Stage }
 
 pub type Share = Decimal(6)
@@ -8,7 +9,13 @@ pub type Percent = Share where 0 <= it <= 100
 pub type Limit = Int where it >= 1
 
 // A stage or an entry point. An entry point has a payload, and its stage has no steps.
-pub data Node { name: Text, line: Size, stage: Stage, max_payload: ByteCount? }
+pub data Node {
+  name: Text,
+  line: Size,
+  stage: Stage,
+  max_payload: ByteCount?,
+  pool: Size? = none,  // the one that an entry point names
+}
 
 pub data Route {
   from: Size,
@@ -18,7 +25,10 @@ pub data Route {
   limit: Limit?,   // how often one packet may take this route
 }
 
-pub data Pipeline { nodes: List<Node>, routes: List<Route> }
+// Each of a pool's buffers has `size` bytes, at an address that's a multiple of `boundary`.
+pub data Pool { name: Text, line: Size, size: ByteCount, boundary: Boundary }
+
+pub data Pipeline { nodes: List<Node>, routes: List<Route>, pools: List<Pool> }
 
 // Why a description is refused, and the line to look at, if there's one.
 pub data Mistake { line: Size?, message: Text }
