@@ -78,6 +78,59 @@ test "bytes that aren't text are refused" {
   expect report_for([0xff]) fails Mistake { line: none, message: "the description isn't UTF-8" }
 }
 
+fn refusal_of(description: Str) -> Text {
+  _ = report_for(description) catch e { return "{e.line else 0}: {e.message}" }
+  "accepted"
+}
+
+test "a payload that's larger than every pool that it may use is refused" {
+  stages =
+    "pool small size 256 align 8\npool large size 2048 align 8\nstage send\nroute control -> send\n"
+  expect refusal_of("{stages}entry control payload 256 pool small") == "accepted"
+  expect refusal_of("{stages}entry control payload 257 pool small")
+    == "5: the payload of control is larger than its pool, small"
+  expect refusal_of("{stages}entry control payload 2048") == "accepted"
+  expect refusal_of("{stages}entry control payload 2049")
+    == "5: the payload of control is larger than every pool"
+}
+
+test "so is a stage that fits no pool, even if it has no traffic" with scenarios {
+  stages = """
+    entry radio payload 1500
+    stage classify
+    stage encrypt: align 16, add 17, append 4
+    route radio -> classify
+    route classify -> encrypt 0%
+    """
+  with_tool(() => {
+    pool = each("size 1535 align 64", "size 2048 align 8")
+    expect run_command("", input: "pool standard {pool}\n{stages}") == CommandResult {
+      exit_code: 1,
+      stderr: "headroom: line 4: encrypt fits no pool, since packets from radio need a size of 1536 and a base alignment of 16 there\n",
+    }
+
+    expect run_command("", input: "pool standard size 1536 align 16\n{stages}").exit_code == 0
+  })
+}
+
+test "the size that a stage would need is for its last turn in a loop" {
+  expect refusal_of("""
+    pool p size 105 align 1
+    entry in payload 100
+    stage wrap: add 10
+    route in -> wrap
+    route wrap -> wrap 1% limit 2
+    """)
+    == "3: wrap fits no pool, since packets from in need a size of 130 and a base alignment of 1 there"
+}
+
+test "a later entry point's other refusals come before a pool's" {
+  first =
+    "pool p size 100 align 1\nentry a payload {each(100, 101)}\nstage s: add 1\nroute a -> s\n"
+  expect refusal_of("{first}entry b payload 1\nstage t: strip 2\nroute b -> t")
+    == "6: t removes 2 bytes, but no packet from b is that long there"
+}
+
 // A row of the report. `route` is none for the entry point's own buffer.
 data Row { route: Int?, percent: Text, offset: Int, size: Int, boundary: Int }
 

@@ -6,6 +6,7 @@ import ./layout { Buffer, EntryPlan, RouteCopy }
 import ./loops
 import ./paths { Paths, Unroller, start, unrolls }
 import ./pipeline { Pipeline }
+import ./pools
 import ./room { Room }
 import ./rules { has_growing_loop, is_safe, one_offset_suits }
 import ./safety { Promise }
@@ -37,21 +38,27 @@ pub fn plan_all(pipeline: Pipeline) -> List<EntryPlan> {
 
   loops.check_bounded(pipeline)
   unroller = Unroller.new(pipeline)
-  var plans = List<EntryPlan>()
+
+  // A pool's refusal waits until no entry point is left that could have another kind.
+  var plans = List<EntryPlan>(), misfit = pools.oversized_payload(pipeline)
   for entry, node in pipeline.nodes {
     payload = node.max_payload else continue
-    plans.push(checked_plan(pipeline, unroller.paths_from(pipeline, entry), entry, payload))
+    paths = unroller.paths_from(pipeline, entry)
+    lengths = room.max_lengths(pipeline, paths, payload)
+    if misfit is none { misfit = pools.oversized_stage(pipeline, paths, lengths) }
+    if misfit is none { plans.push(checked_plan(pipeline, paths, entry, lengths)) }
   }
 
+  if misfit is some(mistake) { fail mistake }
   plans
 }
 
-fn checked_plan(pipeline: Pipeline, paths: Paths, entry: Size, payload: Size) -> EntryPlan {
+fn checked_plan(pipeline: Pipeline, paths: Paths, entry: Size, lengths: [Int]) -> EntryPlan {
   proved require unrolls(paths.nodes, paths.links, pipeline, entry)
   claim if succeeds { result.entry == entry and is_safe(pipeline, result) }
   claim if succeeds and one_offset_suits(pipeline, entry) { result.copies.is_empty() }
 
-  (entry_plan, promises) = propose(pipeline, paths, entry, payload)
+  (entry_plan, promises) = propose(pipeline, paths, entry, lengths)
   if not safety.check(pipeline, paths, entry_plan, promises) {
     panic("the planner made a plan that isn't safe")
   }
@@ -63,13 +70,12 @@ fn propose(
   pipeline: Pipeline,
   paths: Paths,
   entry: Size,
-  payload: Size,
+  lengths: [Int],
 ) -> (EntryPlan, List<Promise>) {
   proved require unrolls(paths.nodes, paths.links, pipeline, entry)
   claim if succeeds { result.0.entry == entry }
   claim if succeeds and one_offset_suits(pipeline, entry) { result.0.copies.is_empty() }
 
-  lengths = room.max_lengths(pipeline, paths, payload)
   route_traffic = traffic.estimate(pipeline, paths)
   demands = copies.choose(pipeline, paths, route_traffic)
   needed = Room.needed(pipeline, paths, demands.is_copied)
@@ -99,7 +105,7 @@ fn propose(
   })
 
   first = promises[start]
-  buffer = smallest_buffer(first.alignment, first.headroom, payload + first.tailroom)
+  buffer = smallest_buffer(first.alignment, first.headroom, first.max_length + first.tailroom)
   (EntryPlan { entry, buffer, copies: route_copies }, promises)
 }
 

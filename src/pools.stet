@@ -1,0 +1,56 @@
+// Chooses a buffer's pool, and refuses the descriptions that no copies could fit into their pools.
+
+import ./alignment { Boundary }
+import ./paths { Paths, start }
+import ./pipeline { Mistake, Pipeline, Pool }
+
+// The pool for a buffer, or none if it fits none that it may use. `named` is the pool that an entry
+// point names for its own buffer.
+pub fn choose(pools: [Pool], named: Size?, size: Int, boundary: Boundary) -> Size? {
+  var chosen: Size? = none
+  for id, pool in pools {
+    if named is some(only) and id != only { continue }
+    if size > pool.size or boundary > pool.boundary { continue }
+    if chosen is some(best) and pools[best].size <= pool.size { continue }
+    chosen = id
+  }
+
+  chosen
+}
+
+pub fn oversized_payload(pipeline: Pipeline) -> Mistake? {
+  if pipeline.pools.is_empty() { return none }
+  for node in pipeline.nodes {
+    payload = node.max_payload else continue
+    if choose(pipeline.pools, node.pool, payload, 1) is not none { continue }
+    pool = if node.pool is some(id) { "its pool, {pipeline.pools[id].name}" } else { "every pool" }
+    return Mistake { line: node.line, message: "the payload of {node.name} is larger than {pool}" }
+  }
+
+  none
+}
+
+// Finds a stage that fits no pool even in a buffer of its own. If there's none, a copy on every
+// route would fit. `lengths` has the longest packet at each place.
+pub fn oversized_stage(pipeline: Pipeline, paths: Paths, lengths: [Int]) -> Mistake? {
+  if pipeline.pools.is_empty() { return none }
+  var sizes = Map<u32, Int>()
+  for place, id in paths.nodes {
+    visited = pipeline.nodes[id].stage
+    size = visited.alignment.first_from(visited.headroom) + lengths[place] + visited.tailroom
+    edit largest = sizes.get_or_insert(id, size)
+    largest = max(largest, size)
+  }
+
+  for id, size in sizes {
+    node = pipeline.nodes[id]
+    boundary = node.stage.alignment.boundary
+    if choose(pipeline.pools, none, size, boundary) is not none { continue }
+    entry = pipeline.nodes[paths.nodes[start]].name
+    need = "a size of {size} and a base alignment of {boundary}"
+    message = "{node.name} fits no pool, since packets from {entry} need {need} there"
+    return Mistake { line: node.line, message }
+  }
+
+  none
+}
