@@ -4,6 +4,7 @@
 
 import ./paths { Link, Paths, start }
 import ./pipeline { Mistake, Pipeline }
+import ./worklist { Direction, Worklist }
 
 // The longest packet that can arrive at each place, if no stage drops it. It may be negative at a
 // place that only follows more stripping than any packet could survive.
@@ -73,33 +74,22 @@ pub fn Room.needed(pipeline: Pipeline, paths: Paths, is_copied: [Bool]) -> Room 
   Room { head, tail }
 }
 
-type Direction = forward | backward
-
 const unknown = Int.min_value()
 
 // Raises each place's value until no link offers it more. `offer_of` is given a link and the value
-// at its other end. Each loop is finished before the next is begun, so a place that's in no loop is
-// visited once. A loop is swept in the order of its links, and only one that leads back against
-// that order calls for another sweep.
+// at its other end.
 fn raise(edit values: [Int], paths: Paths, direction: Direction, offer_of: fn(Link, Int) -> Int?) {
   is_forward = direction == :forward
   network = if is_forward { paths.forward } else { paths.backward }
-  var ranks = List.filled(paths.size(), 0)
-
-  // allow(slow-guard): there's only one start to check
-  for index, place in paths.forward.graph.postorder([start]) {
-    ranks[place] = if is_forward { -index } else { index }
-  }
-
   loops = paths.loops
-  var due = Heap<Visit>(), is_due = List.filled(paths.size(), true)
-  for step in 0..loops.count {
-    for place in loops.members(if is_forward { loops.count - 1 - step } else { step }) {
-      due.push(Visit { sweep: 0, rank: ranks[place], place }, is_sooner)
-    }
 
-    while due.pop(is_sooner) is some(Visit { sweep, rank, place }) {
-      is_due[place] = false
+  // Only one loop is due at a time, which keeps the worklist short.
+  var due = Worklist.new(paths, direction)
+  for step in 0..loops.count {
+    loop_id = if is_forward { loops.count - 1 - step } else { step }
+    for place in loops.members(loop_id) { due.push(place) }
+
+    while due.pop() is some(place) {
       if values[place] == unknown { continue }
       for id in network.out_edges(place) {
         link = paths.links[id]
@@ -107,14 +97,8 @@ fn raise(edit values: [Int], paths: Paths, direction: Direction, offer_of: fn(Li
         next = if is_forward { link.to } else { link.from }
         if offer <= values[next] { continue }
         values[next] = offer
-        if replace(edit is_due[next], true) { continue }
-        next_sweep = if ranks[next] > rank { sweep } else { sweep + 1 }
-        due.push(Visit { sweep: next_sweep, rank: ranks[next], place: next }, is_sooner)
+        if loops.labels[next] == loop_id { due.push(next) }
       }
     }
   }
 }
-
-type Visit { sweep: Int, rank: Int, place: u32 }
-
-fn is_sooner(a: Visit, b: Visit) -> Bool { (a.sweep, a.rank) < (b.sweep, b.rank) }
