@@ -2,8 +2,10 @@
 
 import ./conflicts
 import ./demands { Demands }
-import ./paths { Paths, unrolls }
+import ./paths { Paths, start, unrolls }
 import ./pipeline { Pipeline }
+import ./pools
+import ./room { Room }
 import ./rules { one_offset_suits }
 
 // The quick search for a lighter set of copies stops after about this many steps. Steps are
@@ -13,22 +15,31 @@ const search_steps = 20_000_000
 // Each copy costs a little beyond its traffic, so that one copy beats two with the same total.
 const cost_of_a_buffer = 1e-9
 
-// Returns demands that don't conflict, with no copies at all if that's possible.
+// Returns demands that don't conflict, with no copies at all if that's possible. `lengths` has the
+// longest packet at each place.
 pub fn choose(
   pipeline: Pipeline,
   paths: Paths,
+  lengths: [Int],
   traffic: [F64],
   max_steps: Int = search_steps,
 ) -> Demands {
   claim every entry: Size {
-    if unrolls(paths.nodes, paths.links, pipeline, entry) and one_offset_suits(pipeline, entry) {
+    if unrolls(paths.nodes, paths.links, pipeline, entry)
+        and pipeline.pools.is_empty()
+        and one_offset_suits(pipeline, entry) {
       result.has_no_copy()
     }
   }
 
   routes = List.filled_by(pipeline.routes.size, route => u32(route))
   var demands = Demands.with_every_copy(pipeline, paths)
-  if demands.remove_copies(paths, routes) { return demands }
+  if demands.remove_copies(paths, routes) and entry_fits(pipeline, paths, lengths, demands) {
+    return demands
+  }
+
+  every_copy = Demands.within_pools(pipeline, paths, lengths)
+  demands = every_copy
 
   // The busiest routes go first, so each conflict ends up on the lightest route that's part of it.
   busiest_first = routes.sorted_by(route => -traffic[route])
@@ -41,6 +52,7 @@ pub fn choose(
     paths,
     traffic,
     busiest_first,
+    every_copy,
     best_cost: cost(demands, traffic),
     best: demands,
     steps_left: max_steps,
@@ -54,11 +66,22 @@ pub fn choose(
   search.best
 }
 
+// Whether the entry point's own buffer fits a pool that it may use, if any is declared.
+fn entry_fits(pipeline: Pipeline, paths: Paths, lengths: [Int], demands: Demands) -> Bool {
+  if pipeline.pools.is_empty() { return true }
+  needed = Room.needed(pipeline, paths, demands.is_copied)
+  alignment = demands.at_place(start)
+  size = alignment.first_from(needed.head[start]) + lengths[start] + needed.tail[start]
+  named = pipeline.nodes[paths.nodes[start]].pool
+  pools.choose(pipeline.pools, named, size, alignment.boundary) is not none
+}
+
 type Search {
   pipeline: read Pipeline,
   paths: read Paths,
   traffic: [F64],
   busiest_first: [u32],
+  every_copy: Demands,
   best: Demands,
   best_cost: F64,
   steps_left: Int,
@@ -69,7 +92,7 @@ fn Search.is_improvement(self, new_cost: F64) -> Bool {
 }
 
 fn Search.keep_if_lighter(edit self, take trial: Demands) {
-  @steps_left -= trial.work_done + @paths.size() + @traffic.size
+  @steps_left -= trial.work_done + (trial.fit?.work_done else 0) + @paths.size() + @traffic.size
   trial_cost = cost(trial, @traffic)
   if @is_improvement(trial_cost) {
     @best = trial
@@ -86,7 +109,7 @@ fn Search.try_single_copies(edit self) {
       if @traffic[route] >= @best_cost or @steps_left <= 0 { break }
       if @best.is_copied[route] or @paths.links_of_route[route].is_empty() { continue }
 
-      var trial = Demands.with_every_copy(@pipeline, @paths)
+      var trial = copy @every_copy
       remove_in_order(edit trial, @paths, order_that_prefers(route, @best, @busiest_first))
       @keep_if_lighter(trial)
     }
@@ -117,7 +140,7 @@ fn Search.try_every_set(edit self, copies: [u32], take direct: Set<u32>) {
   if not @is_worth_trying(least_cost) { return }
 
   // The routes that were paid for are usually a good set themselves.
-  var trial = Demands.with_every_copy(@pipeline, @paths)
+  var trial = copy @every_copy
   if trial.remove_copies(@paths, @busiest_first.filter(route => unpaid[route] > 0.0)) {
     remove_in_order(edit trial, @paths, @busiest_first.filter(route => unpaid[route] == 0.0))
     @keep_if_lighter(trial)

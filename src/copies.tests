@@ -1,10 +1,19 @@
 import ./helpers { unrolled }
+import ./room
 import ./sketches { describe, random_sketch, tangled_sketch }
 import ./traffic
 
+fn choose_for(pipeline: Pipeline, paths: Paths, max_steps: Int = search_steps) -> Demands {
+  payload = pipeline.nodes[paths.nodes[start]].max_payload else panic("it's an entry point")
+
+  // Lengths only matter to pools, and working them out refuses a graph whose packets are too short.
+  lengths = if pipeline.pools.is_empty() { [] } else { room.max_lengths(pipeline, paths, payload) }
+  choose(pipeline, paths, lengths, traffic.estimate(pipeline, paths), max_steps)
+}
+
 fn copied_routes(text: Str, max_steps: Int = search_steps) -> Text {
   (pipeline, paths) = unrolled(text)
-  demands = choose(pipeline, paths, traffic.estimate(pipeline, paths), max_steps)
+  demands = choose_for(pipeline, paths, max_steps)
   var names = List<Text>()
   for id, route in pipeline.routes {
     if demands.is_copied[id] { names.push(pipeline.route_name(route)) }
@@ -146,7 +155,7 @@ test "no single copy would do with less traffic than the ones that were chosen" 
     sketch = random_sketch(:small, seed)
     (pipeline, paths) = unrolled(describe(sketch), "n0")
     amounts = traffic.estimate(pipeline, paths)
-    chosen = cost(choose(pipeline, paths, amounts), amounts)
+    chosen = cost(choose_for(pipeline, paths), amounts)
     for route, amount in amounts {
       if amount < chosen - 1e-6 { expect not sketch.can_align(0, [route]) }
     }
@@ -182,7 +191,7 @@ test "no set of copies would do with less traffic, or with as little and fewer b
   for seed in 0..300 {
     sketch = tangled_sketch(seed)
     (pipeline, paths) = unrolled(describe(sketch), "n0")
-    demands = choose(pipeline, paths, traffic.estimate(pipeline, paths))
+    demands = choose_for(pipeline, paths)
     chosen = List.filled_by(sketch.edges.size, id => Int(id)).filter(id => demands.is_copied[id])
     if chosen.size >= 3 { several_count += 1 }
 
@@ -192,4 +201,44 @@ test "no set of copies would do with less traffic, or with as little and fewer b
   }
 
   expect several_count >= 100
+}
+
+fn rare_tunnel(pool_name: Str) -> Text {
+  """
+    pool rx size 1536 align 64
+    pool large size 2048 align 64
+    entry in payload 1500 {pool_name}
+    stage ipsec: add 72, append 33
+    stage ethernet: add 14, append 4
+    route in -> ipsec 3%
+    route in -> ethernet 97%
+    route ipsec -> ethernet
+    """
+}
+
+test "a path that's too deep for the entry point's pool is copied" {
+  expect copied_routes(rare_tunnel("pool rx")) == "in -> ipsec"
+  expect copied_routes(rare_tunnel("pool rx"), max_steps: 0) == "in -> ipsec"
+}
+
+test "no copy is made just to allow a smaller pool" { expect copied_routes(rare_tunnel("")) == "" }
+
+test "a copy is made if the one pool that's large enough isn't aligned enough" {
+  expect copied_routes("""
+    pool loose size 2048 align 4
+    pool strict size 128 align 64
+    entry in payload 1500
+    stage cut: trim 1400
+    stage dma: align 64
+    route in -> cut
+    route cut -> dma 50%
+    """)
+    == "cut -> dma"
+}
+
+test "the bytes that an alignment skips count toward the size" {
+  stages =
+    "entry in payload 100\nstage a: add 1\nstage b: align 8\nroute in -> a 9%\nroute in -> b 1%"
+  expect copied_routes("pool p size 108 align 8\n{stages}") == ""
+  expect copied_routes("pool p size 107 align 8\n{stages}") == "in -> b"
 }

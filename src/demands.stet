@@ -1,8 +1,10 @@
-// Propagates the stages' alignments backward, along the routes that have no copy.
+// Propagates the stages' alignments backward, along the routes that have no copy. Where there
+// are pools, a buffer that fits none of them is a conflict too.
 
 part proofs/arrivals
 
 import ./alignment { Alignment, Position, allows, anywhere }
+import ./fit { Fit }
 import ./paths { Link, Paths, reaches, start, unrolls }
 import ./pipeline { Pipeline }
 import ./rules { Journey, gained_along, steps_of, suits_every_path }
@@ -15,7 +17,8 @@ pub type Demands {
   // One for each place, and then one for each route. A copy has a single offset, however many
   // places its route leads to, so the demands of those places have to agree too.
   slots: List<Alignment>,
-  head_growth: List<i32>,  // for each place
+  head_growth: List<i32>,         // for each place
+  pub readonly fit: Fit? = none,  // none if buffers may have any size and alignment
   // the slots that this attempt changed, and their old values
   changes: List<(Size, Alignment)> = [],
   pub readonly work_done: Int = 0,
@@ -24,7 +27,7 @@ pub type Demands {
 type Conflict {}
 
 pub fn Demands.with_every_copy(pipeline: Pipeline, paths: Paths) -> Demands {
-  claim result.is_copied.size == pipeline.routes.size
+  claim result.is_copied.size == pipeline.routes.size and result.fit is none
   claim every entry: Size {
     every first: Position {
       if unrolls(paths.nodes, paths.links, pipeline, entry)
@@ -50,6 +53,13 @@ pub fn Demands.with_every_copy(pipeline: Pipeline, paths: Paths) -> Demands {
   }
 }
 
+// The same, but every buffer has to go on fitting a pool, if any is declared.
+pub fn Demands.within_pools(pipeline: Pipeline, paths: Paths, lengths: [Int]) -> Demands {
+  var demands = Demands.with_every_copy(pipeline, paths)
+  if not pipeline.pools.is_empty() { demands.fit = Fit.with_every_copy(pipeline, paths, lengths) }
+  demands
+}
+
 // Whether the demands let a packet that starts at this offset go everywhere without being copied.
 pub spec fn Demands.admits(self, paths: Paths, first: Int) -> Bool {
   admit(@slots, @head_growth, paths, first)
@@ -72,9 +82,11 @@ pub fn Demands.of_copy(self, paths: Paths, route: Size) -> Alignment {
 pub fn Demands.remove_copies(edit self, paths: Paths, routes: [u32]) -> Bool {
   require routes.all(route => @is_copied[route])
 
-  // Removing every copy works whenever some offset could do without them.
+  // Without pools, removing every copy works whenever some offset could do without them.
   claim every first: Position {
-    if (old self).admits(paths, first.offset) and lists_all(routes, old @is_copied.size) {
+    if old @fit is none
+        and (old self).admits(paths, first.offset)
+        and lists_all(routes, old @is_copied.size) {
       result and @has_no_copy()
     }
   }
@@ -86,7 +98,10 @@ pub fn Demands.remove_copies(edit self, paths: Paths, routes: [u32]) -> Bool {
     @is_copied[route] = false
   }
 
-  @propagate(paths, routes) catch _ {
+  {
+    @propagate(paths, routes)
+    @refit(paths, routes)
+  } catch _ {
     for (slot, before) in reverse @changes { @slots[slot] = before }
     for route in routes { @is_copied[route] = true }
     return false
@@ -124,6 +139,13 @@ fn Demands.propagate(edit self, paths: Paths, routes: [u32]) {
     if slot >= paths.size() { continue }
     for link in paths.backward.out_edges(slot) { @pass_back(paths, link) }
   }
+}
+
+// A stricter alignment can make a buffer too large, even where the room stays the same.
+fn Demands.refit(edit self, paths: Paths, routes: [u32]) {
+  edit fit = @fit else return
+  if not @changes.all(((slot, _)) => fit.allows(slot, @slots[slot])) { fail Conflict {} }
+  if not fit.remove_copies(paths, routes, @is_copied, @slots) { fail Conflict {} }
 }
 
 fn Demands.pass_back(edit self, paths: Paths, link_id: u32) {

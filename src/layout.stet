@@ -3,7 +3,8 @@
 import ./alignment { Boundary }
 
 // The buffer's address has to be a multiple of `boundary`, and the packet starts at `offset` in it.
-pub data Buffer { offset: Size, size: Size, boundary: Boundary }
+// These are what the paths need, so its pool may have more. It has a pool if any is declared.
+pub data Buffer { offset: Size, size: Size, boundary: Boundary, pool: Size? }
 
 // `traffic` is how many times the entry point's average packet is copied here.
 pub data RouteCopy { traffic: F64, buffer: Buffer }

@@ -78,6 +78,32 @@ test "bytes that aren't text are refused" {
   expect report_for([0xff]) fails Mistake { line: none, message: "the description isn't UTF-8" }
 }
 
+test "an entry point gets the pool that it names, or else the smallest that it fits" {
+  expect report_for("""
+    pool jumbo size 9216 align 64
+    pool loose size 1552 align 2
+    pool exact size 1552 align 4
+    pool twin size 1552 align 64
+    pool small size 128 align 8
+    entry data payload 1500
+    entry control payload 64
+    entry small payload 64 pool jumbo
+    stage tunnel: add 34, align 4
+    stage send: add 14, append 2
+    route data -> tunnel
+    route control -> tunnel
+    route small -> send
+    route tunnel -> send
+    """)
+    == """
+      buffer         traffic  offset  size  base alignment   pool
+      entry data     100.00%      50  1552               4  exact
+      entry control  100.00%      50   116               4  small
+      entry small    100.00%      14    80               1  jumbo
+
+      """
+}
+
 fn refusal_of(description: Str) -> Text {
   _ = report_for(description) catch e { return "{e.line else 0}: {e.message}" }
   "accepted"

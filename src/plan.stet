@@ -5,7 +5,7 @@ import ./copies
 import ./layout { Buffer, EntryPlan, RouteCopy }
 import ./loops
 import ./paths { Paths, Unroller, start, unrolls }
-import ./pipeline { Pipeline }
+import ./pipeline { Pipeline, Pool }
 import ./pools
 import ./room { Room }
 import ./rules { has_growing_loop, is_safe, one_offset_suits }
@@ -32,7 +32,9 @@ pub fn plan_all(pipeline: Pipeline) -> List<EntryPlan> {
   // No copy is added when one starting offset can satisfy all paths.
   claim if succeeds {
     every entry_plan in result {
-      if one_offset_suits(pipeline, entry_plan.entry) { entry_plan.copies.is_empty() }
+      if pipeline.pools.is_empty() and one_offset_suits(pipeline, entry_plan.entry) {
+        entry_plan.copies.is_empty()
+      }
     }
   }
 
@@ -56,7 +58,9 @@ pub fn plan_all(pipeline: Pipeline) -> List<EntryPlan> {
 fn checked_plan(pipeline: Pipeline, paths: Paths, entry: Size, lengths: [Int]) -> EntryPlan {
   proved require unrolls(paths.nodes, paths.links, pipeline, entry)
   claim if succeeds { result.entry == entry and is_safe(pipeline, result) }
-  claim if succeeds and one_offset_suits(pipeline, entry) { result.copies.is_empty() }
+  claim if succeeds and pipeline.pools.is_empty() and one_offset_suits(pipeline, entry) {
+    result.copies.is_empty()
+  }
 
   (entry_plan, promises) = propose(pipeline, paths, entry, lengths)
   if not safety.check(pipeline, paths, entry_plan, promises) {
@@ -74,10 +78,12 @@ fn propose(
 ) -> (EntryPlan, List<Promise>) {
   proved require unrolls(paths.nodes, paths.links, pipeline, entry)
   claim if succeeds { result.0.entry == entry }
-  claim if succeeds and one_offset_suits(pipeline, entry) { result.0.copies.is_empty() }
+  claim if succeeds and pipeline.pools.is_empty() and one_offset_suits(pipeline, entry) {
+    result.0.copies.is_empty()
+  }
 
   route_traffic = traffic.estimate(pipeline, paths)
-  demands = copies.choose(pipeline, paths, route_traffic)
+  demands = copies.choose(pipeline, paths, lengths, route_traffic)
   needed = Room.needed(pipeline, paths, demands.is_copied)
 
   var route_copies = Map<Size, RouteCopy>()
@@ -93,7 +99,7 @@ fn propose(
       extent = max(extent, length + needed.tail[link.to])
     }
 
-    buffer = smallest_buffer(demands.of_copy(paths, route), headroom, extent)
+    buffer = smallest_buffer(pipeline.pools, none, demands.of_copy(paths, route), headroom, extent)
     route_copies[route] = RouteCopy { traffic: route_traffic[route], buffer }
   }
 
@@ -105,12 +111,25 @@ fn propose(
   })
 
   first = promises[start]
-  buffer = smallest_buffer(first.alignment, first.headroom, first.max_length + first.tailroom)
+  (named, extent) = (pipeline.nodes[entry].pool, first.max_length + first.tailroom)
+  buffer = smallest_buffer(pipeline.pools, named, first.alignment, first.headroom, extent)
   (EntryPlan { entry, buffer, copies: route_copies }, promises)
 }
 
 // `extent` is how far the packet's end can get from its starting offset.
-fn smallest_buffer(alignment: Alignment, headroom: Size, extent: Size) -> Buffer {
+fn smallest_buffer(
+  declared: [Pool],
+  named: Size?,
+  alignment: Alignment,
+  headroom: Size,
+  extent: Size,
+) -> Buffer {
   offset = alignment.first_from(headroom)
-  Buffer { offset, size: offset + extent, boundary: alignment.boundary }
+  (size, boundary) = (offset + extent, alignment.boundary)
+  pool = pools.choose(declared, named, size, boundary)
+  if pool is none and not declared.is_empty() {
+    panic("the planner made a buffer that fits no pool")
+  }
+
+  Buffer { offset, size, boundary, pool }
 }

@@ -10,19 +10,30 @@ pub fn format(pipeline: Pipeline, plans: [EntryPlan]) -> Text {
   proved require every entry_plan in plans { is_safe(pipeline, entry_plan) }
 
   var rows: List<List<Text>> = [["buffer", "traffic", "offset", "size", "base alignment"]]
+  if not pipeline.pools.is_empty() { rows[0].push("pool") }
   for entry_plan in plans {
-    rows.push(row("entry {pipeline.nodes[entry_plan.entry].name}", 1.0, entry_plan.buffer))
+    rows.push(
+      row(pipeline, "entry {pipeline.nodes[entry_plan.entry].name}", 1.0, entry_plan.buffer)
+    )
     for id, route_copy in entry_plan.copies {
       route = pipeline.route_name(pipeline.routes[id])
-      rows.push(row("  copy on {route}", route_copy.traffic, route_copy.buffer))
+      rows.push(row(pipeline, "  copy on {route}", route_copy.traffic, route_copy.buffer))
     }
   }
 
-  unicode.format_table(rows, [:left, :right, :right, :right, :right])
+  unicode.format_table(rows, [:left, :right, :right, :right, :right, :right])
 }
 
-fn row(title: Str, traffic: F64, buffer: Buffer) -> List<Text> {
-  [title, percent(traffic), "{buffer.offset}", "{buffer.size}", "{buffer.boundary}"]
+fn row(pipeline: Pipeline, title: Str, traffic: F64, buffer: Buffer) -> List<Text> {
+  var cells: List<Text> = [
+    title,
+    percent(traffic),
+    "{buffer.offset}",
+    "{buffer.size}",
+    "{buffer.boundary}",
+  ]
+  if buffer.pool is some(id) { cells.push(pipeline.pools[id].name) }
+  cells
 }
 
 fn percent(traffic: F64) -> Text {
