@@ -197,7 +197,7 @@ test "no set of copies would do with less traffic, or with as little and fewer b
 
     costs = sketch.traffic(0).by_route.map(amount => amount + 1e-9)
     expect sketch.can_align(0, chosen)
-    expect not sketch.can_align_for(0, costs, chosen.sum(route => costs[route]) - 0.6e-9)
+    expect not sketch.can_place_for(0, costs, chosen.sum(route => costs[route]) - 0.6e-9)
   }
 
   expect several_count >= 100

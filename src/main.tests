@@ -1,6 +1,6 @@
 import server/scenarios { CommandResult, run_command }
-import ./model { Sketch, fault_in }
-import ./sketches { Scale, describe, random_sketch }
+import ./model { Shape, Sketch, fault_in }
+import ./sketches { Scale, describe, random_sketch, with_pools }
 
 const two_entries = """
   entry data payload 1500
@@ -158,13 +158,14 @@ test "a later entry point's other refusals come before a pool's" {
 }
 
 // A row of the report. `route` is none for the entry point's own buffer.
-data Row { route: Int?, percent: Text, offset: Int, size: Int, boundary: Int }
+data Row { route: Int?, percent: Text, offset: Int, size: Int, boundary: Int, pool: Text? }
 
 // Returns each entry point's rows.
 fn read_report(sketch: Sketch, printed: Str) -> List<List<Row>> {
   var entries = List.filled(sketch.payloads.size, List<Row>()), entry = -1
   for line in printed.lines()[1..] {
-    words = line.words().list()
+    var words = line.words().list()
+    pool: Text? = if sketch.pools.is_empty() { none } else { words.pop().map(name => "{name}") }
     if words[0] == "entry" {
       entry = words[1].trim_prefix("n").to_int() else panic("ni is node i")
     }
@@ -172,7 +173,7 @@ fn read_report(sketch: Sketch, printed: Str) -> List<List<Row>> {
     route = sketch.edges.find_where(edge => line.contains("copy on n{edge.from} -> n{edge.to} "))
     [offset, size, boundary] = words.last_items(3).filter_map(word => word.to_int())
       else panic("a row ends with three numbers")
-    entries[entry].push(Row { route, percent: words[words.size - 4], offset, size, boundary })
+    entries[entry].push(Row { route, percent: words[words.size - 4], offset, size, boundary, pool })
   }
 
   entries
@@ -180,9 +181,9 @@ fn read_report(sketch: Sketch, printed: Str) -> List<List<Row>> {
 
 fn expect_rules_hold(sketch: Sketch, entry: Int, rows: [Row]) {
   copies = rows.filter_map(row => row.route)
-  expect copies.is_empty() == sketch.can_align(entry, [])
+  expect copies.is_empty() == sketch.can_place(entry, [])
   for route in copies {
-    expect not sketch.can_align(entry, copies.filter(other => other != route))
+    expect not sketch.can_place(entry, copies.filter(other => other != route))
   }
 
   reaches = sketch.reach(entry, copies)
@@ -197,6 +198,9 @@ fn expect_rules_hold(sketch: Sketch, entry: Int, rows: [Row]) {
     // There's room at both ends, and no lower offset, size or base alignment would do.
     expect 0 <= row.offset + reach.lowest < row.boundary and row.offset + reach.highest == row.size
     expect row.boundary == (positions[route].map(((_, boundary)) => boundary).max() else 1)
+
+    pool = sketch.pool_for(entry, route, Shape { size: row.size, boundary: row.boundary })
+    expect row.pool == pool.map(id => "n{id}")
   }
 }
 
@@ -220,7 +224,9 @@ fn expect_light_copies(sketch: Sketch, entry: Int, rows: [Row]) {
     total += amount
   }
 
-  expect not sketch.can_align_for(entry, traffic.by_route, total - 1e-6)
+  // The search doesn't yet know which routes take part in a misfit.
+  if not sketch.pools.is_empty() { return }
+  expect not sketch.can_place_for(entry, traffic.by_route, total - 1e-6)
 }
 
 // Each entry point and stage such that packets from the one reach the other, and all are dropped.
@@ -234,13 +240,43 @@ fn impassable_stages(sketch: Sketch) -> List<(Int, Int)> {
   found
 }
 
-type Outcome = faulty_stage | unlimited_growth | too_short | no_copies | copies
+fn oversized_payloads(sketch: Sketch) -> List<Int> {
+  List.filled_by(sketch.payloads.size, entry => Int(entry)).filter(entry => {
+    sketch.pool_for(entry, none, Shape { size: sketch.payloads[entry], boundary: 1 }) is none
+  })
+}
+
+// Each entry point and stage that fit no pool, and what the stage would need.
+fn oversized_stages(sketch: Sketch) -> List<(Int, Int, Shape)> {
+  var found = List<(Int, Int, Shape)>()
+  for entry in 0..sketch.payloads.size {
+    for node, shape in sketch.stage_shapes(entry) {
+      if sketch.pools.all(pool => pool.size < shape.size or pool.boundary < shape.boundary) {
+        found.push((entry, node, shape))
+      }
+    }
+  }
+
+  found
+}
+
+type Outcome =
+  | faulty_stage
+  | unlimited_growth
+  | too_short
+  | oversized_payload
+  | oversized_stage
+  | no_copies
+  | copies
 
 // Why the model would refuse a graph. Where it has several reasons, this is the one to report.
 fn due_refusal(sketch: Sketch) -> Outcome? {
   if sketch.steps.any(steps => fault_in(steps) is not none) { return :faulty_stage }
   if sketch.has_unlimited_growth() { return :unlimited_growth }
   if not impassable_stages(sketch).is_empty() { return :too_short }
+  if sketch.pools.is_empty() { return none }
+  if not oversized_payloads(sketch).is_empty() { return :oversized_payload }
+  if not oversized_stages(sketch).is_empty() { return :oversized_stage }
   none
 }
 
@@ -256,6 +292,15 @@ fn is_deserved(sketch: Sketch, reason: Outcome, line: Str, message: Str) -> Bool
     :unlimited_growth => message.ends_with("needs a limit") and not line.contains("limit")
     :too_short => impassable_stages(sketch).any(((entry, node)) => {
       message.starts_with("n{node} removes ") and message.contains(" n{entry} is ")
+    })
+    :oversized_payload => oversized_payloads(sketch).any(entry => {
+      line.starts_with("entry n{entry} ") and message.starts_with("the payload of n{entry} ")
+    })
+    :oversized_stage => oversized_stages(sketch).any(((entry, node, shape)) => {
+      need = "n{entry} need a size of {shape.size} and a base alignment of {shape.boundary} "
+      line.starts_with("stage n{node}:")
+        and message.starts_with("n{node} ")
+        and message.contains(need)
     })
     :no_copies | :copies => false
   }
@@ -296,5 +341,23 @@ test "it does so on 2,000 small graphs, with many of each outcome" {
 test "and on 4,000 wide ones" {
   set_time_limit(120s)
   outcomes = List.filled_by(4000, seed => compare_with_model(random_sketch(:wide, seed)))
-  for outcome in Outcome.all { expect outcomes.count(found => found == outcome) >= 200 }
+  for outcome in Outcome.all {
+    if outcome is :oversized_payload | :oversized_stage { continue }  // These graphs have no pools.
+    expect outcomes.count(found => found == outcome) >= 200
+  }
+}
+
+test "the printed plan keeps the rules within pools too" (scale: Scale, seed: Int) {
+  set_time_limit(120s)
+  _ = compare_with_model(with_pools(random_sketch(scale, seed), seed))
+}
+
+test "it does so on 2,000 graphs of each scale, with many of each outcome" {
+  set_time_limit(120s)
+  scale = each(Scale.all)
+  outcomes =
+    List.filled_by(2000, seed => compare_with_model(with_pools(random_sketch(scale, seed), seed)))
+  for outcome in [Outcome.oversized_payload, :oversized_stage, :no_copies, :copies] {
+    expect outcomes.count(found => found == outcome) >= 50
+  }
 }

@@ -16,8 +16,18 @@ pub const all_traffic = 100_000_000
 
 pub data Edge { from: Int, to: Int, share: Int = 0, limit: Int? = none }
 
-// Node i is called ni. The first nodes are the entry points, with one payload each.
-pub data Sketch { payloads: List<Int>, steps: List<List<(Verb, Int)>>, edges: List<Edge> }
+// A pool's size and alignment, or those that a buffer needs.
+pub data Shape { size: Int, boundary: Int }
+
+// Node i is called ni, and so is pool i. The first nodes are the entry points, with one payload
+// each.
+pub data Sketch {
+  payloads: List<Int>,
+  steps: List<List<(Verb, Int)>>,
+  edges: List<Edge>,
+  pools: List<Shape> = [],
+  named_pools: Map<Int, Int> = Map(),  // for each entry point that names one
+}
 
 pub type StageFault = moves_too_far | alignments_conflict
 
@@ -134,9 +144,46 @@ pub fn Sketch.can_align(self, entry: Int, copies: [Int]) -> Bool {
   @aligned_positions(entry, copies).all((_, positions) => some_offset_aligns(positions))
 }
 
+// The least that each buffer needs. The copies have to be enough for every `align`.
+pub fn Sketch.shapes(self, entry: Int, copies: [Int]) -> Map<Int?, Shape> {
+  positions = @aligned_positions(entry, copies)
+  Map.of_pairs(@reach(entry, copies).map((route, reach) => {
+    (position, boundary) =
+      positions[route].max_by(((_, each_boundary)) => each_boundary) else (0, 1)
+    offset = (position - reach.lowest).ceil_div(boundary) * boundary - position
+    (route, Shape { size: offset + reach.highest, boundary })
+  }))
+}
+
+// The pool for the entry point's own buffer, or for its copy on a route.
+pub fn Sketch.pool_for(self, entry: Int, route: Int?, shape: Shape) -> Int? {
+  var allowed = List.filled_by(@pools.size, id => Int(id)).sorted_by(id => (@pools[id].size, id))
+  if route is none and @named_pools.get(entry) is some(id) { allowed = [id] }
+  allowed.first_where(id => shape.size <= @pools[id].size and shape.boundary <= @pools[id].boundary)
+}
+
+// Whether, with copies on just these routes, every `align` is met and every buffer fits.
+pub fn Sketch.can_place(self, entry: Int, copies: [Int]) -> Bool {
+  @can_align(entry, copies)
+    and (@pools.is_empty()
+      or @shapes(entry, copies).all((route, shape) => @pool_for(entry, route, shape) is not none))
+}
+
+// What each stage that the entry point reaches would need, with a copy just before and after it.
+pub fn Sketch.stage_shapes(self, entry: Int) -> Map<Int, Shape> {
+  var by_node = Map<Int, Shape>()
+  for copied_on, shape in @shapes(entry, List.filled_by(@edges.size, route => Int(route))) {
+    route = copied_on else continue
+    edit largest = by_node.get_or_insert(@edges[route].to, shape)
+    largest.size = max(largest.size, shape.size)
+  }
+
+  by_node
+}
+
 // Whether any set of copies would do that costs less than `budget`. Each set is tried that has
 // `copies`, and otherwise only routes after them.
-pub fn Sketch.can_align_for(
+pub fn Sketch.can_place_for(
   self,
   entry: Int,
   costs: [F64],
@@ -144,9 +191,9 @@ pub fn Sketch.can_align_for(
   copies: [Int] = [],
 ) -> Bool {
   if budget <= 0.0 { return false }
-  if @can_align(entry, copies) { return true }
+  if @can_place(entry, copies) { return true }
   for route in ((copies.last() else -1) + 1)..@edges.size {
-    if @can_align_for(entry, costs, budget - costs[route], copies + [route]) { return true }
+    if @can_place_for(entry, costs, budget - costs[route], copies + [route]) { return true }
   }
 
   false

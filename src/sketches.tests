@@ -1,7 +1,7 @@
 // Generates graphs for the model, and writes them as descriptions.
 
 import random
-import ./model { Edge, Sketch, Verb, all_traffic, fault_in, gibibyte }
+import ./model { Edge, Shape, Sketch, Verb, all_traffic, fault_in, gibibyte }
 
 // Small graphs have small numbers, which often tie. Wide ones have numbers of every size that's
 // allowed, several alignments in a stage, higher limits and shares with decimals.
@@ -168,6 +168,40 @@ pub fn slow_sketch(seed: Int) -> Sketch {
   Sketch { payloads: [9], steps: List.filled(size, List<(Verb, Int)>()), edges }
 }
 
+// Adds up to four pools. Most are about as large and as aligned as some stage or path needs, since
+// others would either refuse the graph or change nothing.
+pub fn with_pools(take sketch: Sketch, seed: Int) -> Sketch {
+  var rng = random.new(seed ^ 0x9001)
+  var shapes: List<Shape> = [Shape { size: sketch.payloads.max() else 0, boundary: 1 }]
+  var sizes = copy sketch.payloads
+  if sketch.steps.all(steps => fault_in(steps) is none) and not sketch.has_unlimited_growth() {
+    for entry in 0..sketch.payloads.size {
+      shapes.append(sketch.stage_shapes(entry).values())
+      sizes.append(sketch.reach(entry, []).map((_, reach) => reach.highest - reach.lowest))
+    }
+  }
+
+  sizes.append(shapes.map(shape => shape.size))
+  boundaries = shapes.map(shape => shape.boundary)
+  if rng.chance(0.8) {
+    size = shapes.map(shape => shape.size).max() else 0
+    sketch.pools.push(Shape { size: size + rng.below(3), boundary: boundaries.max() else 1 })
+  }
+
+  for _ in 0..rng.below(3) + 1 {
+    size = sizes[rng.below(sizes.size)] + rng.below(4) - 1
+    sketch.pools.push(Shape { size, boundary: boundaries[rng.below(boundaries.size)] })
+  }
+
+  for edit pool in sketch.pools { pool.size = pool.size.clamp(0, gibibyte) }
+  rng.shuffle(edit sketch.pools)
+  for entry in 0..sketch.payloads.size {
+    if rng.chance(0.5) { sketch.named_pools[entry] = rng.below(sketch.pools.size) }
+  }
+
+  sketch
+}
+
 // The nodes are declared in a rotated order, so that entry points aren't always the first.
 pub fn describe(sketch: Sketch) -> Text {
   var text = ""
@@ -176,11 +210,16 @@ pub fn describe(sketch: Sketch) -> Text {
     steps = sketch.steps[node].map(((verb, bytes)) => "{verb.name} {bytes}").join(", ")
     text.add(
       if sketch.payloads.get(node) is some(payload) {
-        "entry n{node} payload {payload}\n"
+        pool = if sketch.named_pools.get(node) is some(id) { " pool n{id}" } else { "" }
+        "entry n{node} payload {payload}{pool}\n"
       } else {
         "stage n{node}: {steps}\n"
       }
     )
+  }
+
+  for id, pool in sketch.pools {
+    text.add("pool n{id} size {pool.size} align {pool.boundary}\n")
   }
 
   for edge in sketch.edges {
