@@ -40,3 +40,24 @@ test "a copy has a conflict of its own if its packets go on to different demands
   expect find(pipeline, paths, [], route => 1 <= route <= 4) is none
   expect find(pipeline, paths, [0], route => 1 <= route <= 4)?.sorted() == [1, 2, 3, 4]
 }
+
+test "a misfit has the routes to both of its needs, as far as the first stage that's too much" {
+  (pipeline, paths) = unrolled("""
+    pool rx size 110 align 1
+    pool large size 200 align 1
+    entry in payload 100 pool rx
+    stage tag: add 8
+    stage wrap: add 1
+    stage sign: append 8
+    stage idle
+    route in -> tag 30%
+    route in -> sign 30%
+    route in -> idle 30%
+    route tag -> wrap
+    """)
+  fit = Fit.with_every_copy(pipeline, paths, room.max_lengths(pipeline, paths, 100))
+  expect find(pipeline, paths, [], _ => true, fit)?.sorted() == [0, 1]
+
+  copied: u32 = each(0, 1)
+  expect find(pipeline, paths, [copied], route => route != copied, fit) is none
+}

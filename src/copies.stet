@@ -129,7 +129,13 @@ fn Search.try_every_set(edit self, copies: [u32], take direct: Set<u32>) {
   var found = List<List<u32>>()  // for each conflict, the routes that could have its copy
   while @is_worth_trying(least_cost) {
     @steps_left -= @paths.size() + @paths.links.size
-    conflict = conflicts.find(@pipeline, @paths, copies, route => unpaid[route] > 0.0) else break
+    conflict = conflicts.find(
+      @pipeline,
+      @paths,
+      copies,
+      route => unpaid[route] > 0.0,
+      @every_copy.fit,
+    ) else break
     choices = Set.of(conflict).keys().filter(route => not direct.has(route))
     charge = choices.map(route => unpaid[route]).min() else return
     for route in choices { unpaid[route] -= charge }

@@ -1,6 +1,6 @@
 import ./helpers { unrolled }
 import ./room
-import ./sketches { describe, random_sketch, tangled_sketch }
+import ./sketches { crowded_sketch, describe, random_sketch, tangled_sketch }
 import ./traffic
 
 fn choose_for(pipeline: Pipeline, paths: Paths, max_steps: Int = search_steps) -> Demands {
@@ -186,21 +186,22 @@ test "a busy route isn't taken for a light one because its packets wait longer" 
 }
 
 test "no set of copies would do with less traffic, or with as little and fewer buffers" {
-  set_time_limit(120s)
+  set_time_limit(300s)
+  (has_pools, graph_count) = each((false, 300), (true, 120))
   var several_count = 0
-  for seed in 0..300 {
-    sketch = tangled_sketch(seed)
+  for seed in 0..graph_count {
+    sketch = if has_pools { crowded_sketch(seed) } else { tangled_sketch(seed) }
     (pipeline, paths) = unrolled(describe(sketch), "n0")
     demands = choose_for(pipeline, paths)
     chosen = List.filled_by(sketch.edges.size, id => Int(id)).filter(id => demands.is_copied[id])
     if chosen.size >= 3 { several_count += 1 }
 
     costs = sketch.traffic(0).by_route.map(amount => amount + 1e-9)
-    expect sketch.can_align(0, chosen)
+    expect sketch.can_place(0, chosen)
     expect not sketch.can_place_for(0, costs, chosen.sum(route => costs[route]) - 0.6e-9)
   }
 
-  expect several_count >= 100
+  expect several_count >= graph_count / 3
 }
 
 fn rare_tunnel(pool_name: Str) -> Text {

@@ -14,7 +14,8 @@ pub data Need { headroom: Int, extent: Int }
 // too.
 pub type Fit {
   named_pool: Pool?,
-  largest_sizes: List<Int>,  // for each power of two, among the pools that are aligned to it
+  largest_sizes: List<Int>,         // for each power of two, among the pools that are aligned to it
+  pub readonly lengths: List<Int>,  // the longest packet at each place
   needs: List<Need>,
   gains: List<Gain>,  // for each link
   due: Worklist,
@@ -55,6 +56,7 @@ pub fn Fit.with_every_copy(pipeline: Pipeline, paths: Paths, lengths: [Int]) -> 
       pipeline.pools.filter(pool => pool.boundary >= 1 << power).map(pool => Int(pool.size)).max()
         else Int.min_value()
     }),
+    lengths,
     needs,
     gains,
     due: Worklist.new(paths, :backward),
@@ -63,6 +65,11 @@ pub fn Fit.with_every_copy(pipeline: Pipeline, paths: Paths, lengths: [Int]) -> 
 
 fn Need.both(self, other: Need) -> Need {
   Need { headroom: max(@headroom, other.headroom), extent: max(@extent, other.extent) }
+}
+
+// The longest packet on a link.
+pub fn Fit.length_on(self, paths: Paths, link_id: u32) -> Int {
+  @lengths[paths.links[link_id].to] - @gains[link_id].shortfall
 }
 
 // Whether a pool that the slot may use has a buffer for this need.

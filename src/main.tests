@@ -224,8 +224,6 @@ fn expect_light_copies(sketch: Sketch, entry: Int, rows: [Row]) {
     total += amount
   }
 
-  // The search doesn't yet know which routes take part in a misfit.
-  if not sketch.pools.is_empty() { return }
   expect not sketch.can_place_for(entry, traffic.by_route, total - 1e-6)
 }
 

@@ -137,6 +137,27 @@ pub fn tangled_sketch(seed: Int) -> Sketch {
   Sketch { payloads: [1000], steps, edges }
 }
 
+// The same, but its stages move both ends of a packet, so that its paths compete for room too.
+pub fn crowded_sketch(seed: Int) -> Sketch {
+  var sketch = tangled_sketch(seed), rng = random.new(seed ^ 0xc0de)
+  for node in 1..sketch.steps.size {
+    if rng.chance(0.5) { sketch.steps[node].retain(((verb, _)) => verb != :align) }
+    (gain, loss) = if rng.chance(0.5) { (Verb.add, Verb.trim) } else { (Verb.append, Verb.strip) }
+    sketch.steps[node].push((gain, 4 * rng.below(4)))
+    sketch.steps[node].push((loss, 4 * rng.below(5)))
+  }
+
+  for edit edge in sketch.edges {
+    if edge.to <= edge.from { edge.limit = 1 + rng.below(2) }
+  }
+
+  largest = sketch.stage_shapes(0).map((_, shape) => shape.size).max() else panic("it has stages")
+  sketch.pools.push(Shape { size: max(largest, 1000) + rng.below(6), boundary: 4 })
+  sketch.pools.push(Shape { size: 1000 + rng.below(30), boundary: 1 << rng.below(3) })
+  if rng.chance(0.5) { sketch.named_pools[0] = 1 }
+  sketch
+}
+
 // A graph whose packets wait in its stages and loops, often for millions of hops. The shares out of
 // each node add up to 100%, and every packet ends at the last node or is trapped in the one before
 // it, whose only way out has a share of 0%.

@@ -110,3 +110,10 @@ pub fn Stage.growth_at(self, end: End) -> Growth {
     :trailer => @tail_growth
   }
 }
+
+pub fn Stage.room_at(self, end: End) -> ByteCount {
+  match end {
+    :header => @headroom
+    :trailer => @tailroom
+  }
+}
