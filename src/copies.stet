@@ -76,6 +76,19 @@ fn entry_fits(pipeline: Pipeline, paths: Paths, lengths: [Int], demands: Demands
   pools.choose(pipeline.pools, named, size, alignment.boundary) is not none
 }
 
+// The copies that no `align` would need if buffers could have any size and alignment. Each is
+// judged with all of the others in place.
+pub fn made_to_fit(pipeline: Pipeline, paths: Paths, chosen: Demands) -> Set<u32> {
+  if chosen.fit is none { return Set() }
+  routes = List.filled_by(pipeline.routes.size, route => u32(route))
+  var unpooled = Demands.with_every_copy(pipeline, paths)
+  if not unpooled.remove_copies(paths, routes.filter(route => not chosen.is_copied[route])) {
+    panic("the chosen copies meet every alignment")
+  }
+
+  Set.of(routes.filter(route => chosen.is_copied[route] and unpooled.could_remove(paths, route)))
+}
+
 type Search {
   pipeline: read Pipeline,
   paths: read Paths,

@@ -102,12 +102,25 @@ pub fn Demands.remove_copies(edit self, paths: Paths, routes: [u32]) -> Bool {
     @propagate(paths, routes)
     @refit(paths, routes)
   } catch _ {
-    for (slot, before) in reverse @changes { @slots[slot] = before }
-    for route in routes { @is_copied[route] = true }
+    @restore_copies(routes)
     return false
   }
 
   true
+}
+
+// Whether the copy on this route could be removed. It stays either way.
+pub fn Demands.could_remove(edit self, paths: Paths, route: u32) -> Bool {
+  require @fit is none  // Only the alignments are put back.
+
+  if not @remove_copies(paths, [route]) { return false }
+  @restore_copies([route])
+  true
+}
+
+fn Demands.restore_copies(edit self, routes: [u32]) {
+  for (slot, before) in reverse @changes { @slots[slot] = before }
+  for route in routes { @is_copied[route] = true }
 }
 
 pub spec fn lists_all(routes: [u32], count: Int) -> Bool {

@@ -6,8 +6,9 @@ import ./alignment { Boundary }
 // These are what the paths need, so its pool may have more. It has a pool if any is declared.
 pub data Buffer { offset: Size, size: Size, boundary: Boundary, pool: Size? }
 
-// `traffic` is how many times the entry point's average packet is copied here.
-pub data RouteCopy { traffic: F64, buffer: Buffer }
+// `traffic` is how many times the entry point's average packet is copied here. A copy
+// `is_to_fit` if a better pool would save it.
+pub data RouteCopy { traffic: F64, buffer: Buffer, is_to_fit: Bool }
 
 // The copies are keyed by their routes, in the order that those were declared.
 pub data EntryPlan { entry: Size, buffer: Buffer, copies: Map<Size, RouteCopy> }

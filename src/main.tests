@@ -1,6 +1,6 @@
 import server/scenarios { CommandResult, run_command }
 import ./model { Shape, Sketch, fault_in }
-import ./sketches { Scale, describe, random_sketch, with_pools }
+import ./sketches { Scale, crowded_sketch, describe, random_sketch, with_pools }
 
 const two_entries = """
   entry data payload 1500
@@ -104,6 +104,96 @@ test "an entry point gets the pool that it names, or else the smallest that it f
       """
 }
 
+test "a rare, deep path is copied only for the entry point whose pool is too small" {
+  expect report_for("""
+    entry radio payload 1500 pool rx
+    entry host payload 1500
+    stage classify
+    stage ipsec: add 72, append 33
+    stage ethernet: add 14, append 4
+    route radio -> classify
+    route host -> classify
+    route classify -> ipsec 3%
+    route classify -> ethernet 97%
+    route ipsec -> ethernet
+    pool rx size 1536 align 64
+    pool large size 2048 align 64
+    """)
+    == """
+      buffer                                traffic  offset  size  base alignment   pool
+      entry radio                           100.00%      14  1518               1     rx
+        copy on classify -> ipsec (to fit)    3.00%      86  1623               1  large
+      entry host                            100.00%      86  1623               1  large
+
+      """
+}
+
+test "one path's headroom and another's tailroom may be too much together" {
+  expect report_for("""
+    pool only size 1600 align 8
+    entry a payload 1500
+    entry b payload 1476
+    stage fork
+    stage wrap: add 60, align 8
+    stage sign: append 64
+    route a -> fork
+    route b -> fork
+    route fork -> wrap 70%
+    route fork -> sign 30%
+    """)
+    == """
+      buffer                           traffic  offset  size  base alignment  pool
+      entry a                          100.00%      60  1560               8  only
+        copy on fork -> sign (to fit)   30.00%       0  1564               1  only
+      entry b                          100.00%      60  1600               8  only
+
+      """
+}
+
+test "only the copies that a better pool would save are marked" {
+  expect report_for("""
+    pool rx size 2048 align 4
+    pool crypto size 1600 align 64
+    entry wire payload 1514 pool rx
+    stage ethernet: strip 14, align 4
+    stage decrypt: strip 20, align 64, trim 16
+    stage compress: strip 40, add 3
+    stage cipher: align 4, add 2
+    route wire -> ethernet
+    route ethernet -> decrypt 10%
+    route ethernet -> compress 5%
+    route ethernet -> cipher 85%
+    route decrypt -> cipher 50%
+    route compress -> cipher 80%
+    """)
+    == """
+      buffer                                  traffic  offset  size  base alignment    pool
+      entry wire                              100.00%       2  1516               4      rx
+        copy on ethernet -> decrypt (to fit)   10.00%      44  1544              64  crypto
+        copy on compress -> cipher              4.00%       4  1467               4  crypto
+
+      """
+}
+
+test "one copy's buffer fits every turn of a loop" {
+  expect report_for("""
+    pool rx size 1560 align 4
+    pool large size 2048 align 4
+    entry uplink payload 1500 pool rx
+    stage tunnel: add 36, align 4
+    stage send: add 14
+    route uplink -> tunnel
+    route tunnel -> tunnel 10% limit 2
+    route tunnel -> send 90%
+    """)
+    == """
+      buffer                               traffic  offset  size  base alignment   pool
+      entry uplink                         100.00%      52  1552               4     rx
+        copy on tunnel -> tunnel (to fit)   11.00%      52  1624               4  large
+
+      """
+}
+
 fn refusal_of(description: Str) -> Text {
   _ = report_for(description) catch e { return "{e.line else 0}: {e.message}" }
   "accepted"
@@ -158,7 +248,15 @@ test "a later entry point's other refusals come before a pool's" {
 }
 
 // A row of the report. `route` is none for the entry point's own buffer.
-data Row { route: Int?, percent: Text, offset: Int, size: Int, boundary: Int, pool: Text? }
+data Row {
+  route: Int?,
+  percent: Text,
+  offset: Int,
+  size: Int,
+  boundary: Int,
+  pool: Text?,
+  is_to_fit: Bool,
+}
 
 // Returns each entry point's rows.
 fn read_report(sketch: Sketch, printed: Str) -> List<List<Row>> {
@@ -173,7 +271,16 @@ fn read_report(sketch: Sketch, printed: Str) -> List<List<Row>> {
     route = sketch.edges.find_where(edge => line.contains("copy on n{edge.from} -> n{edge.to} "))
     [offset, size, boundary] = words.last_items(3).filter_map(word => word.to_int())
       else panic("a row ends with three numbers")
-    entries[entry].push(Row { route, percent: words[words.size - 4], offset, size, boundary, pool })
+    is_to_fit = line.contains(" (to fit) ")
+    entries[entry].push(Row {
+      route,
+      percent: words[words.size - 4],
+      offset,
+      size,
+      boundary,
+      pool,
+      is_to_fit,
+    })
   }
 
   entries
@@ -182,8 +289,10 @@ fn read_report(sketch: Sketch, printed: Str) -> List<List<Row>> {
 fn expect_rules_hold(sketch: Sketch, entry: Int, rows: [Row]) {
   copies = rows.filter_map(row => row.route)
   expect copies.is_empty() == sketch.can_place(entry, [])
-  for route in copies {
-    expect not sketch.can_place(entry, copies.filter(other => other != route))
+  for row in rows {
+    others = copies.filter(other => other != row.route)
+    expect row.route is none or not sketch.can_place(entry, others)
+    expect row.is_to_fit == (row.route is not none and sketch.can_align(entry, others))
   }
 
   reaches = sketch.reach(entry, copies)
@@ -358,4 +467,19 @@ test "it does so on 2,000 graphs of each scale, with many of each outcome" {
   for outcome in [Outcome.oversized_payload, :oversized_stage, :no_copies, :copies] {
     expect outcomes.count(found => found == outcome) >= 50
   }
+}
+
+test "and on graphs whose paths compete for both room and alignment" {
+  set_time_limit(120s)
+  var to_fit_count = 0, mixed_count = 0
+  for seed in 1000..1300 {
+    sketch = crowded_sketch(seed)
+    rows = read_report(sketch, report_for(describe(sketch)))[0]
+    expect_rules_hold(sketch, 0, rows)
+    if not rows.any(row => row.is_to_fit) { continue }
+    to_fit_count += 1
+    if rows[1..].any(row => not row.is_to_fit) { mixed_count += 1 }
+  }
+
+  expect to_fit_count >= 100 and mixed_count >= 50
 }

@@ -85,6 +85,7 @@ fn propose(
   route_traffic = traffic.estimate(pipeline, paths)
   demands = copies.choose(pipeline, paths, lengths, route_traffic)
   needed = Room.needed(pipeline, paths, demands.is_copied)
+  to_fit = copies.made_to_fit(pipeline, paths, demands)
 
   var route_copies = Map<Size, RouteCopy>()
   for route, is_copied in demands.is_copied {
@@ -100,7 +101,11 @@ fn propose(
     }
 
     buffer = smallest_buffer(pipeline.pools, none, demands.of_copy(paths, route), headroom, extent)
-    route_copies[route] = RouteCopy { traffic: route_traffic[route], buffer }
+    route_copies[route] = RouteCopy {
+      traffic: route_traffic[route],
+      buffer,
+      is_to_fit: to_fit.has(u32(route)),
+    }
   }
 
   promises = List.filled_by(paths.size(), place => Promise {

@@ -17,7 +17,8 @@ pub fn format(pipeline: Pipeline, plans: [EntryPlan]) -> Text {
     )
     for id, route_copy in entry_plan.copies {
       route = pipeline.route_name(pipeline.routes[id])
-      rows.push(row(pipeline, "  copy on {route}", route_copy.traffic, route_copy.buffer))
+      reason = if route_copy.is_to_fit { " (to fit)" } else { "" }
+      rows.push(row(pipeline, "  copy on {route}{reason}", route_copy.traffic, route_copy.buffer))
     }
   }
 
