@@ -192,14 +192,39 @@ fn cost(demands: Demands, traffic: [F64]) -> F64 {
   total
 }
 
-// Removes the copies on these routes one at a time, until none that's left can be removed.
+// Removes the copies on these routes in order, until none that's left can be removed.
 fn remove_in_order(edit demands: Demands, paths: Paths, routes: [u32]) {
   var left = copy routes
   loop {
     // A copy that was in the way of another's removal may have gone since, so this goes round
     // again.
     count_before = left.size
-    left.retain(route => not demands.remove_copies(paths, [route]))
+    if demands.fit is none {
+      left.retain(route => not demands.remove_copies(paths, [route]))
+    } else {
+      left = remove_in_runs(edit demands, paths, left)
+    }
+
     if left.size == count_before { return }
   }
+}
+
+// Nearly every removal changes the room all the way back to a copy, unlike the alignment. So this
+// removes many at once for as long as that works. It returns the routes that couldn't go alone.
+fn remove_in_runs(edit demands: Demands, paths: Paths, routes: [u32]) -> List<u32> {
+  var kept = List<u32>(), done = 0, run_size = 1
+  while done < routes.size {
+    run = routes[done..].first_items(run_size)
+    if demands.remove_copies(paths, run) {
+      done += run.size
+      run_size = run.size * 2
+    } else if run.size > 1 {
+      run_size = run.size / 2
+    } else {
+      kept.push(run[0])
+      done += 1
+    }
+  }
+
+  kept
 }

@@ -36,6 +36,23 @@ expect_same "$(grep -c 'copy on' out) $(grep -c 'copy on .* 1\.00%' out)" "50000
   timeout 20 "$PROGRAM" > out
 expect_same "$(sed 1d out | tr -s ' ')" "entry in 100.00% 400000 401500 4"
 
+# A chain of 10,000 stages that each move the packet a byte toward the front of its buffer.
+creep() {
+  awk 'BEGIN {
+    print "entry in payload 1500\nroute in -> s0\nstage s10000"
+    for (i = 0; i < 10000; i++) printf "stage s%d: add 1, trim 1\nroute s%d -> s%d\n", i, i, i + 1
+  }'
+}
+
+# A buffer lasts for 36 of them.
+{ creep; echo 'pool rx size 1536 align 64'; } | timeout 20 "$PROGRAM" > out
+expect_same "$(grep -c '(to fit) .* 1536 .* rx$' out) $(grep -c 'copy on' out)" "276 277"
+
+# One lasts for 7,500 here, and the chain is followed 101 times. This takes about two seconds.
+{ creep; printf 'pool jumbo size 9000 align 64\nroute s10000 -> s0 50%% limit 100\n'; } |
+  timeout 40 "$PROGRAM" > out
+expect_same "$(grep -c 'copy on' out)" "2"
+
 tunnels() {
   printf 'entry in payload 1500\nstage wrap: add 4, align 4\nroute in -> wrap\n'
   printf 'route wrap -> wrap 1%% limit %s\n' "$1"
