@@ -103,7 +103,7 @@ fn Misfits.find(self, copies: [u32]) -> List<u32>? {
 
   for route in copies {
     arrivals = @paths.links_of_route[route].map(id => {
-      Arrival { place: @paths.links[id].to, length: @fit.length_on(@paths, id) }
+      Arrival { place: @paths.links[id].to, length: @fit.length_on(@paths.links[id]) }
     })
 
     if @in_slot(@paths.size() + route, arrivals) is some(routes) { return routes }

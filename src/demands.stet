@@ -103,6 +103,7 @@ pub fn Demands.remove_copies(edit self, paths: Paths, routes: [u32]) -> Bool {
     @refit(paths, routes)
   } catch _ {
     @restore_copies(routes)
+    if edit @fit is some(fit) { fit.lower_ceilings(paths, @is_copied, @slots) }
     return false
   }
 

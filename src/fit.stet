@@ -1,13 +1,22 @@
 // Keeps track of the room that each buffer needs as copies are removed, and of whether it still
 // fits a pool.
 
-import ./alignment { Alignment, max_boundary }
+import ./alignment { Alignment, Boundary, max_boundary }
 import ./paths { Link, Paths, start }
 import ./pipeline { Pipeline, Pool }
+import ./room { raise }
 import ./worklist { Worklist }
 
 // `extent` is how far the packet's end can get from where the packet starts.
 pub data Need { headroom: Int, extent: Int }
+
+// If a place needed more than one of these, then it or a place before it would fit no pool. `total`
+// is for the headroom and the extent together. Removing copies only lowers the true ceilings, so
+// old ones are still safe to use.
+type Ceiling { headroom: Int, extent: Int, total: Int }
+
+// New ceilings take a few passes over the links, so they wait until misfits have wasted this many.
+const passes_between_ceilings = 8
 
 // As in Demands, there's a slot for each place, and then one for each route's copy. A place has no
 // buffer of its own, but its longest packet is in one, so a place that fits no pool is a misfit
@@ -16,70 +25,80 @@ pub type Fit {
   named_pool: Pool?,
   largest_sizes: List<Int>,         // for each power of two, among the pools that are aligned to it
   pub readonly lengths: List<Int>,  // the longest packet at each place
+  growth: List<(i32, i32)>,         // for each place, at the packet's head and its tail
   needs: List<Need>,
-  gains: List<Gain>,  // for each link
   due: Worklist,
   // the slots that this attempt changed, and their old values
   changes: List<(Size, Need)> = [],
+  // These only save time. They show a misfit without following it back along a long path.
+  ceilings: List<Ceiling> = [],
+  work_wasted: Int = 0,
   pub readonly work_done: Int = 0,
 }
-
-// What turns the need after a link into the need before it. `shortfall` is by how much the longest
-// packet on the link is shorter than the longest at the place that it leads to.
-type Gain { head: i32, shortfall: Int }
 
 type Misfit {}
 
 // `lengths` has the longest packet at each place. No stage may be oversized.
 pub fn Fit.with_every_copy(pipeline: Pipeline, paths: Paths, lengths: [Int]) -> Fit {
-  var needs = List.filled(paths.size() + pipeline.routes.size, Need { headroom: 0, extent: 0 })
-  for place, length in lengths {
-    visited = paths.stage(pipeline, place)
-    needs[place] = Need { headroom: visited.headroom, extent: length + visited.tailroom }
-  }
-
-  gains = paths.links.map(link => {
-    visited = paths.stage(pipeline, link.from)
-    shortfall = lengths[link.to] - lengths[link.from] - visited.length_growth()
-    Gain { head: i32(visited.head_growth), shortfall }
-  })
-
-  for id, link in paths.links {
-    ahead = needs[link.to]
-    edit need = needs[paths.size() + link.route]
-    need = need.both(Need { ..ahead, extent: ahead.extent - gains[id].shortfall })
-  }
-
-  Fit {
+  var fit = Fit {
     named_pool: pipeline.nodes[paths.nodes[start]].pool.map(id => pipeline.pools[id]),
     largest_sizes: List.filled_by(max_boundary.trailing_zeros() + 1, power => {
       pipeline.pools.filter(pool => pool.boundary >= 1 << power).map(pool => Int(pool.size)).max()
         else Int.min_value()
     }),
     lengths,
-    needs,
-    gains,
+    growth: [],
+    needs: List.filled(paths.size() + pipeline.routes.size, Need { headroom: 0, extent: 0 }),
     due: Worklist.new(paths, :backward),
   }
+
+  for place, length in lengths {
+    visited = paths.stage(pipeline, place)
+    fit.growth.push((i32(visited.head_growth), i32(visited.tail_growth)))
+    fit.needs[place] = Need { headroom: visited.headroom, extent: length + visited.tailroom }
+  }
+
+  for link in paths.links {
+    slot = paths.size() + link.route
+    fit.needs[slot] = fit.needs[slot].both(fit.need_on(link))
+  }
+
+  fit
 }
 
 fn Need.both(self, other: Need) -> Need {
   Need { headroom: max(@headroom, other.headroom), extent: max(@extent, other.extent) }
 }
 
-// The longest packet on a link.
-pub fn Fit.length_on(self, paths: Paths, link_id: u32) -> Int {
-  @lengths[paths.links[link_id].to] - @gains[link_id].shortfall
+fn Ceiling.allows(self, need: Need) -> Bool {
+  need.headroom <= @headroom and need.extent <= @extent and need.headroom + need.extent <= @total
 }
 
-// Whether a pool that the slot may use has a buffer for this need.
-pub fn Fit.has_pool_for(self, slot: Size, alignment: Alignment, need: Need) -> Bool {
-  size = alignment.first_from(need.headroom) + need.extent
+// The longest packet on a link.
+pub fn Fit.length_on(self, link: Link) -> Int {
+  (head, tail) = @growth[link.from]
+  @lengths[link.from] + head + tail
+}
+
+// A longer packet may come to the same place by another link.
+fn Fit.shortfall(self, link: Link) -> Int { @lengths[link.to] - @length_on(link) }
+
+fn Fit.need_on(self, link: Link) -> Need {
+  ahead = @needs[link.to]
+  Need { ..ahead, extent: ahead.extent - @shortfall(link) }
+}
+
+// The largest buffer with this base alignment, in the pools that the slot may use.
+fn Fit.largest_size(self, slot: Size, boundary: Boundary) -> Int {
   if slot == start and @named_pool is some(pool) {
-    size <= pool.size and alignment.boundary <= pool.boundary
+    if boundary <= pool.boundary { pool.size } else { Int.min_value() }
   } else {
-    size <= @largest_sizes[alignment.boundary.trailing_zeros()]
+    @largest_sizes[boundary.trailing_zeros()]
   }
+}
+
+pub fn Fit.has_pool_for(self, slot: Size, alignment: Alignment, need: Need) -> Bool {
+  alignment.first_from(need.headroom) + need.extent <= @largest_size(slot, alignment.boundary)
 }
 
 pub fn Fit.allows(self, slot: Size, alignment: Alignment) -> Bool {
@@ -95,6 +114,7 @@ pub fn Fit.remove_copies(
   is_copied: [Bool],
   alignments: [Alignment],
 ) -> Bool {
+  work_before = @work_done
   @changes.clear()
   {
     for route in routes {
@@ -107,6 +127,7 @@ pub fn Fit.remove_copies(
   } catch _ {
     while @due.pop() is not none {}
     for (slot, before) in reverse @changes { @needs[slot] = before }
+    @work_wasted += @work_done - work_before
     return false
   }
 
@@ -121,25 +142,63 @@ fn Fit.pass_back(
   alignments: [Alignment],
 ) {
   @work_done += 1
-  (link, gain) = (paths.links[link_id], @gains[link_id])
-  ahead = @needs[link.to]
+  link = paths.links[link_id]
+  ahead = @need_on(link)
 
   // A header that's added before the link takes headroom, and doesn't move the packet's end.
   (slot, head) = if is_copied[link.route] {
     (paths.size() + link.route, 0)
   } else {
-    (Int(link.from), Int(gain.head))
+    (Int(link.from), Int(@growth[link.from].0))
   }
 
   before = @needs[slot]
-  after = before.both(Need {
-    headroom: ahead.headroom + head,
-    extent: ahead.extent - gain.shortfall - head,
-  })
-
+  after = before.both(Need { headroom: ahead.headroom + head, extent: ahead.extent - head })
   if after == before { return }
   if not @has_pool_for(slot, alignments[slot], after) { fail Misfit {} }
+  if @ceilings.get(slot) is some(ceiling) and not ceiling.allows(after) { fail Misfit {} }
   @changes.push((slot, before))
   @needs[slot] = after
   if slot < paths.size() { @due.push(link.from) }
+}
+
+// Works the ceilings out again, if that's likely to save time. Every slot has to fit.
+pub fn Fit.lower_ceilings(edit self, paths: Paths, is_copied: [Bool], alignments: [Alignment]) {
+  if @work_wasted <= passes_between_ceilings * paths.links.size { return }
+  @work_wasted = 0
+  @work_done += 3 * paths.links.size
+
+  own = List.filled_by(paths.size(), place => {
+    (need, alignment) = (@needs[place], alignments[place])
+    total = @largest_size(place, alignment.boundary)
+    free = total - need.extent
+    Ceiling {
+      headroom: free - (free - alignment.remainder).floor_mod(alignment.boundary),
+      extent: total - alignment.first_from(need.headroom),
+      total,
+    }
+  })
+
+  headrooms =
+    lowest(paths, is_copied, own.map(each => each.headroom), link => -Int(@growth[link.from].0))
+  extents = lowest(
+    paths,
+    is_copied,
+    own.map(each => each.extent),
+    link => @shortfall(link) + @growth[link.from].0,
+  )
+  totals = lowest(paths, is_copied, own.map(each => each.total), link => @shortfall(link))
+  @ceilings = List.filled_by(paths.size(), place => {
+    Ceiling { headroom: headrooms[place], extent: extents[place], total: totals[place] }
+  })
+}
+
+// For each place, the least of its own value and those that reach it by routes with no copy.
+fn lowest(paths: Paths, is_copied: [Bool], own: [Int], gain_on: fn(Link) -> Int) -> List<Int> {
+  var negated = own.map(value => -value)
+  raise(edit negated, paths, :forward, (link, value) => {
+    if is_copied[link.route] { none } else { value - gain_on(link) }
+  })
+
+  negated.map(value => -value)
 }

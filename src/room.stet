@@ -78,7 +78,12 @@ const unknown = Int.min_value()
 
 // Raises each place's value until no link offers it more. `offer_of` is given a link and the value
 // at its other end.
-fn raise(edit values: [Int], paths: Paths, direction: Direction, offer_of: fn(Link, Int) -> Int?) {
+pub fn raise(
+  edit values: [Int],
+  paths: Paths,
+  direction: Direction,
+  offer_of: fn(Link, Int) -> Int?,
+) {
   is_forward = direction == :forward
   network = if is_forward { paths.forward } else { paths.backward }
   loops = paths.loops
