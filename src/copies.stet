@@ -39,25 +39,28 @@ pub fn choose(
   }
 
   every_copy = Demands.within_pools(pipeline, paths, lengths)
-  demands = every_copy
-
-  // The busiest routes go first, so each conflict ends up on the lightest route that's part of it.
   busiest_first = routes.sorted_by(route => -traffic[route])
-  remove_in_order(edit demands, paths, busiest_first)
-
-  // That can leave several light copies where a few would be lighter than their total. The full
-  // search finds the lightest set, but may not finish on a large graph, so a quick one goes first.
   var search = Search {
     pipeline,
     paths,
     traffic,
     busiest_first,
     every_copy,
-    best_cost: cost(demands, traffic),
-    best: demands,
+    best_cost: F64.infinity(),
+    best: every_copy,
     steps_left: max_steps,
   }
 
+  // The busiest routes go first, so each conflict ends up on the lightest route that's part of it.
+  search.try_order(busiest_first, max_steps * 5)
+  if not pipeline.pools.is_empty() {
+    search.steps_left = max_steps / 5
+    search.try_early_copies()
+  }
+
+  // That can leave several light copies where a few would be lighter than their total. The full
+  // search finds the lightest set, but may not finish on a large graph, so a quick one goes first.
+  search.steps_left = max_steps
   search.try_single_copies()
 
   // The full search usually finishes early or not at all, so more steps would gain little.
@@ -104,12 +107,48 @@ fn Search.is_improvement(self, new_cost: F64) -> Bool {
   new_cost < @best_cost - cost_of_a_buffer / 2.0
 }
 
-fn Search.keep_if_lighter(edit self, take trial: Demands) {
-  @steps_left -= trial.work_done + (trial.fit?.work_done else 0) + @paths.size() + @traffic.size
+fn Search.try_order(edit self, routes: [u32], max_fit_steps: Int) {
+  @finish_trial(copy @every_copy, routes, max_fit_steps)
+}
+
+// Removes what copies it can from these routes, and keeps the trial if it's the lightest so far.
+fn Search.finish_trial(edit self, take trial: Demands, routes: [u32], max_fit_steps: Int) {
+  is_finished = remove_in_order(edit trial, @paths, routes, max_fit_steps)
+  @steps_left -= trial.work_done + trial.fit_steps() + @paths.size() + @traffic.size
   trial_cost = cost(trial, @traffic)
-  if @is_improvement(trial_cost) {
+  if is_finished and @is_improvement(trial_cost) {
     @best = trial
     @best_cost = trial_cost
+  }
+}
+
+// One early copy into a larger pool can replace thousands of light ones after it. So these trials
+// remove the last routes' copies first, which leaves each copy as early as it can be.
+fn Search.try_early_copies(edit self) {
+  var ranks = List.filled(@pipeline.nodes.size, 0)
+
+  // allow(slow-guard): there's only one start to check
+  for rank, place in @paths.forward.graph.postorder([start]) { ranks[@paths.nodes[place]] = rank }
+  last_first = @busiest_first.sorted_by(route => ranks[@pipeline.routes[route].to])
+
+  // The routes into a stage go together at first, so that no path gets past a copy with all of its
+  // needs. These removals seldom reach far, so this trial is always finished, and there's a plan.
+  var trial = copy @every_copy
+  for routes in last_first.chunks_by(route => @pipeline.routes[route].to) {
+    _ = trial.remove_copies(@paths, routes)
+  }
+
+  left = last_first.filter(route => trial.is_copied[route])
+  @finish_trial(trial, left, Int.max_value())
+
+  // Then more and more of the busiest routes go before the others.
+  var busy_count = 0
+  while @steps_left > 0 {
+    threshold = @traffic[@busiest_first[busy_count]] / 2.0
+    busy_count = @busiest_first.count(route => @traffic[route] >= threshold)
+    if busy_count == @busiest_first.size { return }
+    light = last_first.filter(route => @traffic[route] < threshold)
+    @try_order(@busiest_first[..busy_count] + light, @steps_left)
   }
 }
 
@@ -122,9 +161,7 @@ fn Search.try_single_copies(edit self) {
       if @traffic[route] >= @best_cost or @steps_left <= 0 { break }
       if @best.is_copied[route] or @paths.links_of_route[route].is_empty() { continue }
 
-      var trial = copy @every_copy
-      remove_in_order(edit trial, @paths, order_that_prefers(route, @best, @busiest_first))
-      @keep_if_lighter(trial)
+      @try_order(order_that_prefers(route, @best, @busiest_first), @steps_left)
     }
 
     if @best_cost == cost_before { return }
@@ -161,8 +198,7 @@ fn Search.try_every_set(edit self, copies: [u32], take direct: Set<u32>) {
   // The routes that were paid for are usually a good set themselves.
   var trial = copy @every_copy
   if trial.remove_copies(@paths, @busiest_first.filter(route => unpaid[route] > 0.0)) {
-    remove_in_order(edit trial, @paths, @busiest_first.filter(route => unpaid[route] == 0.0))
-    @keep_if_lighter(trial)
+    @finish_trial(trial, @busiest_first.filter(route => unpaid[route] == 0.0), search_steps)
   }
 
   fewest_choices = found.min_by(choices => choices.size) else return
@@ -192,8 +228,14 @@ fn cost(demands: Demands, traffic: [F64]) -> F64 {
   total
 }
 
-// Removes the copies on these routes in order, until none that's left can be removed.
-fn remove_in_order(edit demands: Demands, paths: Paths, routes: [u32]) {
+// Removes the copies on these routes in order, until none that's left can be removed. Returns false
+// if it gives up, because fitting the pools has taken too many steps.
+fn remove_in_order(
+  edit demands: Demands,
+  paths: Paths,
+  routes: [u32],
+  max_fit_steps: Int = Int.max_value(),
+) -> Bool {
   var left = copy routes
   loop {
     // A copy that was in the way of another's removal may have gone since, so this goes round
@@ -202,18 +244,24 @@ fn remove_in_order(edit demands: Demands, paths: Paths, routes: [u32]) {
     if demands.fit is none {
       left.retain(route => not demands.remove_copies(paths, [route]))
     } else {
-      left = remove_in_runs(edit demands, paths, left)
+      left = remove_in_runs(edit demands, paths, left, max_fit_steps) else return false
     }
 
-    if left.size == count_before { return }
+    if left.size == count_before { return true }
   }
 }
 
 // Nearly every removal changes the room all the way back to a copy, unlike the alignment. So this
 // removes many at once for as long as that works. It returns the routes that couldn't go alone.
-fn remove_in_runs(edit demands: Demands, paths: Paths, routes: [u32]) -> List<u32> {
+fn remove_in_runs(
+  edit demands: Demands,
+  paths: Paths,
+  routes: [u32],
+  max_fit_steps: Int,
+) -> List<u32>? {
   var kept = List<u32>(), done = 0, run_size = 1
   while done < routes.size {
+    if demands.fit_steps() > max_fit_steps { return none }
     run = routes[done..].first_items(run_size)
     if demands.remove_copies(paths, run) {
       done += run.size

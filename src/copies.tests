@@ -141,7 +141,11 @@ test "a copy is left out if it was only needed for the sake of another" {
     route back -> hub
     """)
   var demands = Demands.with_every_copy(pipeline, paths)
-  remove_in_order(edit demands, paths, List.filled_by(pipeline.routes.size, route => u32(route)))
+  expect remove_in_order(
+    edit demands,
+    paths,
+    List.filled_by(pipeline.routes.size, route => u32(route)),
+  )
   expect not demands.is_copied.has(true)
 }
 
@@ -242,4 +246,30 @@ test "the bytes that an alignment skips count toward the size" {
     "entry in payload 100\nstage a: add 1\nstage b: align 8\nroute in -> a 9%\nroute in -> b 1%"
   expect copied_routes("pool p size 108 align 8\n{stages}") == ""
   expect copied_routes("pool p size 107 align 8\n{stages}") == "in -> b"
+}
+
+test "a search that runs out of steps still fits every buffer, with no copy to spare" {
+  set_time_limit(120s)
+  max_steps = each(0, 20, 200)
+  for seed in 0..100 {
+    sketch = crowded_sketch(seed)
+    (pipeline, paths) = unrolled(describe(sketch), "n0")
+    demands = choose_for(pipeline, paths, max_steps)
+    chosen = List.filled_by(sketch.edges.size, id => Int(id)).filter(id => demands.is_copied[id])
+    expect sketch.can_place(0, chosen)
+    for route in chosen {
+      expect not sketch.can_place(0, chosen.filter(other => other != route))
+    }
+  }
+}
+
+test "one early copy replaces hundreds of light ones, even in a short search" {
+  var text = "pool rx size 3100 align 4\npool large size 8192 align 4\nstage classify\nstage s400\n"
+  text.add("entry in payload 1500 pool rx\nroute in -> classify\nroute classify -> s0 3%\n")
+  for i in 0..400 {
+    text.add("stage s{i}\nstage t{i}: add 8\nroute t{i} -> s{i + 1}\n")
+    text.add("route s{i} -> t{i} 1%\nroute s{i} -> s{i + 1} 99%\n")
+  }
+
+  expect copied_routes(text, max_steps: 200_000) == "classify -> s0"
 }

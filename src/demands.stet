@@ -69,6 +69,8 @@ pub spec fn Demands.has_no_copy(self) -> Bool {
   every is_copied in @is_copied { not is_copied }
 }
 
+pub fn Demands.fit_steps(self) -> Int { @fit?.work_done else 0 }
+
 pub fn Demands.at_place(self, place: Size) -> Alignment { @slots[place] }
 
 pub fn Demands.of_copy(self, paths: Paths, route: Size) -> Alignment {

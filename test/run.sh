@@ -13,12 +13,12 @@ entry downlink                100.00%       2  1520               8
   copy on compress -> cipher    8.00%       8  1475               8
 entry uplink                  100.00%     126  1632               8"
 
-# A chain of 50,000 forks. The light side of each adds a header of $1 bytes.
+# A chain of $2 forks, or else 50,000. The light side of each adds a header of $1 bytes.
 forks() {
-  awk -v header="$1" 'BEGIN {
-    print "entry in payload 1500\nroute in -> s0\nstage s50000: align 4"
-    for (i = 0; i < 50000; i++) {
-      printf "stage s%d: align 4\nstage t%d: add %d\n", i, i, header
+  awk -v header="$1" -v count="${2:-50000}" 'BEGIN {
+    print "entry in payload 1500\nroute in -> s0\nstage s" count ": align 4"
+    for (i = 0; i < count; i++) {
+      printf "stage s%d: align 4\nstage t%d: add %s\n", i, i, header
       printf "route s%d -> s%d 99%%\nroute s%d -> t%d 1%%\n", i, i + 1, i, i
       printf "route t%d -> s%d\n", i, i + 1
     }
@@ -52,6 +52,19 @@ expect_same "$(grep -c '(to fit) .* 1536 .* rx$' out) $(grep -c 'copy on' out)" 
 { creep; printf 'pool jumbo size 9000 align 64\nroute s10000 -> s0 50%% limit 100\n'; } |
   timeout 40 "$PROGRAM" > out
 expect_same "$(grep -c 'copy on' out)" "2"
+
+# 5,000 forks, whose headers are too much for the entry point's pool unless one early copy is made.
+{ forks 8 5000 | sed '1s/$/ pool rx/'; printf 'pool rx size 1536 align 4\npool large size 41500 align 4\n'; } |
+  timeout 20 "$PROGRAM" > out
+expect_same "$(sed 1d out | tr -s ' ')" "\
+entry in 100.00% 0 1500 1 rx
+ copy on in -> s0 (to fit) 100.00% 40000 41500 4 large"
+
+# The same forks, followed 11 times, where each detour also trims what it adds. Every packet has to
+# be copied between turns, and on both sides of the middle fork.
+{ forks '8, trim 8' 5000; printf 'pool jumbo size 21500 align 4\nroute s5000 -> s0 50%% limit 10\n'; } |
+  timeout 40 "$PROGRAM" > out
+expect_same "$(grep -c 'copy on' out)" "3"
 
 tunnels() {
   printf 'entry in payload 1500\nstage wrap: add 4, align 4\nroute in -> wrap\n'
