@@ -47,7 +47,7 @@ pub fn choose(
     busiest_first,
     every_copy,
     best_cost: F64.infinity(),
-    best: every_copy,
+    best: demands,  // until a trial is finished
     steps_left: max_steps,
   }
 

@@ -8,7 +8,7 @@ import ./paths { Paths, Unroller, start, unrolls }
 import ./pipeline { Pipeline, Pool }
 import ./pools
 import ./room { Room }
-import ./rules { has_growing_loop, is_safe, one_offset_suits }
+import ./rules { has_growing_loop, has_its_pool, is_safe, is_within_pools, one_offset_suits }
 import ./safety { Promise }
 import ./traffic
 
@@ -27,6 +27,11 @@ pub fn plan_all(pipeline: Pipeline) -> List<EntryPlan> {
   // On every path, the packet stays inside its buffer and each stage gets its alignment.
   claim if succeeds {
     every entry_plan in result { is_safe(pipeline, entry_plan) }
+  }
+
+  // Every buffer fits its pool, which is the one that its entry point names, or else the smallest.
+  claim if succeeds {
+    every entry_plan in result { is_within_pools(pipeline, entry_plan) }
   }
 
   // No copy is added when one starting offset can satisfy all paths.
@@ -58,6 +63,7 @@ pub fn plan_all(pipeline: Pipeline) -> List<EntryPlan> {
 fn checked_plan(pipeline: Pipeline, paths: Paths, entry: Size, lengths: [Int]) -> EntryPlan {
   proved require unrolls(paths.nodes, paths.links, pipeline, entry)
   claim if succeeds { result.entry == entry and is_safe(pipeline, result) }
+  claim if succeeds { is_within_pools(pipeline, result) }
   claim if succeeds and pipeline.pools.is_empty() and one_offset_suits(pipeline, entry) {
     result.copies.is_empty()
   }
@@ -77,7 +83,10 @@ fn propose(
   lengths: [Int],
 ) -> (EntryPlan, List<Promise>) {
   proved require unrolls(paths.nodes, paths.links, pipeline, entry)
-  claim if succeeds { result.0.entry == entry }
+  claim if succeeds {
+    result.0.entry == entry and is_within_pools(pipeline, result.0)
+  }
+
   claim if succeeds and pipeline.pools.is_empty() and one_offset_suits(pipeline, entry) {
     result.0.copies.is_empty()
   }
@@ -129,6 +138,8 @@ fn smallest_buffer(
   headroom: Size,
   extent: Size,
 ) -> Buffer {
+  claim has_its_pool(declared, named, result)
+
   offset = alignment.first_from(headroom)
   (size, boundary) = (offset + extent, alignment.boundary)
   pool = pools.choose(declared, named, size, boundary)

@@ -3,12 +3,23 @@
 import ./alignment { Boundary }
 import ./paths { Paths, start }
 import ./pipeline { Mistake, Pipeline, Pool }
+import ./rules { fits, is_best_pool, may_use }
 
 // The pool for a buffer, or none if it fits none that it may use. `named` is the pool that an entry
 // point names for its own buffer.
 pub fn choose(pools: [Pool], named: Size?, size: Int, boundary: Boundary) -> Size? {
+  claim if result is some(id) { is_best_pool(pools, named, size, boundary, id) }
+  claim every id, pool in pools {
+    if may_use(named, id) and fits(pool, size, boundary) { result is not none }
+  }
+
   var chosen: Size? = none
   for id, pool in pools {
+    invariant if chosen is some(best) { is_best_pool(pools[..id], named, size, boundary, best) }
+    invariant every done in 0..id {
+      if may_use(named, done) and fits(pools[done], size, boundary) { chosen is not none }
+    }
+
     if named is some(only) and id != only { continue }
     if size > pool.size or boundary > pool.boundary { continue }
     if chosen is some(best) and pools[best].size <= pool.size { continue }

@@ -3,7 +3,7 @@
 
 import ./alignment { Position }
 import ./layout { Buffer, EntryPlan }
-import ./pipeline { Pipeline, Route }
+import ./pipeline { Pipeline, Pool, Route }
 import ./stage { End, Step, head_growth, is_aligned_in, tail_growth }
 
 pub spec fn steps_of(pipeline: Pipeline, node: Int) -> [Step] {
@@ -110,6 +110,42 @@ pub spec fn is_safe(pipeline: Pipeline, entry_plan: EntryPlan) -> Bool {
       }
     }
   }
+}
+
+// Which pool a buffer comes from
+
+pub spec fn fits(pool: Pool, size: Int, boundary: Int) -> Bool {
+  size <= pool.size and boundary <= pool.boundary
+}
+
+// `named` is the pool that an entry point names, for its own buffer.
+pub spec fn may_use(named: Size?, pool_id: Int) -> Bool {
+  only = named else return true
+  pool_id == only
+}
+
+// Whether the buffer fits this pool and may use it, and no other such pool is smaller, or as small
+// and declared earlier.
+pub spec fn is_best_pool(pools: [Pool], named: Size?, size: Int, boundary: Int, id: Int) -> Bool {
+  pool = pools.get(id) else return false
+  may_use(named, id) and fits(pool, size, boundary) and every other_id, other in pools {
+    if may_use(named, other_id) and fits(other, size, boundary) {
+      pool.size < other.size or (pool.size == other.size and id <= other_id)
+    }
+  }
+}
+
+pub spec fn has_its_pool(pools: [Pool], named: Size?, buffer: Buffer) -> Bool {
+  id = buffer.pool else return pools.is_empty()
+  is_best_pool(pools, named, buffer.size, buffer.boundary, id)
+}
+
+pub spec fn is_within_pools(pipeline: Pipeline, entry_plan: EntryPlan) -> Bool {
+  entry = pipeline.nodes.get(entry_plan.entry) else return false
+  has_its_pool(pipeline.pools, entry.pool, entry_plan.buffer)
+    and every _, route_copy in entry_plan.copies {
+      has_its_pool(pipeline.pools, none, route_copy.buffer)
+    }
 }
 
 // When no copy is needed
