@@ -64,6 +64,9 @@ pub fn Alignment.both(self, other: Alignment) -> Alignment? {
 // The lowest allowed offset that leaves `headroom` bytes free.
 pub fn Alignment.first_from(self, headroom: Size) -> Int {
   claim headroom <= result < headroom + @boundary and allows(self, result)
+  claim every at: Position {
+    if at.offset >= headroom and allows(self, at.offset) { result <= at.offset }
+  }
 
   headroom + (@remainder - headroom).floor_mod(@boundary)
 }

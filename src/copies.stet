@@ -1,12 +1,18 @@
 // Chooses the routes on which an entry point's packets are copied.
 
+part proofs/offsets
+
+import ./alignment { Alignment, Position, allows }
 import ./conflicts
 import ./demands { Demands }
-import ./paths { Paths, start, unrolls }
-import ./pipeline { Pipeline }
+import ./paths { Paths, reaches, start, unrolls }
+import ./pipeline { Pipeline, Pool }
 import ./pools
 import ./room { Room }
-import ./rules { one_offset_suits }
+import ./rules {
+  Journey, Margins, fits, has_room, needs_no_copy, one_offset_fits, one_offset_suits,
+  suits_every_path, suits_in_pool,
+}
 
 // The quick search for a lighter set of copies stops after about this many steps. Steps are
 // counted, and not time, so that a description always gets the same plan.
@@ -25,16 +31,15 @@ pub fn choose(
   max_steps: Int = search_steps,
 ) -> Demands {
   claim every entry: Size {
-    if unrolls(paths.nodes, paths.links, pipeline, entry)
-        and pipeline.pools.is_empty()
-        and one_offset_suits(pipeline, entry) {
+    if unrolls(paths.nodes, paths.links, pipeline, entry) and needs_no_copy(pipeline, entry) {
       result.has_no_copy()
     }
   }
 
   routes = List.filled_by(pipeline.routes.size, route => u32(route))
   var demands = Demands.with_every_copy(pipeline, paths)
-  if demands.remove_copies(paths, routes) and entry_fits(pipeline, paths, lengths, demands) {
+  proof fitting_offset_suits(pipeline)
+  if demands.remove_copies(paths, routes) and entry_fits(pipeline, paths, demands) {
     return demands
   }
 
@@ -70,13 +75,48 @@ pub fn choose(
 }
 
 // Whether the entry point's own buffer fits a pool that it may use, if any is declared.
-fn entry_fits(pipeline: Pipeline, paths: Paths, lengths: [Int], demands: Demands) -> Bool {
+fn entry_fits(pipeline: Pipeline, paths: Paths, demands: Demands) -> Bool {
+  claim if pipeline.pools.is_empty() { result }
+  claim every entry: Size {
+    if unrolls(paths.nodes, paths.links, pipeline, entry)
+        and one_offset_fits(pipeline, entry)
+        and admits_all_that_suit(demands, pipeline, paths, entry) {
+      result
+    }
+  }
+
   if pipeline.pools.is_empty() { return true }
+  node = pipeline.nodes[paths.nodes[start]]
+  payload = node.max_payload else panic("paths start at an entry point")
   needed = Room.needed(pipeline, paths, demands.is_copied)
-  alignment = demands.at_place(start)
-  size = alignment.first_from(needed.head[start]) + lengths[start] + needed.tail[start]
-  named = pipeline.nodes[paths.nodes[start]].pool
-  pools.choose(pipeline.pools, named, size, alignment.boundary) is not none
+  alignment = demands.at_start(paths)
+  size = alignment.first_from(needed.head[start]) + payload + needed.tail[start]
+  prove every entry: Size {
+    if unrolls(paths.nodes, paths.links, pipeline, entry) { entry == paths.nodes[start] }
+  } by {
+    spec journey = Journey { path: [] }
+    prove reaches(paths.links, journey.path, start)
+  }
+
+  spec entry = Int(paths.nodes[start])
+  prove every pool in pipeline.pools {
+    every at: Position {
+      if unrolls(paths.nodes, paths.links, pipeline, entry)
+          and admits_all_that_suit(demands, pipeline, paths, entry)
+          and suits_in_pool(pipeline, entry, pool, at.offset) {
+        fits(pool, size, alignment.boundary)
+      }
+    }
+  } by {
+    suits_at_two_bases(pipeline, entry, pool, at.offset)
+    spec next = Position { offset: pool.boundary + at.offset }
+    prove allows(alignment, at.offset) and allows(alignment, next.offset)
+    boundary_is_at_most_gap(alignment, at.offset, pool.boundary)
+    spec free = Margins { head: at.offset, tail: pool.size - at.offset - payload }
+    prove has_room(pipeline, entry, free)
+  }
+
+  pools.choose(pipeline.pools, node.pool, size, alignment.boundary) is not none
 }
 
 // The copies that no `align` would need if buffers could have any size and alignment. Each is

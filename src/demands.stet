@@ -73,6 +73,17 @@ pub fn Demands.fit_steps(self) -> Int { @fit?.work_done else 0 }
 
 pub fn Demands.at_place(self, place: Size) -> Alignment { @slots[place] }
 
+pub fn Demands.at_start(self, paths: Paths) -> Alignment {
+  claim every first: Position {
+    if paths.nodes.size > 0 and @admits(paths, first.offset) { allows(result, first.offset) }
+  } by {
+    spec at = Arrival { hops: 0, offset: first.offset }
+    prove arrives(@head_growth, paths.links, first.offset, at.hops, start, at.offset)
+  }
+
+  @slots[start]
+}
+
 pub fn Demands.of_copy(self, paths: Paths, route: Size) -> Alignment {
   require @is_copied[route]
 
@@ -89,7 +100,7 @@ pub fn Demands.remove_copies(edit self, paths: Paths, routes: [u32]) -> Bool {
     if old @fit is none
         and (old self).admits(paths, first.offset)
         and lists_all(routes, old @is_copied.size) {
-      result and @has_no_copy()
+      result and @has_no_copy() and @admits(paths, first.offset)
     }
   }
 

@@ -8,7 +8,7 @@ import ./paths { Paths, Unroller, start, unrolls }
 import ./pipeline { Pipeline, Pool }
 import ./pools
 import ./room { Room }
-import ./rules { has_growing_loop, has_its_pool, is_safe, is_within_pools, one_offset_suits }
+import ./rules { has_growing_loop, has_its_pool, is_safe, is_within_pools, needs_no_copy }
 import ./safety { Promise }
 import ./traffic
 
@@ -34,12 +34,11 @@ pub fn plan_all(pipeline: Pipeline) -> List<EntryPlan> {
     every entry_plan in result { is_within_pools(pipeline, entry_plan) }
   }
 
-  // No copy is added when one starting offset can satisfy all paths.
+  // No copy is added when one starting offset can satisfy all paths, in a pool that the entry point
+  // may use if any is declared.
   claim if succeeds {
     every entry_plan in result {
-      if pipeline.pools.is_empty() and one_offset_suits(pipeline, entry_plan.entry) {
-        entry_plan.copies.is_empty()
-      }
+      if needs_no_copy(pipeline, entry_plan.entry) { entry_plan.copies.is_empty() }
     }
   }
 
@@ -64,9 +63,7 @@ fn checked_plan(pipeline: Pipeline, paths: Paths, entry: Size, lengths: [Int]) -
   proved require unrolls(paths.nodes, paths.links, pipeline, entry)
   claim if succeeds { result.entry == entry and is_safe(pipeline, result) }
   claim if succeeds { is_within_pools(pipeline, result) }
-  claim if succeeds and pipeline.pools.is_empty() and one_offset_suits(pipeline, entry) {
-    result.copies.is_empty()
-  }
+  claim if succeeds and needs_no_copy(pipeline, entry) { result.copies.is_empty() }
 
   (entry_plan, promises) = propose(pipeline, paths, entry, lengths)
   if not safety.check(pipeline, paths, entry_plan, promises) {
@@ -87,9 +84,7 @@ fn propose(
     result.0.entry == entry and is_within_pools(pipeline, result.0)
   }
 
-  claim if succeeds and pipeline.pools.is_empty() and one_offset_suits(pipeline, entry) {
-    result.0.copies.is_empty()
-  }
+  claim if succeeds and needs_no_copy(pipeline, entry) { result.0.copies.is_empty() }
 
   route_traffic = traffic.estimate(pipeline, paths)
   demands = copies.choose(pipeline, paths, lengths, route_traffic)

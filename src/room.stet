@@ -2,8 +2,12 @@
 //
 // Each of these is a longest walk. It's finite, because no loop that's left in the paths grows.
 
-import ./paths { Link, Paths, start }
+part proofs/margins
+
+import ./paths { Link, Paths, reaches, start, unrolls }
 import ./pipeline { Mistake, Pipeline }
+import ./rules { Journey, Margins, appended_along, gained_along, has_room }
+import ./stage { End }
 import ./worklist { Direction, Worklist }
 
 // The longest packet that can arrive at each place, if no stage drops it. It may be negative at a
@@ -57,21 +61,44 @@ fn check_long_enough(pipeline: Pipeline, paths: Paths, lengths: [Int]) {
 pub data Room { head: List<Int>, tail: List<Int> }
 
 pub fn Room.needed(pipeline: Pipeline, paths: Paths, is_copied: [Bool]) -> Room {
-  var head = List.filled_by(paths.size(), place => Int(paths.stage(pipeline, place).headroom))
-  raise(edit head, paths, :backward, (link, room) => if is_copied[link.route] {
-    none
-  } else {
-    room + paths.stage(pipeline, link.from).head_growth
+  // It asks for no more than some path needs.
+  claim every entry: Size {
+    every free: Margins {
+      if unrolls(paths.nodes, paths.links, pipeline, entry) and has_room(pipeline, entry, free) {
+        result.head.get(start) is some(head)
+          and head <= free.head
+          and result.tail.get(start) is some(tail)
+          and tail <= free.tail
+      }
+    }
+  }
+
+  Room {
+    head: needed_at(:header, pipeline, paths, is_copied),
+    tail: needed_at(:trailer, pipeline, paths, is_copied),
+  }
+}
+
+fn needed_at(end: End, pipeline: Pipeline, paths: Paths, is_copied: [Bool]) -> List<Int> {
+  claim result.size == paths.nodes.size
+  claim every place, bytes in result { is_needed(pipeline, paths, end, place, bytes) }
+
+  var room = List.filled_by(paths.size(), place => Int(paths.stage(pipeline, place).room_at(end)))
+  prove every place, bytes in room { is_needed(pipeline, paths, end, place, bytes) } by {
+    stage_needs_its_room(pipeline, paths, end, place)
+  }
+
+  raise(edit room, paths, :backward, (link, ahead) => {
+    invariant room.size == paths.nodes.size
+    invariant every place, bytes in room { is_needed(pipeline, paths, end, place, bytes) }
+
+    if is_copied[link.route] { return none }
+    growth = paths.stage(pipeline, link.from).growth_at(end)
+    proof need_passes_back(pipeline, paths, end, link, ahead)
+    ahead + growth
   })
 
-  var tail = List.filled_by(paths.size(), place => Int(paths.stage(pipeline, place).tailroom))
-  raise(edit tail, paths, :backward, (link, room) => if is_copied[link.route] {
-    none
-  } else {
-    room + paths.stage(pipeline, link.from).tail_growth
-  })
-
-  Room { head, tail }
+  room
 }
 
 const unknown = Int.min_value()
@@ -98,8 +125,8 @@ pub fn raise(
       if values[place] == unknown { continue }
       for id in network.out_edges(place) {
         link = paths.links[id]
-        offer = offer_of(link, values[place]) else continue
-        next = if is_forward { link.to } else { link.from }
+        (here, next) = if is_forward { (link.from, link.to) } else { (link.to, link.from) }
+        offer = offer_of(link, values[here]) else continue
         if offer <= values[next] { continue }
         values[next] = offer
         if loops.labels[next] == loop_id { due.push(next) }

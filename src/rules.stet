@@ -1,6 +1,8 @@
 // What the spec's rules mean, in terms of the stages, routes and limits that the engineer wrote.
 // Only claims use these definitions, and none of them is compiled. plan.stet has the claims.
 
+part proofs/bases
+
 import ./alignment { Position }
 import ./layout { Buffer, EntryPlan }
 import ./pipeline { Pipeline, Pool, Route }
@@ -158,7 +160,15 @@ pub spec fn gained_along(pipeline: Pipeline, entry: Int, path: [Int]) -> Int {
     + steps_of(pipeline, end_of(pipeline, entry, before)).sum(head_growth)
 }
 
-// Room is left out, since a buffer can be as large as it has to be.
+// The same, behind it.
+pub spec fn appended_along(pipeline: Pipeline, entry: Int, path: [Int]) -> Int {
+  if path.is_empty() { return 0 }
+  before = path[..path.size - 1]
+  appended_along(pipeline, entry, before)
+    + steps_of(pipeline, end_of(pipeline, entry, before)).sum(tail_growth)
+}
+
+// Room is left out, since without pools a buffer can be as large as it has to be.
 pub spec fn suits_every_path(pipeline: Pipeline, entry: Int, offset: Int) -> Bool {
   every journey: Journey {
     if is_path(pipeline, entry, journey.path) {
@@ -172,6 +182,54 @@ pub spec fn suits_every_path(pipeline: Pipeline, entry: Int, offset: Int) -> Boo
 
 pub spec fn one_offset_suits(pipeline: Pipeline, entry: Int) -> Bool {
   any at: Position { suits_every_path(pipeline, entry, at.offset) }
+}
+
+// The bytes that are free in front of a payload, and behind it.
+pub spec data Margins { head: Int, tail: Int }
+
+pub spec fn is_enough_in(steps: [Step], head: Int, tail: Int) -> Bool {
+  every done in 0..=steps.size {
+    steps[..done].sum(head_growth) <= head and steps[..done].sum(tail_growth) <= tail
+  }
+}
+
+pub spec fn has_room(pipeline: Pipeline, entry: Int, free: Margins) -> Bool {
+  every journey: Journey {
+    if is_path(pipeline, entry, journey.path) {
+      is_enough_in(
+        steps_of(pipeline, end_of(pipeline, entry, journey.path)),
+        free.head - gained_along(pipeline, entry, journey.path),
+        free.tail - appended_along(pipeline, entry, journey.path),
+      )
+    }
+  }
+}
+
+// Whether this offset gives every path its room and alignment, wherever the pool's buffer may be.
+pub spec fn suits_in_pool(pipeline: Pipeline, entry: Int, pool: Pool, offset: Int) -> Bool {
+  node = pipeline.nodes.get(entry) else return false
+  payload = node.max_payload else return false
+  has_room(pipeline, entry, Margins { head: offset, tail: pool.size - offset - payload })
+    and every base: Position {
+      if base.offset % pool.boundary == 0 {
+        suits_every_path(pipeline, entry, base.offset + offset)
+      }
+    }
+}
+
+pub spec fn one_offset_fits(pipeline: Pipeline, entry: Int) -> Bool {
+  node = pipeline.nodes.get(entry) else return false
+  any id, pool in pipeline.pools {
+    may_use(node.pool, id) and any at: Position { suits_in_pool(pipeline, entry, pool, at.offset) }
+  }
+}
+
+pub spec fn needs_no_copy(pipeline: Pipeline, entry: Int) -> Bool {
+  if pipeline.pools.is_empty() {
+    one_offset_suits(pipeline, entry)
+  } else {
+    one_offset_fits(pipeline, entry)
+  }
 }
 
 // So if a plan without copies could be safe, the planner is proved to make no copy.
@@ -188,17 +246,37 @@ pub proof fn safe_offset_suits(pipeline: Pipeline, entry_plan: EntryPlan) {
       )
     }
   } by {
-    stays_in_place(pipeline, entry_plan, journey.path)
+    stays_in_place(pipeline, entry_plan, 0, journey.path)
     prove is_safe_at_end(pipeline, entry_plan, 0, journey.path)
   }
 }
 
-proof fn stays_in_place(pipeline: Pipeline, entry_plan: EntryPlan, path: [Int]) {
-  require entry_plan.copies.is_empty()
-  claim arriving(pipeline, entry_plan, 0, path).head
-    == entry_plan.buffer.offset - gained_along(pipeline, entry_plan.entry, path)
+// The same holds if that plan's buffer has to come from a pool.
+pub proof fn safe_offset_fits(pipeline: Pipeline, entry_plan: EntryPlan) {
+  require entry_plan.copies.is_empty(), is_safe(pipeline, entry_plan)
+  require is_within_pools(pipeline, entry_plan)
+  claim needs_no_copy(pipeline, entry_plan.entry)
 
-  if not path.is_empty() { stays_in_place(pipeline, entry_plan, path[..path.size - 1]) }
+  safe_offset_suits(pipeline, entry_plan)
+  if entry_plan.buffer.pool is some(id)
+      and pipeline.nodes[entry_plan.entry].max_payload is some(payload) {
+    safe_offset_suits_pool(pipeline, entry_plan, payload, pipeline.pools[id])
+    spec at = Position { offset: entry_plan.buffer.offset }
+    prove suits_in_pool(pipeline, entry_plan.entry, pipeline.pools[id], at.offset)
+  }
+}
+
+proof fn stays_in_place(pipeline: Pipeline, entry_plan: EntryPlan, length: Int, path: [Int]) {
+  require entry_plan.copies.is_empty()
+  claim arriving(pipeline, entry_plan, length, path) == Packet {
+    buffer: entry_plan.buffer,
+    head: entry_plan.buffer.offset - gained_along(pipeline, entry_plan.entry, path),
+    tail: entry_plan.buffer.offset + length + appended_along(pipeline, entry_plan.entry, path),
+  }
+
+  if not path.is_empty() {
+    stays_in_place(pipeline, entry_plan, length, path[..path.size - 1])
+  }
 }
 
 // A loop that keeps growing

@@ -46,6 +46,9 @@ pub type Stage {
   // The room is enough for every moment in the stage, and not just for its end.
   claim every done in 0..=@steps.size { @steps[..done].sum(head_growth) <= @headroom }
   claim every done in 0..=@steps.size { @steps[..done].sum(tail_growth) <= @tailroom }
+  // And some moment needs all of it.
+  claim any done in 0..=@steps.size { @steps[..done].sum(head_growth) == @headroom }
+  claim any done in 0..=@steps.size { @steps[..done].sum(tail_growth) == @tailroom }
   claim every done, step in @steps {
     if step is :align(boundary) { meets(@alignment, @steps[..done].sum(head_growth), boundary) }
   }
