@@ -38,7 +38,6 @@ pub fn choose(
 
   routes = List.filled_by(pipeline.routes.size, route => u32(route))
   var demands = Demands.with_every_copy(pipeline, paths)
-  proof fitting_offset_suits(pipeline)
   if demands.remove_copies(paths, routes) and entry_fits(pipeline, paths, demands) {
     return demands
   }

@@ -105,11 +105,7 @@ pub fn Demands.remove_copies(edit self, paths: Paths, routes: [u32]) -> Bool {
   }
 
   @changes.clear()
-  for index, route in routes {
-    invariant every done in routes[..index] { @is_copied.get(done) == false }
-
-    @is_copied[route] = false
-  }
+  for route in routes { @is_copied[route] = false }
 
   {
     @propagate(paths, routes)

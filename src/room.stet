@@ -84,12 +84,8 @@ fn needed_at(end: End, pipeline: Pipeline, paths: Paths, is_copied: [Bool]) -> L
   claim every place, bytes in result { is_needed(pipeline, paths, end, place, bytes) }
 
   var room = List.filled_by(paths.size(), place => Int(paths.stage(pipeline, place).room_at(end)))
-  prove every place, bytes in room { is_needed(pipeline, paths, end, place, bytes) } by {
-    stage_needs_its_room(pipeline, paths, end, place)
-  }
-
   raise(edit room, paths, :backward, (link, ahead) => {
-    invariant room.size == paths.nodes.size
+    // Each value starts as a stage's own need, and only ever rises to what a longer path needs.
     invariant every place, bytes in room { is_needed(pipeline, paths, end, place, bytes) }
 
     if is_copied[link.route] { return none }

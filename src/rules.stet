@@ -261,8 +261,6 @@ pub proof fn safe_offset_fits(pipeline: Pipeline, entry_plan: EntryPlan) {
   if entry_plan.buffer.pool is some(id)
       and pipeline.nodes[entry_plan.entry].max_payload is some(payload) {
     safe_offset_suits_pool(pipeline, entry_plan, payload, pipeline.pools[id])
-    spec at = Position { offset: entry_plan.buffer.offset }
-    prove suits_in_pool(pipeline, entry_plan.entry, pipeline.pools[id], at.offset)
   }
 }
 

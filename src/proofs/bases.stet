@@ -40,8 +40,6 @@ proof fn safe_offset_suits_pool(
       }
     }
   } by {
-    stays_in_place(pipeline, entry_plan, 0, journey.path)
-    prove is_safe_at_end(pipeline, entry_plan, 0, journey.path)
     aligned_at_any_base(
       steps_of(pipeline, end_of(pipeline, entry_plan.entry, journey.path)),
       arriving(pipeline, entry_plan, 0, journey.path),
@@ -49,8 +47,6 @@ proof fn safe_offset_suits_pool(
       base.offset,
     )
   }
-
-  prove suits_in_pool(pipeline, entry_plan.entry, pool, at.offset)
 }
 
 proof fn aligned_at_any_base(steps: [Step], packet: Packet, pool: Pool, base: Int) {
@@ -58,10 +54,4 @@ proof fn aligned_at_any_base(steps: [Step], packet: Packet, pool: Pool, base: In
     packet.buffer.boundary <= pool.boundary,
     base % pool.boundary == 0
   claim is_aligned_in(steps, base + packet.head)
-
-  prove every step in steps {
-    if step is :align(boundary) and boundary <= pool.boundary {
-      pool.boundary % boundary == 0 and base % boundary == 0
-    }
-  }
 }

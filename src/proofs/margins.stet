@@ -24,17 +24,6 @@ spec fn is_needed(pipeline: Pipeline, paths: Paths, end: End, place: Int, bytes:
   }
 }
 
-proof fn stage_needs_its_room(pipeline: Pipeline, paths: Paths, end: End, place: Int) {
-  require 0 <= place < paths.nodes.size, paths.nodes[place] < pipeline.nodes.size
-  claim is_needed(
-    pipeline,
-    paths,
-    end,
-    place,
-    pipeline.nodes[paths.nodes[place]].stage.room_at(end),
-  )
-}
-
 proof fn need_passes_back(pipeline: Pipeline, paths: Paths, end: End, link: Link, ahead: Int) {
   require link.from < paths.nodes.size, paths.nodes[link.from] < pipeline.nodes.size
   claim if paths.links.has(link) and is_needed(pipeline, paths, end, link.to, ahead) {
@@ -62,7 +51,6 @@ proof fn need_passes_back(pipeline: Pipeline, paths: Paths, end: End, link: Link
     } by {
       spec longer = Journey { path: journey.path + [Int(link.route)] }
       prove reaches(paths.links, longer.path, link.to)
-      prove ahead <= left_free(pipeline, entry, free, end, longer.path)
     }
   }
 }

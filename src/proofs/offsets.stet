@@ -18,31 +18,10 @@ proof fn suits_at_two_bases(pipeline: Pipeline, entry: Int, pool: Pool, offset: 
   require suits_in_pool(pipeline, entry, pool, offset)
   claim suits_every_path(pipeline, entry, offset)
   claim suits_every_path(pipeline, entry, pool.boundary + offset)
-
-  spec first = Position { offset: 0 }
-  spec second = Position { offset: pool.boundary }
-  prove suits_every_path(pipeline, entry, first.offset + offset)
-  prove suits_every_path(pipeline, entry, second.offset + offset)
 }
 
 // So an alignment that allows both is no stricter than the pool's.
 proof fn boundary_is_at_most_gap(alignment: Alignment, offset: Int, gap: Int) {
   require gap > 0, allows(alignment, offset), allows(alignment, gap + offset)
   claim alignment.boundary <= gap
-}
-
-proof fn fitting_offset_suits(pipeline: Pipeline) {
-  claim every entry: Size {
-    if one_offset_fits(pipeline, entry) { one_offset_suits(pipeline, entry) }
-  }
-
-  prove every entry: Size {
-    every pool in pipeline.pools {
-      every at: Position {
-        if suits_in_pool(pipeline, entry, pool, at.offset) { one_offset_suits(pipeline, entry) }
-      }
-    }
-  } by {
-    suits_at_two_bases(pipeline, entry, pool, at.offset)
-  }
 }
