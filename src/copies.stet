@@ -146,14 +146,14 @@ fn Search.is_improvement(self, new_cost: F64) -> Bool {
   new_cost < @best_cost - cost_of_a_buffer / 2.0
 }
 
-fn Search.try_order(edit self, routes: [u32], max_fit_steps: Int) {
-  @finish_trial(copy @every_copy, routes, max_fit_steps)
+fn Search.try_order(edit self, routes: [u32], max_steps: Int) {
+  @finish_trial(copy @every_copy, routes, max_steps)
 }
 
 // Removes what copies it can from these routes, and keeps the trial if it's the lightest so far.
-fn Search.finish_trial(edit self, take trial: Demands, routes: [u32], max_fit_steps: Int) {
-  is_finished = remove_in_order(edit trial, @paths, routes, max_fit_steps)
-  @steps_left -= trial.work_done + trial.fit_steps() + @paths.size() + @traffic.size
+fn Search.finish_trial(edit self, take trial: Demands, routes: [u32], max_steps: Int) {
+  is_finished = remove_in_order(edit trial, @paths, routes, max_steps)
+  @steps_left -= trial.steps_taken() + @paths.size() + @traffic.size
   trial_cost = cost(trial, @traffic)
   if is_finished and @is_improvement(trial_cost) {
     @best = trial
@@ -268,12 +268,12 @@ fn cost(demands: Demands, traffic: [F64]) -> F64 {
 }
 
 // Removes the copies on these routes in order, until none that's left can be removed. Returns false
-// if it gives up, because fitting the pools has taken too many steps.
+// if it gives up after `max_steps`, which it only does where there are pools.
 fn remove_in_order(
   edit demands: Demands,
   paths: Paths,
   routes: [u32],
-  max_fit_steps: Int = Int.max_value(),
+  max_steps: Int = Int.max_value(),
 ) -> Bool {
   var left = copy routes
   loop {
@@ -283,7 +283,7 @@ fn remove_in_order(
     if demands.fit is none {
       left.retain(route => not demands.remove_copies(paths, [route]))
     } else {
-      left = remove_in_runs(edit demands, paths, left, max_fit_steps) else return false
+      left = remove_in_runs(edit demands, paths, left, max_steps) else return false
     }
 
     if left.size == count_before { return true }
@@ -296,11 +296,11 @@ fn remove_in_runs(
   edit demands: Demands,
   paths: Paths,
   routes: [u32],
-  max_fit_steps: Int,
+  max_steps: Int,
 ) -> List<u32>? {
   var kept = List<u32>(), done = 0, run_size = 1
   while done < routes.size {
-    if demands.fit_steps() > max_fit_steps { return none }
+    if demands.steps_taken() > max_steps { return none }
     run = routes[done..].first_items(run_size)
     if demands.remove_copies(paths, run) {
       done += run.size

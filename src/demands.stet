@@ -21,7 +21,7 @@ pub type Demands {
   pub readonly fit: Fit? = none,  // none if buffers may have any size and alignment
   // the slots that this attempt changed, and their old values
   changes: List<(Size, Alignment)> = [],
-  pub readonly work_done: Int = 0,
+  work_done: Int = 0,
 }
 
 type Conflict {}
@@ -69,7 +69,7 @@ pub spec fn Demands.has_no_copy(self) -> Bool {
   every is_copied in @is_copied { not is_copied }
 }
 
-pub fn Demands.fit_steps(self) -> Int { @fit?.work_done else 0 }
+pub fn Demands.steps_taken(self) -> Int { @work_done + (@fit?.work_done else 0) }
 
 pub fn Demands.at_place(self, place: Size) -> Alignment { @slots[place] }
 

@@ -66,6 +66,19 @@ entry in 100.00% 0 1500 1 rx
   timeout 40 "$PROGRAM" > out
 expect_same "$(grep -c 'copy on' out)" "3"
 
+# 5,000 stages that each need more alignment than the entry point's pool has, after a long loop.
+awk 'BEGIN {
+  print "pool rx size 2048 align 4\npool dma size 2048 align 64\nentry in payload 1500 pool rx"
+  print "route in -> s0\nstage s5000\nroute s5000 -> s0 10% limit 10"
+  for (i = 0; i < 5000; i++) {
+    printf "stage s%d\nroute s%d -> s%d\n", i, i, i + 1
+    printf "stage t%d: align 64\nroute s5000 -> t%d 0.018%%\n", i, i
+  }
+}' | timeout 40 "$PROGRAM" > out
+expect_same "$(sed 1d out | tr -s ' ')" "\
+entry in 100.00% 0 1500 1 rx
+ copy on in -> s0 (to fit) 100.00% 0 1500 64 dma"
+
 tunnels() {
   printf 'entry in payload 1500\nstage wrap: add 4, align 4\nroute in -> wrap\n'
   printf 'route wrap -> wrap 1%% limit %s\n' "$1"
