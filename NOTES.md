@@ -42,6 +42,8 @@
   the last 500. So the figures can be rough, in such a loop and after it, if it's seldom left.
 - The search for lighter copies stops after a fixed number of steps, so a description always gets the
   same plan. Of two sets of copies with the same traffic, it prefers the smaller.
+- With pools, that search also gives up any one attempt that takes too many steps. So on a very large
+  graph, even pools with room to spare can lead to other copies than there would be without them.
 - A buffer's size isn't rounded up to its base alignment.
 - Without pools there's no largest buffer, so only alignment causes a copy.
 - A pool line has `size` and then `align`, and its size may be 0. An entry point that names a pool

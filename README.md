@@ -1,8 +1,8 @@
 # headroom
 
 Chooses where a payload should start in its buffer, so that headers can be added and removed along
-every processing path without moving it. Where the paths' alignments conflict, it places a copy on a
-lightly used route.
+every processing path without moving it. Where the paths' alignments conflict, or a buffer would fit
+none of your pools, it places a copy on a lightly used route.
 
 Build it with `stet build -o headroom`, and give it a description in a file or on standard input:
 
@@ -44,14 +44,43 @@ A stage's steps happen in order, and their numbers are bytes.
 trailers needs a limit on one of its routes. For a header that comes in several sizes, write a stage
 for each size. Your stages have to drop a packet that's shorter than what they remove.
 
+## Planning within pools
+
+    pool rx size 1536 align 64       # Each buffer has 1,536 bytes, at a multiple of 64.
+    pool large size 2048 align 64
+    entry radio payload 1500 pool rx
+
+Once you declare a pool, every buffer comes from one. A buffer fits a pool if its size and base
+alignment are at most the pool's. An entry point that names a pool gets that one. Any other entry
+point, and every copy, gets the smallest pool that it fits, and of equal sizes the first declared.
+Pool lines may come anywhere, and a pool may go unused or share a name with a stage or an entry
+point.
+
+    $ ./headroom examples/pools.stages
+    buffer                                traffic  offset  size  base alignment   pool
+    entry radio                           100.00%      14  1518               1     rx
+      copy on classify -> ipsec (to fit)    3.00%      86  1623               1  large
+    entry host                            100.00%      86  1623               1  large
+
+The figures are still the least that the paths need, and not the pool's. `(to fit)` marks a copy
+that a better pool would save: without that one copy, every `align` could still be met if buffers
+could have any size and alignment. A copy is never made just to allow a smaller pool.
+
+A description is refused if a payload is larger than every pool that its entry point may use, or if
+a stage fits no pool even with a copy just before it and just after it.
+
 ## What's proved, checked and tested
 
 A path here is any that your routes and limits allow, however long it is, even if it has no traffic
 or its packets would be too short to finish it. src/rules.stet says exactly what each rule means.
 
 **Proved.**
-- If one starting offset meets every `align` on all of an entry point's paths, that entry point gets
-  no copy. So there's never a copy where a plan without one could be safe.
+- Without pools, if one starting offset meets every `align` on all of an entry point's paths, that
+  entry point gets no copy. So there's never a copy where a plan without one could be safe.
+- With pools, an entry point gets no copy if one offset, in a pool that it may use, gives all of its
+  paths their room and alignment.
+- A buffer's pool is the one that its entry point names for it, or else the smallest that it fits,
+  and of equal sizes the first declared.
 - The planner follows exactly the paths that your routes and limits allow. This needs a library to
   number the loops in order, which is checked on every run.
 - If a description is planned, each of its entry points gets a plan.
@@ -60,32 +89,38 @@ or its packets would be too short to finish it. src/rules.stet says exactly what
 prints no plan. That they pass is only tested.
 - On every path, with any payload up to the largest, the packet never starts before its buffer or
   ends after it, and each `align` step is met.
+- With pools, every buffer has a pool, and fits it.
 - No plan is made if a loop of routes with no limit keeps adding headers or trailers, and a loop is
   only refused for lack of a limit if there is such a loop.
 
 **Where the proofs stop.** They start from the stages and routes that were read, and end at the plan
 that's handed over to be printed. Reading and printing are only tested, and so is that a valid
-description is accepted. Nothing is proved about how small the buffers are, or, where there's a
-conflict, how many copies there are and how light. The proofs and the code share two short tables in
+description is accepted, that pools refuse only what no copies could fit, and which copies are
+marked `(to fit)`. Nothing is proved about how small the buffers are, or, where there's a conflict,
+how many copies there are and how light. The proofs and the code share two short tables in
 src/stage.stet, of how far each step moves each end of a packet, so those are only tested too.
 
 **Tested** on thousands of generated graphs, against a separate model that follows packets a step at
 a time. The graphs have up to 12 stages and entry points, sizes and boundaries up to 1 GiB, several
-`align` steps in a stage, and limits up to 60.
+`align` steps in a stage, limits up to 60, and up to four pools.
 - The printed plan keeps the rules above, and its offsets, sizes and base alignments are the
   smallest that would do for its copies.
-- No copy could be left out.
+- No copy could be left out, and the right ones are marked `(to fit)`.
 - The traffic figures are the model's, and by those, no other set of copies would have less
   traffic. Where packets go round for longer than the model waits, the figures are
   tested to add up: what comes into any group of stages goes out again, split by the shares.
 - A description is refused exactly when it has a growing loop with no limit, a stage that no packet
-  is long enough for, or a stage whose own steps conflict or move too far. The other refusals are
-  tested on examples.
+  is long enough for, or a stage whose own steps conflict or move too far, or else a payload or a
+  stage that fits no pool. The other refusals are tested on examples.
 
 Finding the lightest set of copies is a hard problem, so the search stops after a fixed number of
-steps. That's usually enough for 40 stages with many conflicts. On a larger graph, the plan is still
-safe, but it may copy much more traffic than it has to, and there's no warning of that.
+steps. That's usually enough for 40 stages with many conflicts, or 30 with tight pools. On a larger
+graph, the plan is still safe and fits its pools, but it may copy much more traffic than it has to,
+and there's no warning of that.
 
 A graph of 100,000 stages usually takes about a second. It takes longer if many conflicts each span a
 long path: 20,000 of them, each across 20,000 stages, took 11 seconds. Each entry point also takes
 time for the whole graph: 4,096 with a conflict each took a second, and 20,000 took 30 seconds.
+
+With pools that call for copies, 10,000 stages usually take under a second for each entry point, and
+up to three if they're all in one limited loop.

@@ -1,5 +1,5 @@
 #!/bin/sh
-# Runs the built program on the README's example, and on descriptions far larger than a real one.
+# Runs the built program on the README's examples, and on descriptions far larger than a real one.
 set -eu
 
 expect_same() {
@@ -12,6 +12,13 @@ buffer                        traffic  offset  size  base alignment
 entry downlink                100.00%       2  1520               8
   copy on compress -> cipher    8.00%       8  1475               8
 entry uplink                  100.00%     126  1632               8"
+
+"$PROGRAM" "$(dirname "$0")/../examples/pools.stages" > out
+expect_same "$(cat out)" "\
+buffer                                traffic  offset  size  base alignment   pool
+entry radio                           100.00%      14  1518               1     rx
+  copy on classify -> ipsec (to fit)    3.00%      86  1623               1  large
+entry host                            100.00%      86  1623               1  large"
 
 # A chain of $2 forks, or else 50,000. The light side of each adds a header of $1 bytes.
 forks() {
