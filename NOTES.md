@@ -13,14 +13,14 @@
 4. A loop that keeps adding headers or trailers is refused unless I declared a limit for it.
 5. A copy goes on a lightly used route, and there's no copy that I could simply leave out.
 6. A buffer is no larger than the paths through it need.
-7. When I declare pools, every buffer in the plan fits the pool printed beside it, and an entry point
-   that names a pool gets that pool.
+7. When I declare pools, every buffer in the plan fits the pool printed beside it, and an entry
+   point that names a pool gets that pool.
 8. A description without pools gets exactly the answer that it got before there were pools.
 
 ## Other rules
 - A size, a boundary, and how far one stage moves either end of a packet are each at most 1 GiB.
-- A name has ASCII letters, digits, `_`, `-` and `.`. A share has up to six decimals. A limit is 1 or
-  more.
+- A name has ASCII letters, digits, `_`, `-` and `.`. A share has up to six decimals. A limit is 1
+  or more.
 - A line ends with LF or CR LF. A comment is refused if it has another kind of line break in it.
 - These are refused as mistakes: a description with no entry point, a stage that no entry point
   reaches, a route into an entry point, a name or a route that's declared twice, shares out of one
@@ -38,12 +38,13 @@
 - Traffic counts packets, not bytes, and counts a packet each time it takes a route, so in a loop it
   can exceed 100%.
 - A loop that's never left, or only after 10^18 turns, is planned, and counts for 1,000 rounds.
-- A loop of more than 500 stages is followed for up to 1,000 rounds and the rest is extrapolated from
-  the last 500. So the figures can be rough, in such a loop and after it, if it's seldom left.
-- The search for lighter copies stops after a fixed number of steps, so a description always gets the
-  same plan. Of two sets of copies with the same traffic, it prefers the smaller.
-- With pools, that search also gives up any one attempt that takes too many steps. So on a very large
-  graph, even pools with room to spare can lead to other copies than there would be without them.
+- A loop of more than 500 stages is followed for up to 1,000 rounds and the rest is extrapolated
+  from the last 500. So the figures can be rough, in such a loop and after it, if it's seldom left.
+- The search for lighter copies stops after a fixed number of steps, so a description always gets
+  the same plan. Of two sets of copies with the same traffic, it prefers the smaller.
+- With pools, that search also gives up any one attempt that takes too many steps. So on a very
+  large graph, even pools with room to spare can lead to other copies than there would be without
+  them.
 - A buffer's size isn't rounded up to its base alignment.
 - Without pools there's no largest buffer, so only alignment causes a copy.
 - A pool line has `size` and then `align`, and its size may be 0. An entry point that names a pool
