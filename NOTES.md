@@ -1,9 +1,12 @@
 # Notes
 
 ## Open questions about the spec
-- **Should the messages for a mistyped line mention pools?** A description without pools has to get
-  exactly the answer that it got before there were any, so they still say "expected entry, stage or
-  route" and "expected 'entry NAME payload BYTES'", even where pools are declared.
+- **Should a fixed offset get a copy where another offset would need none?** Take `offset 2` before
+  a stage that adds 14 bytes. The packet can't stay there (rule 1) or start elsewhere (rule 9), and
+  rule 3 forbids a copy, since offset 14 suits every path. The ticket doesn't change rule 3, so this
+  is refused. An engineer who can't change the hardware may prefer the copy, which an entry point
+  does get if no single offset suits its paths. To allow it, rule 3 would have to count only the
+  fixed offset.
 
 ## Rules that must always hold
 1. On every path, my packet stays inside its buffer, even on a route with no traffic.
@@ -12,13 +15,18 @@
    declare pools, that's an offset in a pool that I allowed.
 4. A loop that keeps adding headers or trailers is refused unless I declared a limit for it.
 5. A copy goes on a lightly used route, and there's no copy that I could simply leave out.
-6. A buffer is no larger than the paths through it need.
+6. A buffer is no larger than the paths through it need, from its offset if I fixed that.
 7. When I declare pools, every buffer in the plan fits the pool printed beside it, and an entry
    point that names a pool gets that pool.
-8. A description without pools gets exactly the answer that it got before there were pools.
+8. A description with no pool and no fixed offset gets exactly the answer that it got before there
+   were pools, apart from the two messages in rule 10.
+9. When I fix an entry point's offset, no plan starts its packets anywhere else.
+10. A description that fixes no offset gets exactly the answer that it got before offsets could be
+    fixed, apart from the messages for an unknown kind of line and for a malformed entry line.
 
 ## Other rules
-- A size, a boundary, and how far one stage moves either end of a packet are each at most 1 GiB.
+- A size, a fixed offset, a boundary, and how far one stage moves either end of a packet are each at
+  most 1 GiB.
 - A name has ASCII letters, digits, `_`, `-` and `.`. A share has up to six decimals. A limit is 1
   or more.
 - A line ends with LF or CR LF. A comment is refused if it has another kind of line break in it.
@@ -44,12 +52,11 @@
   the same plan. Of two sets of copies with the same traffic, it prefers the smaller.
 - With pools, that search also gives up any one attempt that takes too many steps. So on a very
   large graph, even pools with room to spare can lead to other copies than there would be without
-  them.
+  them. So does the search for copies that suit a fixed offset.
 - A buffer's size isn't rounded up to its base alignment.
-- Without pools there's no largest buffer, so only alignment causes a copy.
+- Without pools there's no largest buffer, so only alignment or a fixed offset causes a copy.
 - A pool line has `size` and then `align`, and its size may be 0. An entry point that names a pool
   that isn't declared is refused, even if no pool is.
-- Pools refuse a description only if a payload is larger than every pool that its entry point may
-  use, or if a stage fits no pool even with a copy just before it and just after it. Every other
-  refusal, for any entry point, comes before those two, and a payload comes before a stage.
+- The last refusals to be reported, for any entry point, are in this order: a payload that's too
+  large for its pools, a stage that fits no pool, and a fixed offset that doesn't suit its paths.
 - The size in a stage's refusal is for the longest packet that can reach it from that entry point.
