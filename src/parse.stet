@@ -31,7 +31,7 @@ pub fn parse(text: Str) -> Pipeline {
       "route" => routes.push(parse_route(rest, line))
       else => fail Mistake {
         line,
-        message: "expected entry, stage or route, but found '{keyword}'",
+        message: "expected pool, entry, stage or route, but found '{keyword}'",
       }
     }
   }

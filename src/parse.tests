@@ -44,7 +44,9 @@ test "whatever ends a line, the next one is read or the description is refused" 
 }
 
 test "a line that can't be read is refused" {
-  expect refusal("\nnode a") == "2: expected entry, stage or route, but found 'node'"
+  expect refusal("\nnode a") == "2: expected pool, entry, stage or route, but found 'node'"
+  expect refusal("pol rx size 2048 align 64\nentry radio payload 1500")
+    == "1: expected pool, entry, stage or route, but found 'pol'"
   expect refusal("entry in 1500") == "1: expected 'entry NAME payload BYTES'"
   expect refusal("stage a add 4") == "1: expected 'stage NAME' or 'stage NAME: STEP, STEP'"
   expect refusal("stage a/b") == "1: a name has only letters, digits, _, - and ., unlike 'a/b'"
