@@ -194,6 +194,101 @@ test "one copy's buffer fits every turn of a loop" {
       """
 }
 
+test "a fixed offset is used even where a smaller one would do, and only by its own entry point" {
+  expect report_for("""
+    entry radio payload 1500 offset 64
+    entry host payload 1500
+    stage ethernet: add 14, append 4
+    route radio -> ethernet
+    route host -> ethernet
+    """)
+    == """
+      buffer       traffic  offset  size  base alignment
+      entry radio  100.00%      64  1568               1
+      entry host   100.00%      14  1518               1
+
+      """
+}
+
+test "a buffer's size counts from its start, and its base alignment is what the stages need" {
+  expect report_for("""
+    entry wire payload 1514 offset 2
+    entry fronthaul payload 1514 offset 130
+    entry tap payload 256 offset 0
+    stage ethernet: strip 14, align 4
+    stage log: strip 14, append 8
+    route wire -> ethernet
+    route fronthaul -> ethernet
+    route tap -> log
+    """)
+    == """
+      buffer           traffic  offset  size  base alignment
+      entry wire       100.00%       2  1516               4
+      entry fronthaul  100.00%     130  1644               4
+      entry tap        100.00%       0   264               1
+
+      """
+}
+
+test "a fixed offset counts toward the pool that a buffer fits" {
+  expect report_for("""
+    pool rx size 1568 align 64
+    pool large size 2048 align 64
+    entry a payload 1500 offset 64
+    entry b payload 1500 offset 128
+    entry c payload 1500 offset 32 pool large
+    entry d payload 1500 pool rx offset 48
+    stage send: add 16, align 16, append 4
+    route a -> send
+    route b -> send
+    route c -> send
+    route d -> send
+    """)
+    == """
+      buffer   traffic  offset  size  base alignment   pool
+      entry a  100.00%      64  1568              16     rx
+      entry b  100.00%     128  1632              16  large
+      entry c  100.00%      32  1536              16  large
+      entry d  100.00%      48  1552              16     rx
+
+      """
+}
+
+test "a copy's offset is chosen as if none were fixed" {
+  expect report_for("""
+    entry downlink payload 1514 offset 66
+    stage ethernet: strip 14, align 4
+    stage compress: strip 40, add 3
+    stage cipher: align 8, add 2, append 4
+    route downlink -> ethernet
+    route ethernet -> cipher 92%
+    route ethernet -> compress 8%
+    route compress -> cipher 50%
+    """)
+    == """
+      buffer                        traffic  offset  size  base alignment
+      entry downlink                100.00%      66  1584               8
+        copy on compress -> cipher    4.00%       8  1475               8
+
+      """
+}
+
+test "a fixed offset has room for every turn of a loop" {
+  expect report_for("""
+    entry uplink payload 1506 offset 256
+    stage tunnel: add 36, align 4, append 4
+    stage send: add 14, align 2
+    route uplink -> tunnel
+    route tunnel -> tunnel 5% limit 2
+    route tunnel -> send 95%
+    """)
+    == """
+      buffer        traffic  offset  size  base alignment
+      entry uplink  100.00%     256  1774               4
+
+      """
+}
+
 fn refusal_of(description: Str) -> Text {
   _ = report_for(description) catch e { return "{e.line else 0}: {e.message}" }
   "accepted"
@@ -245,6 +340,50 @@ test "a later entry point's other refusals come before a pool's" {
     "pool p size 100 align 1\nentry a payload {each(100, 101)}\nstage s: add 1\nroute a -> s\n"
   expect refusal_of("{first}entry b payload 1\nstage t: strip 2\nroute b -> t")
     == "6: t removes 2 bytes, but no packet from b is that long there"
+}
+
+test "a payload has to fit a pool behind its fixed offset" {
+  stages = "pool small size 256 align 8\npool large size 2048 align 8\nentry in payload 200"
+  expect refusal_of("{stages} offset 56 pool small") == "accepted"
+  expect refusal_of("{stages} offset 57 pool small")
+    == "3: the payload of in plus its offset of 57 is larger than its pool, small"
+  expect refusal_of("{stages} offset 1848") == "accepted"
+  expect refusal_of("{stages} offset 1849")
+    == "3: the payload of in plus its offset of 1849 is larger than every pool"
+}
+
+// Offsets 14, 18 and 22 suit its path.
+fn sending_from(offset: Int) -> Text {
+  """
+    pool rx size 1528 align 4
+    entry radio payload 1500 offset {offset}
+    stage send: add 14, align 4, append 4
+    route radio -> send 0%
+    """
+}
+
+test "a fixed offset that doesn't suit the paths is refused, if another one would" {
+  expect refusal_of(sending_from(each(14, 18, 22))) == "accepted"
+  expect refusal_of(sending_from(10)) == "2: offset 10 of radio leaves too little room for headers"
+  expect refusal_of(sending_from(16)) == "2: offset 16 of radio misaligns a stage"
+  expect refusal_of(sending_from(26))
+    == "2: offset 26 of radio needs a size of 1530, which fits no pool that it may use"
+}
+
+test "that refusal exits with 1, and prints no row for any entry point" with scenarios {
+  with_tool(() => {
+    input = "entry a payload 9\nentry b payload 9 offset 0\nstage s: add 1\nroute b -> s"
+    expect run_command("", input) == CommandResult {
+      exit_code: 1,
+      stderr: "headroom: line 2: offset 0 of b leaves too little room for headers\n",
+    }
+  })
+}
+
+test "a later entry point's other refusals come before a fixed offset's" {
+  first = "{sending_from(10)}\nentry b payload 1\nroute b -> t\n"
+  expect refusal_of("{first}stage t: strip 2").starts_with("7: t removes 2 bytes")
+  expect refusal_of("{first}stage t: align 8").starts_with("7: t fits no pool")
 }
 
 // A row of the report. `route` is none for the entry point's own buffer.

@@ -1,7 +1,7 @@
 // Reads a description, which has one declaration on each line, in any order:
 //
 //   pool NAME size BYTES align BYTES
-//   entry NAME payload BYTES pool NAME
+//   entry NAME payload BYTES offset BYTES pool NAME
 //   stage NAME: STEP BYTES, STEP BYTES, ...
 //   route NAME -> NAME SHARE% limit TIMES
 
@@ -67,10 +67,14 @@ fn parse_pool(text: Str, line: Size) -> Pool {
 
 // Also returns the name of the entry point's pool, which may not have been declared yet.
 fn parse_entry(text: Str, line: Size) -> (Node, Str?) {
-  (name, size, pool_name): (Str, Str, Str?) = match text.words().list() {
-    [name, "payload", size] => (name, size, none)
-    [name, "payload", size, "pool", pool_name] => (name, size, pool_name)
-    else => fail Mistake { line, message: "expected 'entry NAME payload BYTES'" }
+  usage = "expected 'entry NAME payload BYTES [offset BYTES] [pool NAME]'"
+  (name, size, offset, pool_name): (Str, Str, Str?, Str?) = match text.words().list() {
+    [name, "payload", size] => (name, size, none, none)
+    [name, "payload", size, "offset", offset] => (name, size, offset, none)
+    [name, "payload", size, "pool", pool] => (name, size, none, pool)
+    [name, "payload", size, "offset", offset, "pool", pool] => (name, size, offset, pool)
+    [name, "payload", size, "pool", pool, "offset", offset] => (name, size, offset, pool)
+    else => fail Mistake { line, message: usage }
   }
 
   entry = Node {
@@ -78,6 +82,7 @@ fn parse_entry(text: Str, line: Size) -> (Node, Str?) {
     line,
     stage: Stage.empty(),
     max_payload: parse_bytes(size, line),
+    offset: if offset is some(bytes) { parse_bytes(bytes, line) } else { none },
   }
 
   (entry, pool_name)

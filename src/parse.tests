@@ -3,6 +3,8 @@ fn refusal(text: Str) -> Text {
   "accepted"
 }
 
+const entry_usage = "expected 'entry NAME payload BYTES [offset BYTES] [pool NAME]'"
+
 test "declarations come in any order, with comments and loose spacing" {
   pipeline = parse("""
     route in->vlan  # The share defaults to all of the traffic.
@@ -47,7 +49,7 @@ test "a line that can't be read is refused" {
   expect refusal("\nnode a") == "2: expected pool, entry, stage or route, but found 'node'"
   expect refusal("pol rx size 2048 align 64\nentry radio payload 1500")
     == "1: expected pool, entry, stage or route, but found 'pol'"
-  expect refusal("entry in 1500") == "1: expected 'entry NAME payload BYTES'"
+  expect refusal("entry in 1500") == "1: {entry_usage}"
   expect refusal("stage a add 4") == "1: expected 'stage NAME' or 'stage NAME: STEP, STEP'"
   expect refusal("stage a/b") == "1: a name has only letters, digits, _, - and ., unlike 'a/b'"
   expect refusal("stage a: add 4 align 2")
@@ -126,6 +128,35 @@ test "an entry point can only name a pool that's declared" {
   pools = each("", "pool rx size 2048 align 8")
   expect refusal("entry radio payload 1500 pool jumbo\nstage send\nroute radio -> send\n{pools}")
     == "1: the pool 'jumbo' isn't declared"
-  expect refusal("entry radio payload 1500 pool\n{pools}")
-    == "1: expected 'entry NAME payload BYTES'"
+  expect refusal("entry radio payload 1500 pool\n{pools}") == "1: {entry_usage}"
+}
+
+test "an offset comes before or after the pool, and needs none" {
+  pipeline = parse("""
+    entry a payload 9 offset 0
+    entry b payload 9 offset 1073741824 pool offset
+    entry c payload 9 pool offset offset 2
+    entry offset payload 9 pool offset
+    pool offset size 9 align 1
+    """)
+  expect pipeline.nodes.map(node => node.offset) == [0, 1 << 30, 2, none]
+  expect pipeline.nodes.map(node => node.pool) == [none, 0, 0, 0]
+}
+
+test "an offset that has no number or is given twice is refused" {
+  words = each(
+    "offset",
+    "offset pool rx",
+    "pool rx offset",
+    "offset 64 offset 64",
+    "offset 1 pool rx offset 2",
+  )
+  expect refusal("entry radio payload 1500 {words}\nstage send\nroute radio -> send")
+    == "1: {entry_usage}"
+}
+
+test "so is an offset out of range" {
+  offset = each("-1", "1073741825", "99999999999999999999", "pool")
+  expect refusal("stage send\nentry radio payload 1500 offset {offset}\nroute radio -> send")
+    == "2: expected a size from 0 to 1073741824, but found '{offset}'"
 }

@@ -14,7 +14,8 @@ pub data Node {
   line: Size,
   stage: Stage,
   max_payload: ByteCount?,
-  pool: Size? = none,  // the one that an entry point names
+  offset: ByteCount? = none,  // the one that an entry point fixes
+  pool: Size? = none,         // the one that an entry point names
 }
 
 pub data Route {

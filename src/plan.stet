@@ -5,7 +5,7 @@ import ./copies
 import ./layout { Buffer, EntryPlan, RouteCopy }
 import ./loops
 import ./paths { Paths, Unroller, start, unrolls }
-import ./pipeline { Pipeline, Pool }
+import ./pipeline { Mistake, Node, Pipeline, Pool }
 import ./pools
 import ./room { Room }
 import ./rules { has_growing_loop, has_its_pool, is_safe, is_within_pools, needs_no_copy }
@@ -45,17 +45,21 @@ pub fn plan_all(pipeline: Pipeline) -> List<EntryPlan> {
   loops.check_bounded(pipeline)
   unroller = Unroller.new(pipeline)
 
-  // A pool's refusal waits until no entry point is left that could have another kind.
+  // A pool's refusal waits until no entry point is left that could have another kind, and a fixed
+  // offset's comes last of all.
   var plans = List<EntryPlan>(), misfit = pools.oversized_payload(pipeline)
+  var unsuited: Mistake? = none
   for entry, node in pipeline.nodes {
     payload = node.max_payload else continue
     paths = unroller.paths_from(pipeline, entry)
     lengths = room.max_lengths(pipeline, paths, payload)
     if misfit is none { misfit = pools.oversized_stage(pipeline, paths, lengths) }
-    if misfit is none { plans.push(checked_plan(pipeline, paths, entry, lengths)) }
+    if misfit is none and unsuited is none {
+      plans.push(checked_plan(pipeline, paths, entry, lengths)) catch mistake { unsuited = mistake }
+    }
   }
 
-  if misfit is some(mistake) { fail mistake }
+  if (misfit else unsuited) is some(mistake) { fail mistake }
   plans
 }
 
@@ -119,10 +123,30 @@ fn propose(
     alignment: demands.at_place(place),
   })
 
-  first = promises[start]
-  (named, extent) = (pipeline.nodes[entry].pool, first.max_length + first.tailroom)
-  buffer = smallest_buffer(pipeline.pools, named, first.alignment, first.headroom, extent)
+  buffer = entry_buffer(pipeline.pools, pipeline.nodes[entry], promises[start])
   (EntryPlan { entry, buffer, copies: route_copies }, promises)
+}
+
+// An entry point's own buffer. It fails if the offset is fixed, and doesn't suit the paths.
+fn entry_buffer(declared: [Pool], node: Node, first: Promise) -> Buffer {
+  claim if succeeds { has_its_pool(declared, node.pool, result) }
+
+  extent = first.max_length + first.tailroom
+  smallest = smallest_buffer(declared, node.pool, first.alignment, first.headroom, extent)
+  offset = node.offset else return smallest
+  size = offset + extent
+  pool = pools.choose(declared, node.pool, size, smallest.boundary)
+  fault = if offset < first.headroom {
+    "leaves too little room for headers"
+  } else if first.alignment.first_from(offset) != offset {
+    "misaligns a stage"
+  } else if pool is none and not declared.is_empty() {
+    "needs a size of {size}, which fits no pool that it may use"
+  } else {
+    return Buffer { ..smallest, offset, size, pool }
+  }
+
+  fail Mistake { line: node.line, message: "offset {offset} of {node.name} {fault}" }
 }
 
 // `extent` is how far the packet's end can get from its starting offset.

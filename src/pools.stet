@@ -33,9 +33,11 @@ pub fn oversized_payload(pipeline: Pipeline) -> Mistake? {
   if pipeline.pools.is_empty() { return none }
   for node in pipeline.nodes {
     payload = node.max_payload else continue
-    if choose(pipeline.pools, node.pool, payload, 1) is not none { continue }
+    if choose(pipeline.pools, node.pool, (node.offset else 0) + payload, 1) is not none { continue }
+    extra = if node.offset is some(offset) { " plus its offset of {offset}" } else { "" }
     pool = if node.pool is some(id) { "its pool, {pipeline.pools[id].name}" } else { "every pool" }
-    return Mistake { line: node.line, message: "the payload of {node.name} is larger than {pool}" }
+    message = "the payload of {node.name}{extra} is larger than {pool}"
+    return Mistake { line: node.line, message }
   }
 
   none
