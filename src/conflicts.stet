@@ -13,7 +13,7 @@ type Trail { demands: List<Alignment>, came_by: List<u32?> }
 
 // Returns the routes of one conflict, or none if there's no conflict. A route that's neither
 // `is_direct` nor among the `copies` is left out of the graph. With a `fit`, a buffer that fits no
-// pool is a conflict too.
+// pool or doesn't suit its fixed offset is a conflict too.
 pub fn find(
   pipeline: Pipeline,
   paths: Paths,
@@ -78,8 +78,8 @@ fn Trail.routes_behind(self, paths: Paths, places: [u32]) -> List<u32> {
   routes
 }
 
-// Looks for a buffer that fits no pool, where the alignments agree. A route that `is_cut` passes no
-// room back.
+// Looks for a buffer that `fit` doesn't allow, where the alignments agree. A route that `is_cut`
+// passes no room back.
 type Misfits {
   pipeline: read Pipeline,
   paths: read Paths,
@@ -119,21 +119,21 @@ fn Misfits.in_slot(self, slot: Size, arrivals: [Arrival]) -> List<u32>? {
   deepest = (try arrivals.max_by(each => @room.head[each.place])).place
   longest = try arrivals.max_by(each => each.length + @room.tail[each.place])
   need = Need { headroom: @room.head[deepest], extent: longest.length + @room.tail[longest.place] }
-  if @fit.has_pool_for(slot, @trail.demands[strictest], need) { return none }
+  if @fit.has_buffer_for(slot, @trail.demands[strictest], need) { return none }
 
   own_alignment = @paths.stage(@pipeline, strictest).alignment
-  (aligned_routes, alignment) = if @fit.has_pool_for(slot, own_alignment, need) {
+  (aligned_routes, alignment) = if @fit.has_buffer_for(slot, own_alignment, need) {
     (@trail.routes_behind(@paths, [strictest]), @trail.demands[strictest])
   } else {
     (List<u32>(), own_alignment)
   }
 
   (head_routes, headroom) = @nearest_excess(deepest, :header, bytes => {
-    bytes >= 0 and not @fit.has_pool_for(slot, alignment, Need { ..need, headroom: bytes })
+    bytes >= 0 and not @fit.has_buffer_for(slot, alignment, Need { ..need, headroom: bytes })
   })
 
   (tail_routes, _) = @nearest_excess(longest.place, :trailer, bytes => {
-    not @fit.has_pool_for(slot, alignment, Need { headroom, extent: longest.length + bytes })
+    not @fit.has_buffer_for(slot, alignment, Need { headroom, extent: longest.length + bytes })
   })
 
   aligned_routes + head_routes + tail_routes

@@ -22,7 +22,8 @@ const search_steps = 20_000_000
 const cost_of_a_buffer = 1e-9
 
 // Returns demands that don't conflict, with no copies at all if that's possible. `lengths` has the
-// longest packet at each place.
+// longest packet at each place. If there are copies, they suit the entry point's fixed offset. But
+// that offset alone never causes one, so without any it may be unsuitable.
 pub fn choose(
   pipeline: Pipeline,
   paths: Paths,
@@ -42,7 +43,24 @@ pub fn choose(
     return demands
   }
 
-  every_copy = Demands.within_pools(pipeline, paths, lengths)
+  // A fixed offset changes nothing if it suits the copies that would be chosen without it.
+  unfixed = Demands.within(pipeline, paths, lengths, pipeline.pools)
+  usual = lightest(pipeline, paths, traffic, unfixed, max_steps)
+  offset = pipeline.nodes[paths.nodes[start]].offset else return usual
+  var fixed = Demands.within(pipeline, paths, lengths, pipeline.pools, offset)
+  if fixed.remove_copies(paths, routes.filter(route => not usual.is_copied[route])) { return fixed }
+  lightest(pipeline, paths, traffic, fixed, max_steps)
+}
+
+// Starts from a copy on every route, and searches for the lightest set that has to stay.
+fn lightest(
+  pipeline: Pipeline,
+  paths: Paths,
+  traffic: [F64],
+  every_copy: Demands,
+  max_steps: Int,
+) -> Demands {
+  routes = List.filled_by(pipeline.routes.size, route => u32(route))
   busiest_first = routes.sorted_by(route => -traffic[route])
   var search = Search {
     pipeline,
@@ -51,13 +69,13 @@ pub fn choose(
     busiest_first,
     every_copy,
     best_cost: F64.infinity(),
-    best: demands,  // until a trial is finished
+    best: every_copy,  // until a trial is finished
     steps_left: max_steps,
   }
 
   // The busiest routes go first, so each conflict ends up on the lightest route that's part of it.
   search.try_order(busiest_first, max_steps * 5)
-  if not pipeline.pools.is_empty() {
+  if every_copy.fit is not none {
     search.steps_left = max_steps / 5
     search.try_early_copies()
   }
@@ -118,14 +136,15 @@ fn entry_fits(pipeline: Pipeline, paths: Paths, demands: Demands) -> Bool {
   pools.choose(pipeline.pools, node.pool, size, alignment.boundary) is not none
 }
 
-// The copies that no `align` would need if buffers could have any size and alignment. Each is
-// judged with all of the others in place.
-pub fn made_to_fit(pipeline: Pipeline, paths: Paths, chosen: Demands) -> Set<u32> {
-  if chosen.fit is none { return Set() }
+// The copies that no `align` or fixed offset would need if buffers could have any size and
+// alignment. Each is judged with all of the others in place.
+pub fn made_to_fit(pipeline: Pipeline, paths: Paths, lengths: [Int], chosen: Demands) -> Set<u32> {
+  if pipeline.pools.is_empty() or chosen.fit is none { return Set() }
   routes = List.filled_by(pipeline.routes.size, route => u32(route))
-  var unpooled = Demands.with_every_copy(pipeline, paths)
+  fixed_offset = pipeline.nodes[paths.nodes[start]].offset
+  var unpooled = Demands.within(pipeline, paths, lengths, pools: [], fixed_offset: fixed_offset)
   if not unpooled.remove_copies(paths, routes.filter(route => not chosen.is_copied[route])) {
-    panic("the chosen copies meet every alignment")
+    panic("the chosen copies meet every alignment, and any fixed offset")
   }
 
   Set.of(routes.filter(route => chosen.is_copied[route] and unpooled.could_remove(paths, route)))
@@ -136,7 +155,7 @@ type Search {
   paths: read Paths,
   traffic: [F64],
   busiest_first: [u32],
-  every_copy: Demands,
+  every_copy: read Demands,
   best: Demands,
   best_cost: F64,
   steps_left: Int,
@@ -268,7 +287,7 @@ fn cost(demands: Demands, traffic: [F64]) -> F64 {
 }
 
 // Removes the copies on these routes in order, until none that's left can be removed. Returns false
-// if it gives up after `max_steps`, which it only does where there are pools.
+// if it gives up after `max_steps`, which it only does with pools or a fixed offset.
 fn remove_in_order(
   edit demands: Demands,
   paths: Paths,

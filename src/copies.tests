@@ -4,10 +4,12 @@ import ./sketches { crowded_sketch, describe, random_sketch, tangled_sketch }
 import ./traffic
 
 fn choose_for(pipeline: Pipeline, paths: Paths, max_steps: Int = search_steps) -> Demands {
-  payload = pipeline.nodes[paths.nodes[start]].max_payload else panic("it's an entry point")
+  entry = pipeline.nodes[paths.nodes[start]]
+  payload = entry.max_payload else panic("it's an entry point")
 
-  // Lengths only matter to pools, and working them out refuses a graph whose packets are too short.
-  lengths = if pipeline.pools.is_empty() { [] } else { room.max_lengths(pipeline, paths, payload) }
+  // Lengths only matter to a Fit, and working them out refuses a graph whose packets are too short.
+  has_fit = not pipeline.pools.is_empty() or entry.offset is not none
+  lengths = if has_fit { room.max_lengths(pipeline, paths, payload) } else { [] }
   choose(pipeline, paths, lengths, traffic.estimate(pipeline, paths), max_steps)
 }
 
@@ -272,4 +274,17 @@ test "one early copy replaces hundreds of light ones, even in a short search" {
   }
 
   expect copied_routes(text, max_steps: 200_000) == "classify -> s0"
+}
+
+fn fork_from(offset: Int) -> Text {
+  fork(2, 10).replace("payload 100", "payload 100 offset {offset}")
+}
+
+test "where there's a conflict, the copies go on the paths that a fixed offset doesn't suit" {
+  expect copied_routes(fork_from(4)) == "tag -> send"
+  expect copied_routes(fork_from(2)) == "in -> send"
+  expect copied_routes(fork_from(3)) == "in -> send, tag -> send"
+
+  // Here `tag` has no room for its header, so the copy has to come before it.
+  expect copied_routes(fork_from(0)) == "in -> tag"
 }

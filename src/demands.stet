@@ -1,14 +1,15 @@
 // Propagates the stages' alignments backward, along the routes that have no copy. Where there
-// are pools, a buffer that fits none of them is a conflict too.
+// are pools, a buffer that fits none of them is a conflict too, and so is a path that a fixed
+// offset doesn't suit.
 
 part proofs/arrivals
 
 import ./alignment { Alignment, Position, allows, anywhere }
 import ./fit { Fit }
 import ./paths { Link, Paths, reaches, start, unrolls }
-import ./pipeline { Pipeline }
+import ./pipeline { Pipeline, Pool }
 import ./rules { Journey, gained_along, steps_of, suits_every_path }
-import ./stage { head_growth, is_aligned_in }
+import ./stage { ByteCount, head_growth, is_aligned_in }
 
 // Where a packet may start, at each place and in each copy's buffer. At first every route has a
 // copy, which can't conflict. Copies are then removed, for as long as that stays true.
@@ -18,7 +19,7 @@ pub type Demands {
   // places its route leads to, so the demands of those places have to agree too.
   slots: List<Alignment>,
   head_growth: List<i32>,         // for each place
-  pub readonly fit: Fit? = none,  // none if buffers may have any size and alignment
+  pub readonly fit: Fit? = none,  // none if buffers may have any size, alignment and offset
   // the slots that this attempt changed, and their old values
   changes: List<(Size, Alignment)> = [],
   work_done: Int = 0,
@@ -53,10 +54,20 @@ pub fn Demands.with_every_copy(pipeline: Pipeline, paths: Paths) -> Demands {
   }
 }
 
-// The same, but every buffer has to go on fitting a pool, if any is declared.
-pub fn Demands.within_pools(pipeline: Pipeline, paths: Paths, lengths: [Int]) -> Demands {
+// The same, but every buffer has to go on fitting one of these pools, if there are any, and the
+// entry point's own has to suit the fixed offset, if there's one.
+pub fn Demands.within(
+  pipeline: Pipeline,
+  paths: Paths,
+  lengths: [Int],
+  pools: [Pool],
+  fixed_offset: ByteCount? = none,
+) -> Demands {
   var demands = Demands.with_every_copy(pipeline, paths)
-  if not pipeline.pools.is_empty() { demands.fit = Fit.with_every_copy(pipeline, paths, lengths) }
+  if not pools.is_empty() or fixed_offset is not none {
+    demands.fit = Fit.with_every_copy(pipeline, paths, lengths, pools, fixed_offset)
+  }
+
   demands
 }
 
@@ -121,10 +132,9 @@ pub fn Demands.remove_copies(edit self, paths: Paths, routes: [u32]) -> Bool {
 
 // Whether the copy on this route could be removed. It stays either way.
 pub fn Demands.could_remove(edit self, paths: Paths, route: u32) -> Bool {
-  require @fit is none  // Only the alignments are put back.
-
   if not @remove_copies(paths, [route]) { return false }
   @restore_copies([route])
+  if edit @fit is some(fit) { fit.restore_needs() }
   true
 }
 

@@ -1,16 +1,17 @@
 // Keeps track of the room that each buffer needs as copies are removed, and of whether it still
-// fits a pool.
+// fits a pool and, for the entry point's own, a fixed offset.
 
 import ./alignment { Alignment, Boundary, max_boundary }
 import ./paths { Link, Paths, start }
 import ./pipeline { Pipeline, Pool }
 import ./room { raise }
+import ./stage { ByteCount }
 import ./worklist { Worklist }
 
 // `extent` is how far the packet's end can get from where the packet starts.
 pub data Need { headroom: Int, extent: Int }
 
-// If a place needed more than one of these, then it or a place before it would fit no pool. `total`
+// If a place needed more than one of these, then it or a place before it would be a misfit. `total`
 // is for the headroom and the extent together. Removing copies only lowers the true ceilings, so
 // old ones are still safe to use.
 type Ceiling { headroom: Int, extent: Int, total: Int }
@@ -23,6 +24,7 @@ const passes_between_ceilings = 8
 // too.
 pub type Fit {
   named_pool: Pool?,
+  fixed_offset: ByteCount?,
   largest_sizes: List<Int>,         // for each power of two, among the pools that are aligned to it
   pub readonly lengths: List<Int>,  // the longest packet at each place
   growth: List<(i32, i32)>,         // for each place, at the packet's head and its tail
@@ -38,12 +40,22 @@ pub type Fit {
 
 type Misfit {}
 
-// `lengths` has the longest packet at each place. No stage may be oversized.
-pub fn Fit.with_every_copy(pipeline: Pipeline, paths: Paths, lengths: [Int]) -> Fit {
+// `lengths` has the longest packet at each place. `pools` has all of the pipeline's, or none if
+// buffers may have any size and alignment. No payload or stage may be oversized.
+pub fn Fit.with_every_copy(
+  pipeline: Pipeline,
+  paths: Paths,
+  lengths: [Int],
+  pools: [Pool],
+  fixed_offset: ByteCount? = none,
+) -> Fit {
+  named = if pools.is_empty() { none } else { pipeline.nodes[paths.nodes[start]].pool }
   var fit = Fit {
-    named_pool: pipeline.nodes[paths.nodes[start]].pool.map(id => pipeline.pools[id]),
+    named_pool: named.map(id => pools[id]),
+    fixed_offset,
     largest_sizes: List.filled_by(max_boundary.trailing_zeros() + 1, power => {
-      pipeline.pools.filter(pool => pool.boundary >= 1 << power).map(pool => Int(pool.size)).max()
+      if pools.is_empty() { return Int(Size.largest()) }
+      pools.filter(pool => pool.boundary >= 1 << power).map(pool => Int(pool.size)).max()
         else Int.min_value()
     }),
     lengths,
@@ -97,16 +109,23 @@ fn Fit.largest_size(self, slot: Size, boundary: Boundary) -> Int {
   }
 }
 
-pub fn Fit.has_pool_for(self, slot: Size, alignment: Alignment, need: Need) -> Bool {
-  alignment.first_from(need.headroom) + need.extent <= @largest_size(slot, alignment.boundary)
+pub fn Fit.has_buffer_for(self, slot: Size, alignment: Alignment, need: Need) -> Bool {
+  largest = @largest_size(slot, alignment.boundary)
+  if slot == start and @fixed_offset is some(offset) {
+    need.headroom <= offset
+      and alignment.first_from(offset) == offset
+      and offset + need.extent <= largest
+  } else {
+    alignment.first_from(need.headroom) + need.extent <= largest
+  }
 }
 
 pub fn Fit.allows(self, slot: Size, alignment: Alignment) -> Bool {
-  @has_pool_for(slot, alignment, @needs[slot])
+  @has_buffer_for(slot, alignment, @needs[slot])
 }
 
-// Passes room back along these routes, which have just lost their copies. If a slot would then fit
-// no pool with its alignment, it changes nothing and returns false.
+// Passes room back along these routes, which have just lost their copies. If a slot would then have
+// no buffer with its alignment, it changes nothing and returns false.
 pub fn Fit.remove_copies(
   edit self,
   paths: Paths,
@@ -126,12 +145,17 @@ pub fn Fit.remove_copies(
     }
   } catch _ {
     while @due.pop() is not none {}
-    for (slot, before) in reverse @changes { @needs[slot] = before }
+    @restore_needs()
     @work_wasted += @work_done - work_before
     return false
   }
 
   true
+}
+
+// Undoes the latest removal.
+pub fn Fit.restore_needs(edit self) {
+  for (slot, before) in reverse @changes { @needs[slot] = before }
 }
 
 fn Fit.pass_back(
@@ -155,7 +179,7 @@ fn Fit.pass_back(
   before = @needs[slot]
   after = before.both(Need { headroom: ahead.headroom + head, extent: ahead.extent - head })
   if after == before { return }
-  if not @has_pool_for(slot, alignments[slot], after) { fail Misfit {} }
+  if not @has_buffer_for(slot, alignments[slot], after) { fail Misfit {} }
   if @ceilings.get(slot) is some(ceiling) and not ceiling.allows(after) { fail Misfit {} }
   @changes.push((slot, before))
   @needs[slot] = after
@@ -171,6 +195,10 @@ pub fn Fit.lower_ceilings(edit self, paths: Paths, is_copied: [Bool], alignments
   own = List.filled_by(paths.size(), place => {
     (need, alignment) = (@needs[place], alignments[place])
     total = @largest_size(place, alignment.boundary)
+    if place == start and @fixed_offset is some(offset) {
+      return Ceiling { headroom: offset, extent: total - offset, total }
+    }
+
     free = total - need.extent
     Ceiling {
       headroom: free - (free - alignment.remainder).floor_mod(alignment.boundary),

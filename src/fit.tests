@@ -8,7 +8,8 @@ test "ceilings never rule out a removal that would fit" {
   var refused_count = 0
   for seed in 0..500 {
     (pipeline, paths) = unrolled(describe(crowded_sketch(seed)), "n0")
-    var demands = Demands.within_pools(pipeline, paths, room.max_lengths(pipeline, paths, 1000))
+    var demands =
+      Demands.within(pipeline, paths, room.max_lengths(pipeline, paths, 1000), pipeline.pools)
     var routes = List.filled_by(pipeline.routes.size, route => u32(route)), rng = random.new(seed)
     rng.shuffle(edit routes)
     for route in routes {
@@ -37,7 +38,8 @@ test "many misfits at the end of one long path don't each go back along it" {
   }
 
   (pipeline, paths) = unrolled(text)
-  var demands = Demands.within_pools(pipeline, paths, room.max_lengths(pipeline, paths, 1500))
+  var demands =
+    Demands.within(pipeline, paths, room.max_lengths(pipeline, paths, 1500), pipeline.pools)
   for route in 0..pipeline.routes.size {
     expect demands.remove_copies(paths, [u32(route)]) == (route <= 300)
   }

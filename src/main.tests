@@ -289,6 +289,28 @@ test "a fixed offset has room for every turn of a loop" {
       """
 }
 
+test "a copy that a fixed offset needs isn't one that a better pool would save" {
+  expect report_for("""
+    pool rx size 1536 align 64
+    pool large size 2048 align 64
+    entry radio payload 1500 offset 16 pool rx
+    stage tunnel: add 20
+    stage sign: append 64
+    stage dma: align 32
+    route radio -> tunnel 3%
+    route radio -> sign 2%
+    route radio -> dma 1%
+    """)
+    == """
+      buffer                            traffic  offset  size  base alignment   pool
+      entry radio                       100.00%      16  1516               1     rx
+        copy on radio -> tunnel           3.00%      20  1520               1     rx
+        copy on radio -> sign (to fit)    2.00%       0  1564               1  large
+        copy on radio -> dma              1.00%       0  1500              32     rx
+
+      """
+}
+
 fn refusal_of(description: Str) -> Text {
   _ = report_for(description) catch e { return "{e.line else 0}: {e.message}" }
   "accepted"
@@ -364,10 +386,13 @@ fn sending_from(offset: Int) -> Text {
 
 test "a fixed offset that doesn't suit the paths is refused, if another one would" {
   expect refusal_of(sending_from(each(14, 18, 22))) == "accepted"
-  expect refusal_of(sending_from(10)) == "2: offset 10 of radio leaves too little room for headers"
-  expect refusal_of(sending_from(16)) == "2: offset 16 of radio misaligns a stage"
+
+  advice = "offset 14 would suit every path, so no copy is made"
+  expect refusal_of(sending_from(10))
+    == "2: offset 10 of radio leaves too little room for headers; {advice}"
+  expect refusal_of(sending_from(16)) == "2: offset 16 of radio misaligns a stage; {advice}"
   expect refusal_of(sending_from(26))
-    == "2: offset 26 of radio needs a size of 1530, which fits no pool that it may use"
+    == "2: offset 26 of radio needs a size of 1530, which fits no pool that it may use; {advice}"
 }
 
 test "that refusal exits with 1, and prints no row for any entry point" with scenarios {
@@ -375,7 +400,7 @@ test "that refusal exits with 1, and prints no row for any entry point" with sce
     input = "entry a payload 9\nentry b payload 9 offset 0\nstage s: add 1\nroute b -> s"
     expect run_command("", input) == CommandResult {
       exit_code: 1,
-      stderr: "headroom: line 2: offset 0 of b leaves too little room for headers\n",
+      stderr: "headroom: line 2: offset 0 of b leaves too little room for headers; offset 1 would suit every path, so no copy is made\n",
     }
   })
 }

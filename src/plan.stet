@@ -93,7 +93,7 @@ fn propose(
   route_traffic = traffic.estimate(pipeline, paths)
   demands = copies.choose(pipeline, paths, lengths, route_traffic)
   needed = Room.needed(pipeline, paths, demands.is_copied)
-  to_fit = copies.made_to_fit(pipeline, paths, demands)
+  to_fit = copies.made_to_fit(pipeline, paths, lengths, demands)
 
   var route_copies = Map<Size, RouteCopy>()
   for route, is_copied in demands.is_copied {
@@ -123,7 +123,11 @@ fn propose(
     alignment: demands.at_place(place),
   })
 
-  buffer = entry_buffer(pipeline.pools, pipeline.nodes[entry], promises[start])
+  buffer = entry_buffer(pipeline.pools, pipeline.nodes[entry], promises[start]) catch mistake {
+    if not route_copies.is_empty() { panic("the planner chose copies that don't suit the offset") }
+    fail mistake
+  }
+
   (EntryPlan { entry, buffer, copies: route_copies }, promises)
 }
 
@@ -146,7 +150,8 @@ fn entry_buffer(declared: [Pool], node: Node, first: Promise) -> Buffer {
     return Buffer { ..smallest, offset, size, pool }
   }
 
-  fail Mistake { line: node.line, message: "offset {offset} of {node.name} {fault}" }
+  advice = "offset {smallest.offset} would suit every path, so no copy is made"
+  fail Mistake { line: node.line, message: "offset {offset} of {node.name} {fault}; {advice}" }
 }
 
 // `extent` is how far the packet's end can get from its starting offset.
