@@ -1,6 +1,7 @@
 import ./helpers { unrolled }
+import ./model { Sketch }
 import ./room
-import ./sketches { crowded_sketch, describe, random_sketch, tangled_sketch }
+import ./sketches { crowded_sketch, describe, random_sketch, tangled_sketch, with_offsets }
 import ./traffic
 
 fn choose_for(pipeline: Pipeline, paths: Paths, max_steps: Int = search_steps) -> Demands {
@@ -287,4 +288,44 @@ test "where there's a conflict, the copies go on the paths that a fixed offset d
 
   // Here `tag` has no room for its header, so the copy has to come before it.
   expect copied_routes(fork_from(0)) == "in -> tag"
+}
+
+test "no set of copies that suits a fixed offset would do with less traffic" {
+  set_time_limit(300s)
+  has_pools = each(false, true)
+  var several_count = 0
+  for seed in 0..60 {
+    var sketch = with_offsets(crowded_sketch(seed), seed)
+    if not has_pools { sketch = sketch.without_pools() }
+    chosen = copies_from_offset(sketch, search_steps) else continue
+    if chosen.size >= 3 { several_count += 1 }
+
+    costs = sketch.traffic(0).by_route.map(amount => amount + 1e-9)
+    expect sketch.can_place(0, chosen)
+    expect not sketch.can_place_for(0, costs, chosen.sum(route => costs[route]) - 0.6e-9)
+  }
+
+  expect several_count >= 10
+}
+
+test "a search that runs out of steps still suits a fixed offset, with no copy to spare" {
+  set_time_limit(120s)
+  max_steps = each(0, 20, 200)
+  for seed in 0..100 {
+    sketch = with_offsets(crowded_sketch(seed).without_pools(), seed)
+    chosen = copies_from_offset(sketch, max_steps) else continue
+    expect sketch.can_place(0, chosen)
+    for route in chosen {
+      expect not sketch.can_place(0, chosen.filter(other => other != route))
+    }
+  }
+}
+
+// None if there's nothing to search for, as no copy is allowed or the payload fits no pool.
+fn copies_from_offset(sketch: Sketch, max_steps: Int) -> List<Int>? {
+  routes = List.filled_by(sketch.edges.size, id => Int(id))
+  if sketch.without_offsets().can_place(0, []) or not sketch.can_place(0, routes) { return none }
+  (pipeline, paths) = unrolled(describe(sketch), "n0")
+  demands = choose_for(pipeline, paths, max_steps)
+  routes.filter(id => demands.is_copied[id])
 }

@@ -1,6 +1,6 @@
 import server/scenarios { CommandResult, run_command }
 import ./model { Shape, Sketch, fault_in }
-import ./sketches { Scale, crowded_sketch, describe, random_sketch, with_pools }
+import ./sketches { Scale, crowded_sketch, describe, random_sketch, with_offsets, with_pools }
 
 const two_entries = """
   entry data payload 1500
@@ -452,11 +452,12 @@ fn read_report(sketch: Sketch, printed: Str) -> List<List<Row>> {
 
 fn expect_rules_hold(sketch: Sketch, entry: Int, rows: [Row]) {
   copies = rows.filter_map(row => row.route)
-  expect copies.is_empty() == sketch.can_place(entry, [])
+  expect copies.is_empty() == sketch.without_offsets().can_place(entry, [])
   for row in rows {
     others = copies.filter(other => other != row.route)
     expect row.route is none or not sketch.can_place(entry, others)
-    expect row.is_to_fit == (row.route is not none and sketch.can_align(entry, others))
+    is_for_pools = sketch.can_align(entry, others) and sketch.can_start(entry, others)
+    expect row.is_to_fit == (row.route is not none and is_for_pools)
   }
 
   reaches = sketch.reach(entry, copies)
@@ -468,8 +469,15 @@ fn expect_rules_hold(sketch: Sketch, entry: Int, rows: [Row]) {
       expect row.boundary % boundary == 0 and (row.offset + position) % boundary == 0
     }
 
-    // There's room at both ends, and no lower offset, size or base alignment would do.
-    expect 0 <= row.offset + reach.lowest < row.boundary and row.offset + reach.highest == row.size
+    // There's room at both ends, and no lower size or base alignment would do. Nor would a lower
+    // offset, unless it's fixed.
+    expect 0 <= row.offset + reach.lowest and row.offset + reach.highest == row.size
+    if route is none and sketch.offsets.get(entry) is some(offset) {
+      expect row.offset == offset
+    } else {
+      expect row.offset + reach.lowest < row.boundary
+    }
+
     expect row.boundary == (positions[route].map(((_, boundary)) => boundary).max() else 1)
 
     pool = sketch.pool_for(entry, route, Shape { size: row.size, boundary: row.boundary })
@@ -513,7 +521,8 @@ fn impassable_stages(sketch: Sketch) -> List<(Int, Int)> {
 
 fn oversized_payloads(sketch: Sketch) -> List<Int> {
   List.filled_by(sketch.payloads.size, entry => Int(entry)).filter(entry => {
-    sketch.pool_for(entry, none, Shape { size: sketch.payloads[entry], boundary: 1 }) is none
+    size = (sketch.offsets.get(entry) else 0) + sketch.payloads[entry]
+    sketch.pool_for(entry, none, Shape { size, boundary: 1 }) is none
   })
 }
 
@@ -531,12 +540,20 @@ fn oversized_stages(sketch: Sketch) -> List<(Int, Int, Shape)> {
   found
 }
 
+// The entry points that would need a copy from their fixed offset, and none from another.
+fn unsuited_offsets(sketch: Sketch) -> List<Int> {
+  sketch.offsets.keys().filter(entry => {
+    not sketch.can_place(entry, []) and sketch.without_offsets().can_place(entry, [])
+  })
+}
+
 type Outcome =
   | faulty_stage
   | unlimited_growth
   | too_short
   | oversized_payload
   | oversized_stage
+  | unsuited_offset
   | no_copies
   | copies
 
@@ -545,9 +562,12 @@ fn due_refusal(sketch: Sketch) -> Outcome? {
   if sketch.steps.any(steps => fault_in(steps) is not none) { return :faulty_stage }
   if sketch.has_unlimited_growth() { return :unlimited_growth }
   if not impassable_stages(sketch).is_empty() { return :too_short }
-  if sketch.pools.is_empty() { return none }
-  if not oversized_payloads(sketch).is_empty() { return :oversized_payload }
-  if not oversized_stages(sketch).is_empty() { return :oversized_stage }
+  if not sketch.pools.is_empty() {
+    if not oversized_payloads(sketch).is_empty() { return :oversized_payload }
+    if not oversized_stages(sketch).is_empty() { return :oversized_stage }
+  }
+
+  if not unsuited_offsets(sketch).is_empty() { return :unsuited_offset }
   none
 }
 
@@ -572,6 +592,13 @@ fn is_deserved(sketch: Sketch, reason: Outcome, line: Str, message: Str) -> Bool
       line.starts_with("stage n{node}:")
         and message.starts_with("n{node} ")
         and message.contains(need)
+    })
+    :unsuited_offset => unsuited_offsets(sketch).any(entry => {
+      better = sketch.without_offsets().shapes(entry, [])[none].size
+        - sketch.reach(entry, [])[none].highest
+      line.starts_with("entry n{entry} ")
+        and message.starts_with("offset {sketch.offsets[entry]} of n{entry} ")
+        and message.contains("; offset {better} would suit ")
     })
     :no_copies | :copies => false
   }
@@ -613,7 +640,8 @@ test "and on 4,000 wide ones" {
   set_time_limit(120s)
   outcomes = List.filled_by(4000, seed => compare_with_model(random_sketch(:wide, seed)))
   for outcome in Outcome.all {
-    if outcome is :oversized_payload | :oversized_stage { continue }  // These graphs have no pools.
+    // These graphs have no pools, and fix no offset.
+    if outcome is :oversized_payload | :oversized_stage | :unsuited_offset { continue }
     expect outcomes.count(found => found == outcome) >= 200
   }
 }
@@ -646,4 +674,58 @@ test "and on graphs whose paths compete for both room and alignment" {
   }
 
   expect to_fit_count >= 100 and mixed_count >= 50
+}
+
+fn fixed_sketch(scale: Scale, has_pools: Bool, seed: Int) -> Sketch {
+  sketch = random_sketch(scale, seed)
+  with_offsets(if has_pools { with_pools(sketch, seed) } else { sketch }, seed)
+}
+
+test "the printed plan keeps the rules from fixed offsets" (
+  scale: Scale,
+  has_pools: Bool,
+  seed: Int,
+) {
+  set_time_limit(120s)
+  _ = compare_with_model(fixed_sketch(scale, has_pools, seed))
+}
+
+test "it does so on 1,000 graphs of each kind, with many of each outcome" {
+  set_time_limit(120s)
+  (scale, has_pools) = (each(Scale.all), each(false, true))
+  outcomes = List.filled_by(1000, seed => compare_with_model(fixed_sketch(scale, has_pools, seed)))
+  for outcome in [Outcome.unsuited_offset, :no_copies, :copies] {
+    expect outcomes.count(found => found == outcome) >= 10
+  }
+}
+
+test "and on crowded graphs, where the offset often changes the copies" {
+  set_time_limit(120s)
+  var changed_count = 0
+  for seed in 0..200 {
+    sketch = with_offsets(crowded_sketch(seed), seed)
+    if due_refusal(sketch) is not none { continue }
+    rows = read_report(sketch, report_for(describe(sketch)))[0]
+    expect_rules_hold(sketch, 0, rows)
+    usual = read_report(sketch, report_for(describe(sketch.without_offsets())))[0]
+    if rows.map(row => row.route) != usual.map(row => row.route) { changed_count += 1 }
+  }
+
+  expect changed_count >= 30
+}
+
+test "fixing the offset that would be chosen anyway changes no figure" {
+  set_time_limit(120s)
+  has_pools = each(false, true)
+  for seed in 0..150 {
+    var sketch = crowded_sketch(seed)
+    if not has_pools { sketch = sketch.without_pools() }
+    usual = read_report(sketch, report_for(describe(sketch)))[0]
+    sketch.offsets[0] = usual[0].offset
+    rows = read_report(sketch, report_for(describe(sketch)))[0]
+
+    // A better pool may no longer be enough to save a copy.
+    expect rows.map(row => Row { ..row, is_to_fit: false })
+      == usual.map(row => Row { ..row, is_to_fit: false })
+  }
 }

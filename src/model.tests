@@ -27,6 +27,7 @@ pub data Sketch {
   edges: List<Edge>,
   pools: List<Shape> = [],
   named_pools: Map<Int, Int> = Map(),  // for each entry point that names one
+  offsets: Map<Int, Int> = Map(),      // for each entry point that fixes one
 }
 
 pub type StageFault = moves_too_far | alignments_conflict
@@ -144,13 +145,23 @@ pub fn Sketch.can_align(self, entry: Int, copies: [Int]) -> Bool {
   @aligned_positions(entry, copies).all((_, positions) => some_offset_aligns(positions))
 }
 
+// Whether the entry point's fixed offset, if it has one, leaves room for every header and meets
+// every `align` until a packet's first copy.
+pub fn Sketch.can_start(self, entry: Int, copies: [Int]) -> Bool {
+  offset = @offsets.get(entry) else return true
+  positions = @aligned_positions(entry, copies)[none]
+  positions.all(((position, boundary)) => (offset + position) % boundary == 0)
+    and offset + @reach(entry, copies)[none].lowest >= 0
+}
+
 // The least that each buffer needs. The copies have to be enough for every `align`.
 pub fn Sketch.shapes(self, entry: Int, copies: [Int]) -> Map<Int?, Shape> {
   positions = @aligned_positions(entry, copies)
   Map.of_pairs(@reach(entry, copies).map((route, reach) => {
     (position, boundary) =
       positions[route].max_by(((_, each_boundary)) => each_boundary) else (0, 1)
-    offset = (position - reach.lowest).ceil_div(boundary) * boundary - position
+    lowest_offset = (position - reach.lowest).ceil_div(boundary) * boundary - position
+    offset = if route is none { @offsets.get(entry) else lowest_offset } else { lowest_offset }
     (route, Shape { size: offset + reach.highest, boundary })
   }))
 }
@@ -162,12 +173,18 @@ pub fn Sketch.pool_for(self, entry: Int, route: Int?, shape: Shape) -> Int? {
   allowed.first_where(id => shape.size <= @pools[id].size and shape.boundary <= @pools[id].boundary)
 }
 
-// Whether, with copies on just these routes, every `align` is met and every buffer fits.
+// Whether, with copies on just these routes, every `align` is met and every buffer fits, from the
+// entry point's fixed offset if it has one.
 pub fn Sketch.can_place(self, entry: Int, copies: [Int]) -> Bool {
   @can_align(entry, copies)
+    and @can_start(entry, copies)
     and (@pools.is_empty()
       or @shapes(entry, copies).all((route, shape) => @pool_for(entry, route, shape) is not none))
 }
+
+pub fn Sketch.without_offsets(self) -> Sketch { Sketch { ..self, offsets: Map() } }
+
+pub fn Sketch.without_pools(self) -> Sketch { Sketch { ..self, pools: [], named_pools: Map() } }
 
 // What each stage that the entry point reaches would need, with a copy just before and after it.
 pub fn Sketch.stage_shapes(self, entry: Int) -> Map<Int, Shape> {

@@ -223,6 +223,30 @@ pub fn with_pools(take sketch: Sketch, seed: Int) -> Sketch {
   sketch
 }
 
+// Fixes most entry points' offsets. Most are about as deep as some stage's packets reach, or as
+// all of them do, since others would either suit no path or change nothing.
+pub fn with_offsets(take sketch: Sketch, seed: Int) -> Sketch {
+  var rng = random.new(seed ^ 0x0ff5)
+  is_sound =
+    sketch.steps.all(steps => fault_in(steps) is none) and not sketch.has_unlimited_growth()
+  for entry in 0..sketch.payloads.size {
+    if entry > 0 and rng.chance(0.3) { continue }
+    var offset = rng.below(gibibyte + 1)
+    if is_sound and rng.chance(0.95) {
+      copies = List.filled_by(rng.below(3), _ => rng.below(sketch.edges.size))
+      positions = sketch.aligned_positions(entry, copies)[none]
+      (position, boundary) = rng.choice(positions) else (0, 1)
+      depth = -sketch.reach(entry, copies)[none].lowest
+      offset = ((position + depth).ceil_div(boundary) + rng.below(2)) * boundary - position
+      if rng.chance(0.2) { offset += rng.below(5) - 2 }
+    }
+
+    sketch.offsets[entry] = offset.clamp(0, gibibyte)
+  }
+
+  sketch
+}
+
 // The nodes are declared in a rotated order, so that entry points aren't always the first.
 pub fn describe(sketch: Sketch) -> Text {
   var text = ""
@@ -232,7 +256,9 @@ pub fn describe(sketch: Sketch) -> Text {
     text.add(
       if sketch.payloads.get(node) is some(payload) {
         pool = if sketch.named_pools.get(node) is some(id) { " pool n{id}" } else { "" }
-        "entry n{node} payload {payload}{pool}\n"
+        offset = if sketch.offsets.get(node) is some(bytes) { " offset {bytes}" } else { "" }
+        options = if payload % 2 == 0 { offset + pool } else { pool + offset }
+        "entry n{node} payload {payload}{options}\n"
       } else {
         "stage n{node}: {steps}\n"
       }
