@@ -8,7 +8,9 @@ import ./paths { Paths, Unroller, start, unrolls }
 import ./pipeline { Mistake, Node, Pipeline, Pool }
 import ./pools
 import ./room { Room }
-import ./rules { has_growing_loop, has_its_pool, is_safe, is_within_pools, needs_no_copy }
+import ./rules {
+  has_growing_loop, has_its_pool, is_safe, is_within_pools, keeps_fixed_offset, needs_no_copy,
+}
 import ./safety { Promise }
 import ./traffic
 
@@ -27,6 +29,11 @@ pub fn plan_all(pipeline: Pipeline) -> List<EntryPlan> {
   // On every path, the packet stays inside its buffer and each stage gets its alignment.
   claim if succeeds {
     every entry_plan in result { is_safe(pipeline, entry_plan) }
+  }
+
+  // An entry point that fixes its offset starts its packets there.
+  claim if succeeds {
+    every entry_plan in result { keeps_fixed_offset(pipeline, entry_plan) }
   }
 
   // Every buffer fits its pool, which is the one that its entry point names, or else the smallest.
@@ -66,7 +73,10 @@ pub fn plan_all(pipeline: Pipeline) -> List<EntryPlan> {
 fn checked_plan(pipeline: Pipeline, paths: Paths, entry: Size, lengths: [Int]) -> EntryPlan {
   proved require unrolls(paths.nodes, paths.links, pipeline, entry)
   claim if succeeds { result.entry == entry and is_safe(pipeline, result) }
-  claim if succeeds { is_within_pools(pipeline, result) }
+  claim if succeeds {
+    is_within_pools(pipeline, result) and keeps_fixed_offset(pipeline, result)
+  }
+
   claim if succeeds and needs_no_copy(pipeline, entry) { result.copies.is_empty() }
 
   (entry_plan, promises) = propose(pipeline, paths, entry, lengths)
@@ -88,6 +98,7 @@ fn propose(
     result.0.entry == entry and is_within_pools(pipeline, result.0)
   }
 
+  claim if succeeds { keeps_fixed_offset(pipeline, result.0) }
   claim if succeeds and needs_no_copy(pipeline, entry) { result.0.copies.is_empty() }
 
   route_traffic = traffic.estimate(pipeline, paths)
@@ -134,6 +145,7 @@ fn propose(
 // An entry point's own buffer. It fails if the offset is fixed, and doesn't suit the paths.
 fn entry_buffer(declared: [Pool], node: Node, first: Promise) -> Buffer {
   claim if succeeds { has_its_pool(declared, node.pool, result) }
+  claim if succeeds and node.offset is some(fixed) { result.offset == fixed }
 
   extent = first.max_length + first.tailroom
   smallest = smallest_buffer(declared, node.pool, first.alignment, first.headroom, extent)

@@ -3,12 +3,14 @@
 import unicode
 import ./layout { Buffer, EntryPlan }
 import ./pipeline { Pipeline }
-import ./rules { is_safe, is_within_pools }
+import ./rules { is_safe, is_within_pools, keeps_fixed_offset }
 
 pub fn format(pipeline: Pipeline, plans: [EntryPlan]) -> Text {
-  // No caller can print a plan that isn't safe, or whose buffers don't fit their pools.
+  // No caller can print a plan that isn't safe, whose buffers don't fit their pools, or that moves
+  // a fixed offset.
   proved require every entry_plan in plans { is_safe(pipeline, entry_plan) }
   proved require every entry_plan in plans { is_within_pools(pipeline, entry_plan) }
+  proved require every entry_plan in plans { keeps_fixed_offset(pipeline, entry_plan) }
 
   var rows: List<List<Text>> = [["buffer", "traffic", "offset", "size", "base alignment"]]
   if not pipeline.pools.is_empty() { rows[0].push("pool") }

@@ -114,6 +114,14 @@ pub spec fn is_safe(pipeline: Pipeline, entry_plan: EntryPlan) -> Bool {
   }
 }
 
+// Where an entry point's packets start
+
+pub spec fn keeps_fixed_offset(pipeline: Pipeline, entry_plan: EntryPlan) -> Bool {
+  entry = pipeline.nodes.get(entry_plan.entry) else return false
+  offset = entry.offset else return true
+  entry_plan.buffer.offset == offset
+}
+
 // Which pool a buffer comes from
 
 pub spec fn fits(pool: Pool, size: Int, boundary: Int) -> Bool {
