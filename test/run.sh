@@ -86,6 +86,19 @@ expect_same "$(sed 1d out | tr -s ' ')" "\
 entry in 100.00% 0 1500 1 rx
  copy on in -> s0 (to fit) 100.00% 0 1500 64 dma"
 
+# The chain of 50,000 forks, from a fixed offset that suits it and from one that's a header short.
+forks 8 | sed '1s/$/ offset 400004/' | "$PROGRAM" > out
+expect_same "$(sed 1d out | tr -s ' ')" "entry in 100.00% 400004 401504 4"
+
+code=0
+forks 8 | sed '1s/$/ offset 399992/' | "$PROGRAM" > out 2> err || code=$?
+expect_same "$code $(cat out err)" "1 headroom: line 1: offset 399992 of in leaves too little room \
+for headers; offset 400000 would suit every path, so no copy is made"
+
+# Each detour needs a copy anyway, and from offset 0 it has to come before the header.
+forks 2 | sed '1s/$/ offset 0/' | timeout 20 "$PROGRAM" > out
+expect_same "$(grep -c 'copy on' out) $(grep -c 'copy on s.* -> t.* 1\.00%' out)" "50000 50000"
+
 tunnels() {
   printf 'entry in payload 1500\nstage wrap: add 4, align 4\nroute in -> wrap\n'
   printf 'route wrap -> wrap 1%% limit %s\n' "$1"
@@ -94,6 +107,9 @@ tunnels() {
 # This is the highest limit that a loop of one route can have.
 tunnels 4000001 | "$PROGRAM" > out
 expect_same "$(sed 1d out | tr -s ' ')" "entry in 100.00% 16000008 16001508 4"
+
+tunnels 4000001 | sed '1s/$/ offset 1073741824/' | "$PROGRAM" > out
+expect_same "$(sed 1d out | tr -s ' ')" "entry in 100.00% 1073741824 1073743324 4"
 
 code=0
 tunnels 4000002 | "$PROGRAM" 2> err || code=$?
