@@ -63,11 +63,30 @@ point.
     entry host                            100.00%      86  1623               1  large
 
 The figures are still the least that the paths need, and not the pool's. `(to fit)` marks a copy
-that a better pool would save: without that one copy, every `align` could still be met if buffers
-could have any size and alignment. A copy is never made just to allow a smaller pool.
+that a better pool would save: without that one copy, every `align` could still be met, and any
+fixed offset kept, if buffers could have any size and alignment. A copy is never made just to allow
+a smaller pool.
 
 A description is refused if a payload is larger than every pool that its entry point may use, or if
 a stage fits no pool even with a copy just before it and just after it.
+
+## Fixing an entry point's offset
+
+    entry radio payload 1500 offset 64
+    entry wire payload 1514 offset 2 pool rx
+
+If a receive engine always writes the same distance into its buffer, give that `offset`, from 0 to
+1 GiB, before or after any `pool`. The entry point's row shows it as given. Its size counts from the
+start of the buffer, and is the least that the paths need from there. With pools, the offset plus
+the payload has to fit one that the entry point may use. Copies still get the lowest offset that
+will do.
+
+A fixed offset may leave a path too little room, misalign a stage, or make the buffer too large for
+its pools. What happens then depends on the paths:
+- If another offset would suit them all, packets are never copied, so the description is refused.
+  The message gives that offset.
+- If they need copies from any offset, the copies are chosen to suit the fixed one. They're the same
+  as without it, unless those wouldn't do.
 
 ## What's proved, checked and tested
 
@@ -79,6 +98,8 @@ or its packets would be too short to finish it. src/rules.stet says exactly what
   entry point gets no copy. So there's never a copy where a plan without one could be safe.
 - With pools, an entry point gets no copy if one offset, in a pool that it may use, gives all of its
   paths their room and alignment.
+- Both of those hold even if the entry point fixes another offset.
+- In every plan, an entry point that fixes its offset starts its packets there.
 - A buffer's pool is the one that its entry point names for it, or else the smallest that it fits,
   and of equal sizes the first declared.
 - The planner follows exactly the paths that your routes and limits allow. This needs a library to
@@ -95,23 +116,25 @@ prints no plan. That they pass is only tested.
 
 **Where the proofs stop.** They start from the stages and routes that were read, and end at the plan
 that's handed over to be printed. Reading and printing are only tested, and so is that a valid
-description is accepted, that pools refuse only what no copies could fit, and which copies are
-marked `(to fit)`. Nothing is proved about how small the buffers are, or, where there's a conflict,
-how many copies there are and how light. The proofs and the code share two short tables in
-src/stage.stet, of how far each step moves each end of a packet, so those are only tested too.
+description is accepted, that pools refuse only what no copies could fit, that a fixed offset is
+refused only as described above, and which copies are marked `(to fit)`. Nothing is proved about how
+small the buffers are, or, where there's a conflict, how many copies there are and how light. The
+proofs and the code share two short tables in src/stage.stet, of how far each step moves each end of
+a packet, so those are only tested too.
 
 **Tested** on thousands of generated graphs, against a separate model that follows packets a step at
 a time. The graphs have up to 12 stages and entry points, sizes and boundaries up to 1 GiB, several
-`align` steps in a stage, limits up to 60, and up to four pools.
-- The printed plan keeps the rules above, and its offsets, sizes and base alignments are the
-  smallest that would do for its copies.
+`align` steps in a stage, limits up to 60, up to four pools, and fixed offsets up to 1 GiB.
+- The printed plan keeps the rules above, and its sizes, its base alignments and the offsets that
+  aren't fixed are the smallest that would do for its copies.
 - No copy could be left out, and the right ones are marked `(to fit)`.
 - The traffic figures are the model's, and by those, no other set of copies would have less
   traffic. Where packets go round for longer than the model waits, the figures are
   tested to add up: what comes into any group of stages goes out again, split by the shares.
 - A description is refused exactly when it has a growing loop with no limit, a stage that no packet
   is long enough for, or a stage whose own steps conflict or move too far, or else a payload or a
-  stage that fits no pool. The other refusals are tested on examples.
+  stage that fits no pool, or a fixed offset that would need a copy where another wouldn't. The
+  other refusals are tested on examples.
 
 Finding the lightest set of copies is a hard problem, so the search stops after a fixed number of
 steps. That's usually enough for 40 stages with many conflicts, or 30 with tight pools. On a larger
@@ -124,3 +147,7 @@ time for the whole graph: 4,096 with a conflict each took a second, and 20,000 t
 
 With pools that call for copies, 10,000 stages usually take under a second for each entry point, and
 up to three if they're all in one limited loop.
+
+A fixed offset that calls for other copies takes about as long as pools do, and can likewise copy
+too much on a very large graph. Both together can be slower: 5,000 copies marked `(to fit)`, behind
+a loop of 5,000 stages with a limit of 10, took 7 seconds.
