@@ -93,34 +93,36 @@ its pools. What happens then depends on the paths:
 A path here is any that your routes and limits allow, however long it is, even if it has no traffic
 or its packets would be too short to finish it. src/rules.stet says exactly what each rule means.
 
-**Proved.**
-- Without pools, if one starting offset meets every `align` on all of an entry point's paths, that
-  entry point gets no copy. So there's never a copy where a plan without one could be safe.
+**Proved,** of every plan that's made.
+- Each entry point is in the plan.
+- An entry point that fixes its offset starts its packets there.
+- Without pools, an entry point gets no copy if one starting offset meets every `align` on all of
+  its paths.
 - With pools, an entry point gets no copy if one offset, in a pool that it may use, gives all of its
   paths their room and alignment.
-- Both of those hold even if the entry point fixes another offset.
-- In every plan, an entry point that fixes its offset starts its packets there.
+- Those two rules count any offset, and not just the one that you fixed. So if yours doesn't suit
+  the paths and another would, you get no plan, rather than a copy.
 - A buffer's pool is the one that its entry point names for it, or else the smallest that it fits,
   and of equal sizes the first declared.
-- The planner follows exactly the paths that your routes and limits allow. This needs a library to
-  number the loops in order, which is checked on every run.
-- If a description is planned, each of its entry points gets a plan.
 
 **Checked on every run, by checks that are proved.** If a check fails, the command crashes and
 prints no plan. That they pass is only tested.
 - On every path, with any payload up to the largest, the packet never starts before its buffer or
   ends after it, and each `align` step is met.
 - With pools, every buffer has a pool, and fits it.
+- The list of paths to plan for has all that your routes and limits allow, and no others.
 - No plan is made if a loop of routes with no limit keeps adding headers or trailers, and a loop is
   only refused for lack of a limit if there is such a loop.
 
-**Where the proofs stop.** They start from the stages and routes that were read, and end at the plan
-that's handed over to be printed. Reading and printing are only tested, and so is that a valid
-description is accepted, that pools refuse only what no copies could fit, that a fixed offset is
-refused only as described above, and which copies are marked `(to fit)`. Nothing is proved about how
-small the buffers are, or, where there's a conflict, how many copies there are and how light. The
-proofs and the code share two short tables in src/stage.stet, of how far each step moves each end of
-a packet, so those are only tested too.
+**Where the proofs stop.** These are only tested:
+- Reading the description, and printing the table.
+- That a valid description gets a plan at all, and not a refusal or a crash. That includes when
+  pools or a fixed offset cause a refusal, and the offset that a refusal suggests.
+- That buffers are no larger than they need to be, and so that a smaller pool wouldn't have done.
+- The traffic figures. Where copies are needed, also how many there are, whether they're on lightly
+  used routes, and which are marked `(to fit)`.
+- How far `add`, `strip`, `append` and `trim` move the ends of a packet. The proofs and the code
+  both take that from two short tables in src/stage.stet.
 
 **Tested** on thousands of generated graphs, against a separate model that follows packets a step at
 a time. The graphs have up to 12 stages and entry points, sizes and boundaries up to 1 GiB, several
