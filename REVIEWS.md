@@ -1,5 +1,68 @@
 # Reviews
 
+## 2027-01-09, at b565dbd
+A second look at the same code, where the review below didn't go. One new bug, which copies the
+wrong packets. I saw no unsafe plan and no crash. The bug below is still open too.
+
+### Bug: after a large loop, 99% of the packets are copied, and the table says 0.00%
+A chain of 5,000 forks ends in two stages whose alignments conflict. At its end, 1% of the packets
+go back to the start:
+
+    awk -v n=5000 -v p=50 'BEGIN {
+      print "entry in payload 1500\nroute in -> s0\nstage s" n
+      for (i = 0; i < n; i++) {
+        print "stage s" i "\nstage t" i "\nroute t" i " -> s" i+1
+        print "route s" i " -> s" i+1 " " 100-p "%\nroute s" i " -> t" i " " p "%"
+      }
+      print "stage rare: align 2\nstage busy: add 1, align 2"
+      print "route s" n " -> s0 1%\nroute s" n " -> rare 1%\nroute s" n " -> busy 98%"
+    }' > retry.stages
+
+- **The right answer** is `copy on s5000 -> rare`, at 1.01%. Every packet gets to `s5000`, and in
+  the end 1 in 99 goes to `rare` and 98 in 99 to `busy`. SPEC.md and rule 5 ask for a lightly used
+  route. The program gives that answer if the same lines are reversed by `tac`, or if the route back
+  has `limit 10`.
+- **The program** exits with 0, with no warning, and copies 98.99% of the packets:
+
+      buffer                   traffic  offset  size  base alignment
+      entry in                 100.00%       0  1500               2
+        copy on s5000 -> busy    0.00%       1  1501               2
+
+- **It isn't a known gap.** NOTES.md allows rough figures only for a large loop that's
+  "seldom left", as in point 3 below, and 99% of packets leave this one on their first turn. It's
+  the same if just 0.000001% go back. Nor is it the limit on the search, since there's one conflict,
+  with two routes to choose from.
+- **It takes thousands of stages,** but not this shape. With `n=1050` and `p=99`, about 2,100 stages,
+  the 1.01% is shown as `<0.01%`, and with `n=1400` the copy moves to `busy`. I also gave the same
+  ending to random chains with short skips, 40 of each size. Up to 6,000 stages, all were right. At
+  10,000, 31 showed `<0.01%`. At 20,000, all showed 0.00%, and 16 had the copy on `busy`.
+
+### For the owner to decide
+README.md names this gap, so it isn't counted as a bug.
+
+- **Where the search stops early, the order of the lines changes how much is copied.** I joined each
+  stage of a layer to every stage of the next, with equal shares, and random headers and alignments.
+  Twenty layers of five stages copied 196% of the packets, and 220% with the lines reversed. A
+  hundred layers of ten copied 2,116% and 3,486%. So tidying a file can make its plan worse, with no
+  warning. It's rare on sparser graphs: of 1,155 with 20 to 100 stages, each in four orders, seven
+  differed by over half a point, and none of those had under 40 stages.
+
+### What I tried
+- 4,000 random descriptions of 13 to 120 stages, with two entry points, limits, pools and fixed
+  offsets. The 3,097 that got a plan agreed with a model of my own on offsets, sizes, base
+  alignments, pools, traffic and `(to fit)`, and had no copy that could be left out. I didn't check
+  the refusals.
+- 1,000 straight chains of 30 to 1,000 stages, most with a tight pool, against the exact lightest
+  copies. All agreed, to the table's rounding.
+- One description inside another: an unrelated entry point with 5,000 or 50,000 stages never made a
+  small graph's copies heavier.
+- For time: chains and ladders of up to 100,000 stages in several orders of lines, meshes and hubs,
+  a loop with no limit inside a limited one, 1,000 pools, 256 entry points into one hard graph, and
+  500 small graphs with limits up to 65,535. The slowest that I saw took 8 seconds. `limit 4000000`
+  with a copy and a pool took about a second and 1 GB.
+- Loops that only strip, wrong arguments, tabs, no-break spaces, terminal escapes, and shares and
+  limits at the edge of 64 bits.
+
 ## 2027-01-09, at f09fd8d
 One bug, which is about time. I saw no unsafe plan and no crash.
 
