@@ -384,31 +384,126 @@ fn sending_from(offset: Int) -> Text {
     """
 }
 
-test "a fixed offset that doesn't suit the paths is refused, if another one would" {
-  expect refusal_of(sending_from(each(14, 18, 22))) == "accepted"
-
-  advice = "offset 14 would suit every path, so no copy is made"
-  expect refusal_of(sending_from(10))
-    == "2: offset 10 of radio leaves too little room for headers; {advice}"
-  expect refusal_of(sending_from(16)) == "2: offset 16 of radio misaligns a stage; {advice}"
-  expect refusal_of(sending_from(26))
-    == "2: offset 26 of radio needs a size of 1530, which fits no pool that it may use; {advice}"
+fn advice(line: Int, entry: Str, offset: Int) -> Text {
+  cause = "{entry} is copied because of its fixed offset"
+  "headroom: line {line}: {cause}; offset {offset} would need no copy\n"
 }
 
-test "that refusal exits with 1, and prints no row for any entry point" with scenarios {
+test "a fixed offset that's short of room gets a light copy, and advice" with scenarios {
+  input = """
+    entry radio payload 1500 offset 64
+    stage classify
+    stage ipsec: add 72, append 20
+    stage send: add 14, append 4
+    route radio -> classify
+    route classify -> send 99%
+    route classify -> ipsec 1%
+    route ipsec -> send
+    """
+  stdout = """
+    buffer                       traffic  offset  size  base alignment
+    entry radio                  100.00%      64  1568               1
+      copy on classify -> ipsec    1.00%      86  1610               1
+
+    """
+  stderr = advice(1, "radio", 86)
   with_tool(() => {
-    input = "entry a payload 9\nentry b payload 9 offset 0\nstage s: add 1\nroute b -> s"
-    expect run_command("", input) == CommandResult {
-      exit_code: 1,
-      stderr: "headroom: line 2: offset 0 of b leaves too little room for headers; offset 1 would suit every path, so no copy is made\n",
-    }
+    expect run_command("", input) == CommandResult { stdout, stderr }
   })
 }
 
-test "a later entry point's other refusals come before a fixed offset's" {
+test "each entry point gets its own advice, and a copy on its own route if need be" with scenarios {
+  input = """
+    entry good payload 1500 offset 18
+    entry odd payload 1500 offset 16
+    entry low payload 1500 offset 2
+    entry free payload 1500
+    stage ethernet: add 14
+    stage checksum: align 4
+    route good -> ethernet
+    route odd -> ethernet
+    route low -> ethernet
+    route free -> ethernet
+    route ethernet -> checksum 5%
+    """
+  stdout = """
+    buffer                          traffic  offset  size  base alignment
+    entry good                      100.00%      18  1518               4
+    entry odd                       100.00%      16  1516               1
+      copy on ethernet -> checksum    5.00%       0  1514               4
+    entry low                       100.00%       2  1502               1
+      copy on low -> ethernet       100.00%      14  1514               4
+    entry free                      100.00%      14  1514               4
+
+    """
+  stderr = advice(2, "odd", 14) + advice(3, "low", 14)
+  with_tool(() => {
+    expect run_command("", input) == CommandResult { stdout, stderr }
+  })
+}
+
+test "a fixed offset that makes the buffer too large for its pool gets a copy" with scenarios {
+  input = """
+    pool rx size 1588 align 64
+    pool big size 2048 align 64
+    entry radio payload 1500 offset 64 pool rx
+    entry wire payload 1500 offset 80 pool rx
+    stage classify
+    stage ipsec: add 72
+    stage sign: append 16
+    route radio -> classify
+    route wire -> classify
+    route classify -> ipsec 3%
+    route classify -> sign 5%
+    """
+  stdout = """
+    buffer                               traffic  offset  size  base alignment  pool
+    entry radio                          100.00%      64  1580               1    rx
+      copy on classify -> ipsec            3.00%      72  1572               1    rx
+    entry wire                           100.00%      80  1580               1    rx
+      copy on classify -> sign (to fit)    5.00%       0  1516               1    rx
+
+    """
+  stderr = advice(3, "radio", 72) + advice(4, "wire", 72)
+  with_tool(() => {
+    expect run_command("", input) == CommandResult { stdout, stderr }
+  })
+}
+
+test "no copy can save a payload that doesn't fit behind its fixed offset" with scenarios {
+  input = """
+    pool rx size 1536 align 64
+    pool big size 2048 align 64
+    entry radio payload 1500 offset 37 pool rx
+    stage send
+    route radio -> send
+    """
+  stderr =
+    "headroom: line 3: the payload of radio plus its offset of 37 is larger than its pool, rx\n"
+  with_tool(() => {
+    expect run_command("", input) == CommandResult { exit_code: 1, stderr }
+  })
+}
+
+test "a fixed offset gets a copy only if it doesn't suit the paths" with scenarios {
+  with_tool(() => {
+    suited = run_command("", input: sending_from(each(14, 18, 22)))
+    expect suited.exit_code == 0 and not suited.stdout.contains("copy") and suited.stderr == ""
+
+    unsuited = run_command("", input: sending_from(each(10, 16, 26)))
+    expect unsuited.exit_code == 0 and unsuited.stdout.contains("copy on radio -> send")
+    expect unsuited.stderr == advice(2, "radio", 14)
+  })
+}
+
+test "a later entry point's refusal comes without an earlier one's row or advice" with scenarios {
   first = "{sending_from(10)}\nentry b payload 1\nroute b -> t\n"
-  expect refusal_of("{first}stage t: strip 2").starts_with("7: t removes 2 bytes")
-  expect refusal_of("{first}stage t: align 8").starts_with("7: t fits no pool")
+  (step, reason) = each(("strip 2", "t removes 2 bytes"), ("align 8", "t fits no pool"))
+  with_tool(() => {
+    result = run_command("", input: "{first}stage t: {step}")
+    expect result.exit_code == 1 and result.stdout == "" and result.stderr.lines().size == 1
+    expect result.stderr.starts_with("headroom: line 7: {reason}")
+  })
 }
 
 // A row of the report. `route` is none for the entry point's own buffer.
