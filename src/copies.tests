@@ -321,10 +321,10 @@ test "a search that runs out of steps still suits a fixed offset, with no copy t
   }
 }
 
-// None if there's nothing to search for, as no copy is allowed or the payload fits no pool.
+// None if there's nothing to search for, as no copy is needed or the payload fits no pool.
 fn copies_from_offset(sketch: Sketch, max_steps: Int) -> List<Int>? {
   routes = List.filled_by(sketch.edges.size, id => Int(id))
-  if sketch.without_offsets().can_place(0, []) or not sketch.can_place(0, routes) { return none }
+  if sketch.can_place(0, []) or not sketch.can_place(0, routes) { return none }
   (pipeline, paths) = unrolled(describe(sketch), "n0")
   demands = choose_for(pipeline, paths, max_steps)
   routes.filter(id => demands.is_copied[id])

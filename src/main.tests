@@ -547,7 +547,7 @@ fn read_report(sketch: Sketch, printed: Str) -> List<List<Row>> {
 
 fn expect_rules_hold(sketch: Sketch, entry: Int, rows: [Row]) {
   copies = rows.filter_map(row => row.route)
-  expect copies.is_empty() == sketch.without_offsets().can_place(entry, [])
+  expect copies.is_empty() == sketch.can_place(entry, [])
   for row in rows {
     others = copies.filter(other => other != row.route)
     expect row.route is none or not sketch.can_place(entry, others)
@@ -635,11 +635,11 @@ fn oversized_stages(sketch: Sketch) -> List<(Int, Int, Shape)> {
   found
 }
 
-// The entry points that would need a copy from their fixed offset, and none from another.
-fn unsuited_offsets(sketch: Sketch) -> List<Int> {
-  sketch.offsets.keys().filter(entry => {
-    not sketch.can_place(entry, []) and sketch.without_offsets().can_place(entry, [])
-  })
+// The lowest offset that would need no copy, if the entry point's fixed offset needs one.
+fn better_offset(sketch: Sketch, entry: Int) -> Int? {
+  unfixed = sketch.without_offsets()
+  if sketch.can_place(entry, []) or not unfixed.can_place(entry, []) { return none }
+  unfixed.shapes(entry, [])[none].size - sketch.reach(entry, [])[none].highest
 }
 
 type Outcome =
@@ -648,9 +648,9 @@ type Outcome =
   | too_short
   | oversized_payload
   | oversized_stage
-  | unsuited_offset
   | no_copies
   | copies
+  | copies_for_offset
 
 // Why the model would refuse a graph. Where it has several reasons, this is the one to report.
 fn due_refusal(sketch: Sketch) -> Outcome? {
@@ -662,7 +662,6 @@ fn due_refusal(sketch: Sketch) -> Outcome? {
     if not oversized_stages(sketch).is_empty() { return :oversized_stage }
   }
 
-  if not unsuited_offsets(sketch).is_empty() { return :unsuited_offset }
   none
 }
 
@@ -688,14 +687,7 @@ fn is_deserved(sketch: Sketch, reason: Outcome, line: Str, message: Str) -> Bool
         and message.starts_with("n{node} ")
         and message.contains(need)
     })
-    :unsuited_offset => unsuited_offsets(sketch).any(entry => {
-      better = sketch.without_offsets().shapes(entry, [])[none].size
-        - sketch.reach(entry, [])[none].highest
-      line.starts_with("entry n{entry} ")
-        and message.starts_with("offset {sketch.offsets[entry]} of n{entry} ")
-        and message.contains("; offset {better} would suit ")
-    })
-    :no_copies | :copies => false
+    :no_copies | :copies | :copies_for_offset => false
   }
 }
 
@@ -713,6 +705,10 @@ fn compare_with_model(sketch: Sketch) -> Outcome {
   for entry, rows in read_report(sketch, printed) {
     expect_rules_hold(sketch, entry, rows)
     expect_light_copies(sketch, entry, rows)
+  }
+
+  if sketch.offsets.any((entry, _) => better_offset(sketch, entry) is not none) {
+    return :copies_for_offset
   }
 
   if printed.contains("copy") { :copies } else { :no_copies }
@@ -736,7 +732,7 @@ test "and on 4,000 wide ones" {
   outcomes = List.filled_by(4000, seed => compare_with_model(random_sketch(:wide, seed)))
   for outcome in Outcome.all {
     // These graphs have no pools, and fix no offset.
-    if outcome is :oversized_payload | :oversized_stage | :unsuited_offset { continue }
+    if outcome is :oversized_payload | :oversized_stage | :copies_for_offset { continue }
     expect outcomes.count(found => found == outcome) >= 200
   }
 }
@@ -789,7 +785,7 @@ test "it does so on 1,000 graphs of each kind, with many of each outcome" {
   set_time_limit(120s)
   (scale, has_pools) = (each(Scale.all), each(false, true))
   outcomes = List.filled_by(1000, seed => compare_with_model(fixed_sketch(scale, has_pools, seed)))
-  for outcome in [Outcome.unsuited_offset, :no_copies, :copies] {
+  for outcome in [Outcome.copies_for_offset, :no_copies, :copies] {
     expect outcomes.count(found => found == outcome) >= 10
   }
 }
