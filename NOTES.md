@@ -1,18 +1,14 @@
 # Notes
 
 ## Open questions about the spec
-- **Should a fixed offset get a copy where another offset would need none?** Take `offset 2` before
-  a stage that adds 14 bytes. The packet can't stay there (rule 1) or start elsewhere (rule 9), and
-  rule 3 forbids a copy, since offset 14 suits every path. The ticket doesn't change rule 3, so this
-  is refused. An engineer who can't change the hardware may prefer the copy, which an entry point
-  does get if no single offset suits its paths. To allow it, rule 3 would have to count only the
-  fixed offset.
+None.
 
 ## Rules that must always hold
 1. On every path, my packet stays inside its buffer, even on a route with no traffic.
 2. On every path, each stage finds its header aligned as it asked.
 3. If one starting offset suits all of an entry point's paths, its packets are never copied. When I
-   declare pools, that's an offset in a pool that I allowed.
+   declare pools, that's an offset in a pool that I allowed. When I fix an offset, only that one
+   counts.
 4. A loop that keeps adding headers or trailers is refused unless I declared a limit for it.
 5. A copy goes on a lightly used route, and there's no copy that I could simply leave out.
 6. A buffer is no larger than the paths through it need, from its offset if I fixed that.
@@ -58,5 +54,7 @@
 - A pool line has `size` and then `align`, and its size may be 0. An entry point that names a pool
   that isn't declared is refused, even if no pool is.
 - The last refusals to be reported, for any entry point, are in this order: a payload that's too
-  large for its pools, a stage that fits no pool, and a fixed offset that doesn't suit its paths.
+  large for its pools, and a stage that fits no pool.
+- Warnings are written before the table, each with its entry point's line. A refusal has none.
+- The offset that a warning suggests may be over 1 GiB, which is more than I can fix.
 - The size in a stage's refusal is for the longest packet that can reach it from that entry point.

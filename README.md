@@ -82,11 +82,11 @@ the payload has to fit one that the entry point may use. Copies still get the lo
 will do.
 
 A fixed offset may leave a path too little room, misalign a stage, or make the buffer too large for
-its pools. What happens then depends on the paths:
-- If another offset would suit them all, packets are never copied, so the description is refused.
-  The message gives that offset.
-- If they need copies from any offset, the copies are chosen to suit the fixed one. They're the same
-  as without it, unless those wouldn't do.
+its pools. Copies are then chosen to suit it, even on the entry point's own route. If the paths need
+copies from any offset, they're the same as without it, unless those wouldn't do. If another offset
+would need none, a warning on standard error gives the lowest:
+
+    headroom: line 1: radio is copied because of its fixed offset; offset 86 would need no copy
 
 ## What's proved, checked and tested
 
@@ -96,12 +96,12 @@ or its packets would be too short to finish it. src/rules.stet says exactly what
 **Proved,** of every plan that's made.
 - Each entry point is in the plan.
 - An entry point that fixes its offset starts its packets there.
-- Without pools, an entry point gets no copy if one starting offset meets every `align` on all of
-  its paths.
-- With pools, an entry point gets no copy if one offset, in a pool that it may use, gives all of its
-  paths their room and alignment.
-- Those two rules count any offset, and not just the one that you fixed. So if yours doesn't suit
-  the paths and another would, you get no plan, rather than a copy.
+- It gets no copy if that offset gives all of its paths their room and alignment, in a pool that it
+  may use if you declare any.
+- Without pools, any other entry point gets no copy if one starting offset meets every `align` on
+  all of its paths.
+- With pools, it gets no copy if one offset, in a pool that it may use, gives all of its paths their
+  room and alignment.
 - A buffer's pool is the one that its entry point names for it, or else the smallest that it fits,
   and of equal sizes the first declared.
 
@@ -116,8 +116,9 @@ prints no plan. That they pass is only tested.
 
 **Where the proofs stop.** These are only tested:
 - Reading the description, and printing the table.
+- The warnings, and the offset that one suggests.
 - That a valid description gets a plan at all, and not a refusal or a crash. That includes when
-  pools or a fixed offset cause a refusal, and the offset that a refusal suggests.
+  pools cause a refusal.
 - That buffers are no larger than they need to be, and so that a smaller pool wouldn't have done.
 - The traffic figures. Where copies are needed, also how many there are, whether they're on lightly
   used routes, and which are marked `(to fit)`.
@@ -135,8 +136,8 @@ a time. The graphs have up to 12 stages and entry points, sizes and boundaries u
   tested to add up: what comes into any group of stages goes out again, split by the shares.
 - A description is refused exactly when it has a growing loop with no limit, a stage that no packet
   is long enough for, or a stage whose own steps conflict or move too far, or else a payload or a
-  stage that fits no pool, or a fixed offset that would need a copy where another wouldn't. The
-  other refusals are tested on examples.
+  stage that fits no pool. The other refusals are tested on examples.
+- An offset is suggested exactly when it would save every copy, and it's the lowest that would.
 
 Finding the lightest set of copies is a hard problem, so the search stops after a fixed number of
 steps. That's usually enough for 40 stages with many conflicts, or 30 with tight pools. On a larger

@@ -5,6 +5,7 @@ part proofs/offsets
 import ./alignment { Alignment, Position, allows }
 import ./conflicts
 import ./demands { Demands }
+import ./layout { Warning }
 import ./paths { Paths, reaches, start, unrolls }
 import ./pipeline { Pipeline, Pool }
 import ./pools
@@ -13,6 +14,7 @@ import ./rules {
   Journey, Margins, fits, has_room, needs_no_copy, one_offset_fits, one_offset_suits,
   suits_every_path, suits_in_pool,
 }
+import ./stage { ByteCount }
 
 // The quick search for a lighter set of copies stops after about this many steps. Steps are
 // counted, and not time, so that a description always gets the same plan.
@@ -21,35 +23,49 @@ const search_steps = 20_000_000
 // Each copy costs a little beyond its traffic, so that one copy beats two with the same total.
 const cost_of_a_buffer = 1e-9
 
-// Returns demands that don't conflict, with no copies at all if that's possible. `lengths` has the
-// longest packet at each place. If there are copies, they suit the entry point's fixed offset. But
-// that offset alone never causes one, so without any it may be unsuitable.
+// The demands don't conflict, and they suit the entry point's pools and its fixed offset.
+pub data Choice { demands: Demands, warnings: List<Warning> = [] }
+
+// Chooses no copies at all if that's possible. `lengths` has the longest packet at each place.
 pub fn choose(
   pipeline: Pipeline,
   paths: Paths,
   lengths: [Int],
   traffic: [F64],
   max_steps: Int = search_steps,
-) -> Demands {
+) -> Choice {
   claim every entry: Size {
     if unrolls(paths.nodes, paths.links, pipeline, entry) and needs_no_copy(pipeline, entry) {
-      result.has_no_copy()
+      result.demands.has_no_copy()
     }
   }
 
   routes = List.filled_by(pipeline.routes.size, route => u32(route))
+  fixed_offset = pipeline.nodes[paths.nodes[start]].offset
+  proof starts_at_entry(pipeline, paths)
+  proof no_copy_needs_an_offset(pipeline, paths.nodes[start])
   var demands = Demands.with_every_copy(pipeline, paths)
-  if demands.remove_copies(paths, routes) and entry_fits(pipeline, paths, demands) {
-    return demands
+  if demands.remove_copies(paths, routes) {
+    if entry_fits(pipeline, paths, demands, fixed_offset) { return Choice { demands } }
+    if fixed_offset is not none and entry_fits(pipeline, paths, demands, fixed: none) {
+      headroom = Room.needed(pipeline, paths, demands.is_copied).head[start]
+      lowest = demands.at_start(paths).first_from(headroom)
+      fixed = Demands.within(pipeline, paths, lengths, pipeline.pools, fixed_offset)
+      demands = lightest(pipeline, paths, traffic, fixed, max_steps)
+      return Choice { demands, warnings: [:better_offset(lowest)] }
+    }
   }
 
   // A fixed offset changes nothing if it suits the copies that would be chosen without it.
   unfixed = Demands.within(pipeline, paths, lengths, pipeline.pools)
   usual = lightest(pipeline, paths, traffic, unfixed, max_steps)
-  offset = pipeline.nodes[paths.nodes[start]].offset else return usual
-  var fixed = Demands.within(pipeline, paths, lengths, pipeline.pools, offset)
-  if fixed.remove_copies(paths, routes.filter(route => not usual.is_copied[route])) { return fixed }
-  lightest(pipeline, paths, traffic, fixed, max_steps)
+  if fixed_offset is none { return Choice { demands: usual } }
+  var fixed = Demands.within(pipeline, paths, lengths, pipeline.pools, fixed_offset)
+  if fixed.remove_copies(paths, routes.filter(route => not usual.is_copied[route])) {
+    return Choice { demands: fixed }
+  }
+
+  Choice { demands: lightest(pipeline, paths, traffic, fixed, max_steps) }
 }
 
 // Starts from a copy on every route, and searches for the lightest set that has to stay.
@@ -91,37 +107,37 @@ fn lightest(
   search.best
 }
 
-// Whether the entry point's own buffer fits a pool that it may use, if any is declared.
-fn entry_fits(pipeline: Pipeline, paths: Paths, demands: Demands) -> Bool {
-  claim if pipeline.pools.is_empty() { result }
+// Whether the entry point's own buffer fits a pool that it may use, if any is declared, and meets
+// the demands from the `fixed` offset, if there's one.
+fn entry_fits(pipeline: Pipeline, paths: Paths, demands: Demands, fixed: ByteCount?) -> Bool {
   claim every entry: Size {
     if unrolls(paths.nodes, paths.links, pipeline, entry)
-        and one_offset_fits(pipeline, entry)
-        and admits_all_that_suit(demands, pipeline, paths, entry) {
+        and admits_all_that_suit(demands, pipeline, paths, entry)
+        and needs_no_copy(pipeline, entry)
+        and pipeline.nodes.get(entry) is some(node)
+        and node.offset == fixed {
       result
     }
   }
 
-  if pipeline.pools.is_empty() { return true }
+  if pipeline.pools.is_empty() and fixed is none { return true }
   node = pipeline.nodes[paths.nodes[start]]
   payload = node.max_payload else panic("paths start at an entry point")
   needed = Room.needed(pipeline, paths, demands.is_copied)
   alignment = demands.at_start(paths)
-  size = alignment.first_from(needed.head[start]) + payload + needed.tail[start]
-  prove every entry: Size {
-    if unrolls(paths.nodes, paths.links, pipeline, entry) { entry == paths.nodes[start] }
-  } by {
-    spec journey = Journey { path: [] }
-    prove reaches(paths.links, journey.path, start)
-  }
-
+  offset = fixed else alignment.first_from(needed.head[start])
+  size = offset + payload + needed.tail[start]
+  proof starts_at_entry(pipeline, paths)
   spec entry = Int(paths.nodes[start])
   prove every pool in pipeline.pools {
     every at: Position {
       if unrolls(paths.nodes, paths.links, pipeline, entry)
           and admits_all_that_suit(demands, pipeline, paths, entry)
-          and suits_in_pool(pipeline, entry, pool, at.offset) {
+          and suits_in_pool(pipeline, entry, pool, at.offset)
+          and (fixed is none or offset == at.offset) {
         fits(pool, size, alignment.boundary)
+          and offset >= needed.head[start]
+          and allows(alignment, offset)
       }
     }
   } by {
@@ -133,7 +149,9 @@ fn entry_fits(pipeline: Pipeline, paths: Paths, demands: Demands) -> Bool {
     prove has_room(pipeline, entry, free)
   }
 
-  pools.choose(pipeline.pools, node.pool, size, alignment.boundary) is not none
+  if offset < needed.head[start] or alignment.first_from(offset) != offset { return false }
+  pipeline.pools.is_empty()
+    or pools.choose(pipeline.pools, node.pool, size, alignment.boundary) is not none
 }
 
 // The copies that no `align` or fixed offset would need if buffers could have any size and

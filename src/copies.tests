@@ -11,7 +11,7 @@ fn choose_for(pipeline: Pipeline, paths: Paths, max_steps: Int = search_steps) -
   // Lengths only matter to a Fit, and working them out refuses a graph whose packets are too short.
   has_fit = not pipeline.pools.is_empty() or entry.offset is not none
   lengths = if has_fit { room.max_lengths(pipeline, paths, payload) } else { [] }
-  choose(pipeline, paths, lengths, traffic.estimate(pipeline, paths), max_steps)
+  choose(pipeline, paths, lengths, traffic.estimate(pipeline, paths), max_steps).demands
 }
 
 fn copied_routes(text: Str, max_steps: Int = search_steps) -> Text {

@@ -10,5 +10,14 @@ pub data Buffer { offset: Size, size: Size, boundary: Boundary, pool: Size? }
 // `is_to_fit` if a better pool would save it.
 pub data RouteCopy { traffic: F64, buffer: Buffer, is_to_fit: Bool }
 
+// Something that the table can't show.
+pub type Warning =
+  | better_offset(Size)  // The fixed offset needs copies, and this is the lowest that wouldn't.
+
 // The copies are keyed by their routes, in the order that those were declared.
-pub data EntryPlan { entry: Size, buffer: Buffer, copies: Map<Size, RouteCopy> }
+pub data EntryPlan {
+  entry: Size,
+  buffer: Buffer,
+  copies: Map<Size, RouteCopy>,
+  warnings: List<Warning>,
+}

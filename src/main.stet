@@ -16,22 +16,28 @@ data Options {
 
 Options is cli.Cli { file as "FILE" }
 
-fn report_for(description: [u8]) -> Text {
+data Answer { report: Text, warnings: List<Text> }
+
+fn answer_for(description: [u8]) -> Answer {
   text = description.utf8() else fail Mistake { line: none, message: "the description isn't UTF-8" }
   pipeline = parse(text)
-  report.format(pipeline, plan.plan_all(pipeline))
+  plans = plan.plan_all(pipeline)
+  Answer { report: report.format(pipeline, plans), warnings: report.warnings(pipeline, plans) }
 }
 
 fn main() -> u8 {
   options = cli.read<Options>("headroom") catch e { return cli.report(e) }
   path = if options.file is some(file) { file.path() } else { none }
   description = io.reader_or_stdin(path).read_all() catch e { return io.report(2, "headroom: {e}") }
-  output = report_for(description) catch mistake {
+  answer = answer_for(description) catch mistake {
     place = if mistake.line is some(line) { "line {line}: " } else { "" }
     return io.report(1, "headroom: {system.unquoted_line(place + mistake.message)}")
   }
 
-  io.with_stdout(add => add(output)) catch e {
+  // These go first, so that nobody who stops reading the table misses them.
+  for warning in answer.warnings { io.print_error("headroom: {warning}") }
+
+  io.with_stdout(add => add(answer.report)) catch e {
     return io.report(3, "headroom: output was lost: {e}")
   }
 

@@ -24,6 +24,8 @@ const two_entries_report = """
 
   """
 
+fn report_for(description: [u8]) -> Text { answer_for(description).report }
+
 fn with_tool(scene: fn()) {
   scenarios.run(main, autostart: false, files: [("radio", two_entries)], scene)
 }
@@ -694,7 +696,7 @@ fn is_deserved(sketch: Sketch, reason: Outcome, line: Str, message: Str) -> Bool
 fn compare_with_model(sketch: Sketch) -> Outcome {
   description = describe(sketch)
   refusal = due_refusal(sketch)
-  printed = report_for(description) catch mistake {
+  answer = answer_for(description) catch mistake {
     reason = refusal else panic("the model has no reason for this refusal: {mistake.message}")
     line = description.lines()[(mistake.line else 0) - 1]
     expect is_deserved(sketch, reason, line, mistake.message)
@@ -702,16 +704,19 @@ fn compare_with_model(sketch: Sketch) -> Outcome {
   }
 
   expect refusal is none
-  for entry, rows in read_report(sketch, printed) {
+  var due_advice = List<Text>()
+  for entry, rows in read_report(sketch, answer.report) {
     expect_rules_hold(sketch, entry, rows)
     expect_light_copies(sketch, entry, rows)
+    offset = better_offset(sketch, entry) else continue
+    line = description.lines().find_where(text => text.starts_with("entry n{entry} "))
+      else panic("it's declared")
+    due_advice.push(advice(line + 1, "n{entry}", offset))
   }
 
-  if sketch.offsets.any((entry, _) => better_offset(sketch, entry) is not none) {
-    return :copies_for_offset
-  }
-
-  if printed.contains("copy") { :copies } else { :no_copies }
+  expect answer.warnings.map(warning => "headroom: {warning}\n").sorted() == due_advice.sorted()
+  if not due_advice.is_empty() { return :copies_for_offset }
+  if answer.report.contains("copy") { :copies } else { :no_copies }
 }
 
 test "the printed plan keeps the rules on every path" (scale: Scale, seed: Int) {

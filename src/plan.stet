@@ -1,11 +1,11 @@
 // Chooses the offset and the buffer for each entry point, and for each copy that it needs.
 
-import ./alignment { Alignment }
-import ./copies
+import ./alignment { Boundary }
+import ./copies { Choice }
 import ./layout { Buffer, EntryPlan, RouteCopy }
 import ./loops
 import ./paths { Paths, Unroller, start, unrolls }
-import ./pipeline { Mistake, Node, Pipeline, Pool }
+import ./pipeline { Pipeline, Pool }
 import ./pools
 import ./room { Room }
 import ./rules {
@@ -42,7 +42,7 @@ pub fn plan_all(pipeline: Pipeline) -> List<EntryPlan> {
   }
 
   // No copy is added when one starting offset can satisfy all paths, in a pool that the entry point
-  // may use if any is declared.
+  // may use if any is declared. If it fixes its offset, only that one counts.
   claim if succeeds {
     every entry_plan in result {
       if needs_no_copy(pipeline, entry_plan.entry) { entry_plan.copies.is_empty() }
@@ -52,32 +52,25 @@ pub fn plan_all(pipeline: Pipeline) -> List<EntryPlan> {
   loops.check_bounded(pipeline)
   unroller = Unroller.new(pipeline)
 
-  // A pool's refusal waits until no entry point is left that could have another kind, and a fixed
-  // offset's comes last of all.
+  // A pool's refusal waits until no entry point is left that could have another kind.
   var plans = List<EntryPlan>(), misfit = pools.oversized_payload(pipeline)
-  var unsuited: Mistake? = none
   for entry, node in pipeline.nodes {
     payload = node.max_payload else continue
     paths = unroller.paths_from(pipeline, entry)
     lengths = room.max_lengths(pipeline, paths, payload)
     if misfit is none { misfit = pools.oversized_stage(pipeline, paths, lengths) }
-    if misfit is none and unsuited is none {
-      plans.push(checked_plan(pipeline, paths, entry, lengths)) catch mistake { unsuited = mistake }
-    }
+    if misfit is none { plans.push(checked_plan(pipeline, paths, entry, lengths)) }
   }
 
-  if (misfit else unsuited) is some(mistake) { fail mistake }
+  if misfit is some(mistake) { fail mistake }
   plans
 }
 
 fn checked_plan(pipeline: Pipeline, paths: Paths, entry: Size, lengths: [Int]) -> EntryPlan {
   proved require unrolls(paths.nodes, paths.links, pipeline, entry)
-  claim if succeeds { result.entry == entry and is_safe(pipeline, result) }
-  claim if succeeds {
-    is_within_pools(pipeline, result) and keeps_fixed_offset(pipeline, result)
-  }
-
-  claim if succeeds and needs_no_copy(pipeline, entry) { result.copies.is_empty() }
+  claim result.entry == entry and is_safe(pipeline, result)
+  claim is_within_pools(pipeline, result) and keeps_fixed_offset(pipeline, result)
+  claim if needs_no_copy(pipeline, entry) { result.copies.is_empty() }
 
   (entry_plan, promises) = propose(pipeline, paths, entry, lengths)
   if not safety.check(pipeline, paths, entry_plan, promises) {
@@ -94,15 +87,12 @@ fn propose(
   lengths: [Int],
 ) -> (EntryPlan, List<Promise>) {
   proved require unrolls(paths.nodes, paths.links, pipeline, entry)
-  claim if succeeds {
-    result.0.entry == entry and is_within_pools(pipeline, result.0)
-  }
-
-  claim if succeeds { keeps_fixed_offset(pipeline, result.0) }
-  claim if succeeds and needs_no_copy(pipeline, entry) { result.0.copies.is_empty() }
+  claim result.0.entry == entry and is_within_pools(pipeline, result.0)
+  claim keeps_fixed_offset(pipeline, result.0)
+  claim if needs_no_copy(pipeline, entry) { result.0.copies.is_empty() }
 
   route_traffic = traffic.estimate(pipeline, paths)
-  demands = copies.choose(pipeline, paths, lengths, route_traffic)
+  Choice { demands, warnings } = copies.choose(pipeline, paths, lengths, route_traffic)
   needed = Room.needed(pipeline, paths, demands.is_copied)
   to_fit = copies.made_to_fit(pipeline, paths, lengths, demands)
 
@@ -119,7 +109,9 @@ fn propose(
       extent = max(extent, length + needed.tail[link.to])
     }
 
-    buffer = smallest_buffer(pipeline.pools, none, demands.of_copy(paths, route), headroom, extent)
+    alignment = demands.of_copy(paths, route)
+    offset = alignment.first_from(headroom)
+    buffer = smallest_buffer(pipeline.pools, none, offset, extent, alignment.boundary)
     route_copies[route] = RouteCopy {
       traffic: route_traffic[route],
       buffer,
@@ -134,50 +126,24 @@ fn propose(
     alignment: demands.at_place(place),
   })
 
-  buffer = entry_buffer(pipeline.pools, pipeline.nodes[entry], promises[start]) catch mistake {
-    if not route_copies.is_empty() { panic("the planner chose copies that don't suit the offset") }
-    fail mistake
-  }
-
-  (EntryPlan { entry, buffer, copies: route_copies }, promises)
-}
-
-// An entry point's own buffer. It fails if the offset is fixed, and doesn't suit the paths.
-fn entry_buffer(declared: [Pool], node: Node, first: Promise) -> Buffer {
-  claim if succeeds { has_its_pool(declared, node.pool, result) }
-  claim if succeeds and node.offset is some(fixed) { result.offset == fixed }
-
+  (node, first) = (pipeline.nodes[entry], promises[start])
+  offset = node.offset else first.alignment.first_from(first.headroom)
   extent = first.max_length + first.tailroom
-  smallest = smallest_buffer(declared, node.pool, first.alignment, first.headroom, extent)
-  offset = node.offset else return smallest
-  size = offset + extent
-  pool = pools.choose(declared, node.pool, size, smallest.boundary)
-  fault = if offset < first.headroom {
-    "leaves too little room for headers"
-  } else if first.alignment.first_from(offset) != offset {
-    "misaligns a stage"
-  } else if pool is none and not declared.is_empty() {
-    "needs a size of {size}, which fits no pool that it may use"
-  } else {
-    return Buffer { ..smallest, offset, size, pool }
-  }
-
-  advice = "offset {smallest.offset} would suit every path, so no copy is made"
-  fail Mistake { line: node.line, message: "offset {offset} of {node.name} {fault}; {advice}" }
+  buffer = smallest_buffer(pipeline.pools, node.pool, offset, extent, first.alignment.boundary)
+  (EntryPlan { entry, buffer, copies: route_copies, warnings }, promises)
 }
 
 // `extent` is how far the packet's end can get from its starting offset.
 fn smallest_buffer(
   declared: [Pool],
   named: Size?,
-  alignment: Alignment,
-  headroom: Size,
+  offset: Size,
   extent: Size,
+  boundary: Boundary,
 ) -> Buffer {
-  claim has_its_pool(declared, named, result)
+  claim has_its_pool(declared, named, result) and result.offset == offset
 
-  offset = alignment.first_from(headroom)
-  (size, boundary) = (offset + extent, alignment.boundary)
+  size = offset + extent
   pool = pools.choose(declared, named, size, boundary)
   if pool is none and not declared.is_empty() {
     panic("the planner made a buffer that fits no pool")

@@ -1,8 +1,8 @@
-// Prints the plans as a table, with a row for each buffer.
+// Prints the plans as a table, with a row for each buffer, and words their warnings.
 
 import unicode
-import ./layout { Buffer, EntryPlan }
-import ./pipeline { Pipeline }
+import ./layout { Buffer, EntryPlan, Warning }
+import ./pipeline { Node, Pipeline }
 import ./rules { is_safe, is_within_pools, keeps_fixed_offset }
 
 pub fn format(pipeline: Pipeline, plans: [EntryPlan]) -> Text {
@@ -43,6 +43,21 @@ fn row(pipeline: Pipeline, title: Str, traffic: F64, buffer: Buffer) -> List<Tex
 fn percent(traffic: F64) -> Text {
   digits = (traffic * 100.0).to_fixed(2)
   if digits == "0.00" and traffic > 0.0 { "<0.01%" } else { "{digits}%" }
+}
+
+// A line for each warning.
+pub fn warnings(pipeline: Pipeline, plans: [EntryPlan]) -> List<Text> {
+  plans.flat_map(entry_plan => {
+    entry = pipeline.nodes[entry_plan.entry]
+    entry_plan.warnings.map(warning => "line {entry.line}: {message(entry, warning)}")
+  })
+}
+
+fn message(entry: Node, warning: Warning) -> Text {
+  match warning {
+    :better_offset(offset) =>
+      "{entry.name} is copied because of its fixed offset; offset {offset} would need no copy"
+  }
 }
 
 test "a little traffic isn't shown as none" {

@@ -232,8 +232,24 @@ pub spec fn one_offset_fits(pipeline: Pipeline, entry: Int) -> Bool {
   }
 }
 
-pub spec fn needs_no_copy(pipeline: Pipeline, entry: Int) -> Bool {
+// Whether an entry point's packets could start at this very offset, and never be copied.
+pub spec fn suits_as_fixed(pipeline: Pipeline, entry: Int, offset: Int) -> Bool {
+  node = pipeline.nodes.get(entry) else return false
   if pipeline.pools.is_empty() {
+    suits_every_path(pipeline, entry, offset)
+      and any free: Margins { free.head == offset and has_room(pipeline, entry, free) }
+  } else {
+    any id, pool in pipeline.pools {
+      may_use(node.pool, id) and suits_in_pool(pipeline, entry, pool, offset)
+    }
+  }
+}
+
+// If the entry point fixes its offset, no other counts.
+pub spec fn needs_no_copy(pipeline: Pipeline, entry: Int) -> Bool {
+  if pipeline.nodes.get(entry) is some(node) and node.offset is some(offset) {
+    suits_as_fixed(pipeline, entry, offset)
+  } else if pipeline.pools.is_empty() {
     one_offset_suits(pipeline, entry)
   } else {
     one_offset_fits(pipeline, entry)
@@ -244,6 +260,7 @@ pub spec fn needs_no_copy(pipeline: Pipeline, entry: Int) -> Bool {
 pub proof fn safe_offset_suits(pipeline: Pipeline, entry_plan: EntryPlan) {
   require entry_plan.copies.is_empty(), is_safe(pipeline, entry_plan)
   claim one_offset_suits(pipeline, entry_plan.entry)
+  claim suits_every_path(pipeline, entry_plan.entry, entry_plan.buffer.offset)
 
   spec first = Position { offset: entry_plan.buffer.offset }
   prove every journey: Journey {
@@ -259,16 +276,18 @@ pub proof fn safe_offset_suits(pipeline: Pipeline, entry_plan: EntryPlan) {
   }
 }
 
-// The same holds if that plan's buffer has to come from a pool.
+// The same holds if that plan's buffer has to come from a pool, or to keep a fixed offset.
 pub proof fn safe_offset_fits(pipeline: Pipeline, entry_plan: EntryPlan) {
   require entry_plan.copies.is_empty(), is_safe(pipeline, entry_plan)
-  require is_within_pools(pipeline, entry_plan)
+  require is_within_pools(pipeline, entry_plan), keeps_fixed_offset(pipeline, entry_plan)
   claim needs_no_copy(pipeline, entry_plan.entry)
 
   safe_offset_suits(pipeline, entry_plan)
-  if entry_plan.buffer.pool is some(id)
-      and pipeline.nodes[entry_plan.entry].max_payload is some(payload) {
-    safe_offset_suits_pool(pipeline, entry_plan, payload, pipeline.pools[id])
+  if pipeline.nodes[entry_plan.entry].max_payload is some(payload) {
+    safe_offset_has_room(pipeline, entry_plan, payload, entry_plan.buffer.size)
+    if entry_plan.buffer.pool is some(id) {
+      safe_offset_suits_pool(pipeline, entry_plan, payload, pipeline.pools[id])
+    }
   }
 }
 

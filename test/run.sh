@@ -90,10 +90,10 @@ entry in 100.00% 0 1500 1 rx
 forks 8 | sed '1s/$/ offset 400004/' | "$PROGRAM" > out
 expect_same "$(sed 1d out | tr -s ' ')" "entry in 100.00% 400004 401504 4"
 
-code=0
-forks 8 | sed '1s/$/ offset 399992/' | "$PROGRAM" > out 2> err || code=$?
-expect_same "$code $(cat out err)" "1 headroom: line 1: offset 399992 of in leaves too little room \
-for headers; offset 400000 would suit every path, so no copy is made"
+forks 8 | sed '1s/$/ offset 399992/' | timeout 20 "$PROGRAM" > out 2> err
+expect_same "$(grep -c 'copy on' out) $(grep -c 'copy on .* 1\.00%' out)" "1 1"
+expect_same "$(grep offset err)" \
+  "headroom: line 1: in is copied because of its fixed offset; offset 400000 would need no copy"
 
 # Each detour needs a copy anyway, and from offset 0 it has to come before the header.
 forks 2 | sed '1s/$/ offset 0/' | timeout 20 "$PROGRAM" > out
