@@ -508,6 +508,49 @@ test "a later entry point's refusal comes without an earlier one's row or advice
   })
 }
 
+// A chain of forks, at whose end 1% go back, 1% go to `rare` and 98% go to `busy`.
+fn retried_forks(count: Int, detour_share: Int) -> Text {
+  var text = "entry in payload 1500\nroute in -> s0\nstage s{count}\n"
+  for i in 0..count {
+    text.add("stage s{i}\nstage t{i}\nroute t{i} -> s{i + 1}\n")
+    text.add("route s{i} -> s{i + 1} {100 - detour_share}%\nroute s{i} -> t{i} {detour_share}%\n")
+  }
+
+  text.add("stage rare: align 2\nstage busy: add 1, align 2\nroute s{count} -> s0 1%\n")
+  text + "route s{count} -> rare 1%\nroute s{count} -> busy 98%\n"
+}
+
+test "the traffic after a large loop doesn't vanish" {
+  set_time_limit(120s)
+  (count, detour_share) = each((1400, 99), (1050, 99), (5000, 50))
+  report = """
+    buffer                   traffic  offset  size  base alignment
+    entry in                 100.00%       1  1501               2
+      copy on s{count} -> rare    1.01%       0  1500               2
+
+    """
+  expect answer_for(retried_forks(count, detour_share)) == Answer { report, warnings: [] }
+}
+
+test "a large loop that's seldom left gets its copy on the lighter way out" {
+  set_time_limit(120s)
+  var text = "entry in payload 1500\nroute in -> s0\nstage a: align 2\nstage b: add 1, align 2\n"
+  for i in 0..600 {
+    text.add("stage s{i}\n")
+    if i < 599 { text.add("route s{i} -> s{i + 1} 50%\n") }
+    if i > 0 { text.add("route s{i} -> s{i - 1} 50%\n") }
+  }
+
+  text.add("route s0 -> a 0.001%\nroute s0 -> s0 49.999%\nroute s599 -> b 50%\n")
+  report = """
+    buffer             traffic  offset  size  base alignment
+    entry in           100.00%       1  1501               2
+      copy on s0 -> a    1.19%       0  1500               2
+
+    """
+  expect answer_for(text) == Answer { report, warnings: [] }
+}
+
 // A row of the report. `route` is none for the entry point's own buffer.
 data Row {
   route: Int?,
