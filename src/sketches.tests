@@ -189,6 +189,37 @@ pub fn slow_sketch(seed: Int) -> Sketch {
   Sketch { payloads: [9], steps: List.filled(size, List<(Verb, Int)>()), edges }
 }
 
+// One loop of over 500 stages, in which packets drift or wander by short or long hops. They leave
+// at its two ends, sometimes seldom. The shares out of each node add up to 100%, and every packet
+// ends at one of the last two nodes.
+pub fn long_sketch(seed: Int) -> Sketch {
+  var rng = random.new(seed)
+  last = 520 + rng.below(300)
+  (ahead, behind) = (1 << rng.below(5), 1 << rng.below(3))
+  back_share = all_traffic / 100 * (rng.choice([0, 1, 30, 50, 60]) else 0)
+  skip_share = all_traffic / 100 * rng.below(40)
+  var shares = List.filled(last + 1, Map<Int, Int>())
+  shares[0][1] = all_traffic
+  for from in 1..last {
+    shares[from][min(from + 1 + rng.below(ahead), last)] = skip_share
+    shares[from].get_or_insert(max(from - 1 - rng.below(behind), 1), 0) += back_share
+    shares[from].get_or_insert(from + 1, 0) += all_traffic - skip_share - back_share
+  }
+
+  for (from, exit) in [(1, last + 1), (last, last + 2)] {
+    share = 10.pow(rng.below(8))
+    shares[from] = Map.of_pairs([(exit, share), (if from == 1 { 2 } else { 1 }, all_traffic - share)])
+  }
+
+  var edges = List<Edge>()
+  for from, targets in shares {
+    for to, share in targets { edges.push(Edge { from, to, share }) }
+  }
+
+  if rng.chance(0.5) { rng.shuffle(edit edges) }
+  Sketch { payloads: [9], steps: List.filled(last + 3, List<(Verb, Int)>()), edges }
+}
+
 // Adds up to four pools. Most are about as large and as aligned as some stage or path needs, since
 // others would either refuse the graph or change nothing.
 pub fn with_pools(take sketch: Sketch, seed: Int) -> Sketch {

@@ -1,6 +1,6 @@
 import ./helpers { unrolled }
 import ./model { Sketch, fault_in }
-import ./sketches { Scale, describe, random_sketch, slow_sketch }
+import ./sketches { Scale, describe, long_sketch, random_sketch, slow_sketch }
 
 // The traffic on each of these routes, which follow a route from the entry point to `a`.
 fn traffic_on(routes: Str, max_solved: Size = max_solved_places) -> Text {
@@ -97,13 +97,30 @@ fn crossing(sketch: Sketch, amounts: [F64], is_member: fn(Int) -> Bool) -> (F64,
   (incoming, outgoing)
 }
 
+fn expect_split_by_shares(sketch: Sketch, amounts: [F64]) {
+  var unlimited = Map<Int, List<Int>>()
+  for route, edge in sketch.edges {
+    if edge.limit is none { unlimited.get_or_insert(edge.from, []).push(route) }
+  }
+
+  for _, routes in unlimited {
+    for a in routes {
+      for b in routes {
+        (first, second) = (sketch.edges[a], sketch.edges[b])
+        expect is_close(amounts[a] * F64(second.share), amounts[b] * F64(first.share))
+      }
+    }
+  }
+}
+
 // Where there's no limit, only the true figures keep both of these laws.
 test "however long packets wait, none is lost or made up, and they split by their shares" {
   set_time_limit(120s)
+  max_solved = each(0, max_solved_places)
   for seed in 0..1000 {
     sketch = slow_sketch(seed)
     (pipeline, paths) = unrolled(describe(sketch), "n0")
-    amounts = estimate(pipeline, paths)
+    amounts = estimate(pipeline, paths, max_solved)
 
     // Every group of nodes is tried, apart from the last two, where packets stay.
     for group in 0..(1 << (sketch.steps.size - 2)) {
@@ -111,12 +128,25 @@ test "however long packets wait, none is lost or made up, and they split by thei
       expect is_close(incoming, outgoing)
     }
 
-    for a, first in sketch.edges {
-      for b, second in sketch.edges {
-        if first.from == second.from and first.limit is none and second.limit is none {
-          expect is_close(amounts[a] * F64(second.share), amounts[b] * F64(first.share))
-        }
+    expect_split_by_shares(sketch, amounts)
+  }
+}
+
+test "the same holds in a large loop, whatever the order of its lines" {
+  set_time_limit(120s)
+  for seed in 0..30 {
+    sketch = long_sketch(seed)
+    (pipeline, paths) = unrolled(describe(sketch), "n0")
+    amounts = estimate(pipeline, paths)
+
+    // Each stage is tried alone, and with all of those before it.
+    for last in 0..sketch.steps.size - 2 {
+      for first in [0, last] {
+        (incoming, outgoing) = crossing(sketch, amounts, node => first <= node <= last)
+        expect is_close(incoming, outgoing)
       }
     }
+
+    expect_split_by_shares(sketch, amounts)
   }
 }
