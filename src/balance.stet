@@ -5,7 +5,7 @@
 pub data Equations { moves: List<List<F64>>, leaving: List<F64>, arriving: List<F64> }
 
 // A loop that's visited more often than this is as good as never left, and could overflow a float.
-const max_visits = 1e18
+pub const max_visits = 1e18
 
 // Returns each place's visits, or none if packets never leave.
 //

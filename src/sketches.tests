@@ -208,7 +208,8 @@ pub fn long_sketch(seed: Int) -> Sketch {
 
   for (from, exit) in [(1, last + 1), (last, last + 2)] {
     share = 10.pow(rng.below(8))
-    shares[from] = Map.of_pairs([(exit, share), (if from == 1 { 2 } else { 1 }, all_traffic - share)])
+    shares[from] =
+      Map.of_pairs([(exit, share), (if from == 1 { 2 } else { 1 }, all_traffic - share)])
   }
 
   var edges = List<Edge>()

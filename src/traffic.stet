@@ -5,6 +5,7 @@ import graph
 import ./balance { Equations }
 import ./paths { Link, Paths, start }
 import ./pipeline { Pipeline, Share }
+import ./sparse
 
 // Solving a loop exactly can take the cube of its size.
 const max_solved_places = 500
@@ -14,22 +15,37 @@ const max_solved_places = 500
 const max_rounds = 1000
 const negligible_part = 1e-12
 
+// The larger loops that haven't settled by then are solved too, in this many steps for all of one
+// entry point's.
+const solving_steps = 4_000_000_000
+
+// A figure is right if it's off by no more than this part of itself.
+const tolerance = 1e-10
+
+// Traffic that's far below this may count as none, since a float can't go much lower.
+const next_to_nothing = 1e-200
+
 // For each route, how many times the average packet takes it.
 pub fn estimate(
   pipeline: Pipeline,
   paths: Paths,
   max_solved: Size = max_solved_places,
+  max_steps: Int = solving_steps,
 ) -> List<F64> {
   chances = link_chances(pipeline, paths)
   var flow = Flow {
     waiting: List.filled(paths.size(), 0.0),
     visits: List.filled(paths.size(), 0.0),
+    steps_left: max_steps,
   }
 
   flow.waiting[start] = 1.0
   for loop_id in reverse 0..chances.loops.count {
     members = chances.loops.members(loop_id)
-    if not flow.solve(paths, chances, members, max_solved) { flow.follow(paths, chances, members) }
+    if not flow.solve(paths, chances, members, max_solved) {
+      flow.work_out(paths, chances, members)
+    }
+
     flow.pass_out(paths, chances, members)
   }
 
@@ -48,6 +64,15 @@ type Chances { of_link: List<F64>, of_ending: List<F64>, loops: graph.Components
 
 fn Chances.stays_in_loop(self, link: Link) -> Bool {
   @loops.labels[link.from] == @loops.labels[link.to]
+}
+
+fn Chances.of_leaving(self, paths: Paths, place: u32) -> F64 {
+  var leaving = @of_ending[place]
+  for link in paths.forward.out_edges(place) {
+    if not @stays_in_loop(paths.links[link]) { leaving += @of_link[link] }
+  }
+
+  leaving
 }
 
 fn link_chances(pipeline: Pipeline, paths: Paths) -> Chances {
@@ -92,7 +117,7 @@ fn share_units(pipeline: Pipeline, paths: Paths, link: u32) -> Int {
 }
 
 // For each place, the traffic that has yet to be passed on, and the traffic that has been.
-type Flow { waiting: List<F64>, visits: List<F64> }
+type Flow { waiting: List<F64>, visits: List<F64>, steps_left: Int }
 
 // Works out a loop's visits exactly, or returns false if it's too large or is never left. A place
 // that's in no loop counts as a loop of its own.
@@ -121,18 +146,84 @@ fn Flow.solve(edit self, paths: Paths, chances: Chances, members: [u32], max_sol
   true
 }
 
-fn Flow.follow(edit self, paths: Paths, chances: Chances, members: [u32]) {
+// Works out the visits in a loop that `solve` couldn't.
+fn Flow.work_out(edit self, paths: Paths, chances: Chances, members: [u32]) {
+  arriving = members.map(place => @waiting[place])
+  var visits = @follow(paths, chances, members)
+  if members.any(place => chances.of_leaving(paths, place) > 0.0) {
+    exact = @settle(paths, chances, members, arriving)
+      else sparse.solve(sparse_equations(paths, chances, members, arriving), edit @steps_left)
+
+    // A figure that's right stays as it is, since its last digits decide ties between copies.
+    for index, amount in exact else [] {
+      if (visits[index] - amount).abs() > amount * tolerance { visits[index] = amount }
+    }
+  }
+
+  for index, place in members { @visits[place] = visits[index] }
+}
+
+// Returns a guess at each place's visits.
+fn Flow.follow(edit self, paths: Paths, chances: Chances, members: [u32]) -> List<F64> {
   negligible = @waiting_at(members) * negligible_part
   _ = @go_round(paths, chances, members, negligible)
+  var visits = members.map(place => @visits[place])
   if @waiting_at(members) > negligible {
     // Whatever is still going round at the end is taken to behave as it did in the later rounds.
     // The earlier ones would mislead, since they include the traffic that leaves at once.
-    early_visits = members.map(place => @visits[place])
     left = @go_round(paths, chances, members, negligible)
     repeats = if left > negligible { @waiting_at(members) / left } else { 0.0 }
     for index, place in members {
-      @visits[place] += (@visits[place] - early_visits[index]) * repeats
+      visits[index] = @visits[place] + (@visits[place] - visits[index]) * repeats
     }
+  }
+
+  visits
+}
+
+// If next to none of the traffic is left in a loop, follows it until the visits are sure to be
+// right, and returns them. Even that little could matter, if it stays for long enough.
+fn Flow.settle(
+  edit self,
+  paths: Paths,
+  chances: Chances,
+  members: [u32],
+  arriving: [F64],
+) -> List<F64>? {
+  if @waiting_at(members) > arriving.sum() * negligible_part { return none }
+  for rounds in max_rounds..2 * max_rounds {
+    // The traffic that waits at a place will fare as the traffic that has passed it does, and a
+    // packet passes it at most once a round. So no figure can grow by more than this part.
+    growth =
+      members.sum(place => @waiting[place] / (@visits[place] + next_to_nothing)) * F64(rounds)
+    if growth <= tolerance { return members.map(place => @visits[place]) }
+    for place in reverse members { _ = @go_on_from(paths, chances, place) }
+  }
+
+  none
+}
+
+fn sparse_equations(
+  paths: Paths,
+  chances: Chances,
+  members: [u32],
+  arriving: [F64],
+) -> sparse.Equations {
+  indexes = Map.of_pairs(List.filled_by(members.size, index => (members[index], u32(index))))
+  var moves = List.filled(members.size, Map<u32, F64>())
+  for from, place in members {
+    for id in paths.forward.out_edges(place) {
+      link = paths.links[id]
+      if link.to != place and chances.of_link[id] > 0.0 and chances.stays_in_loop(link) {
+        moves[from].get_or_insert(indexes[link.to], 0.0) += chances.of_link[id]
+      }
+    }
+  }
+
+  sparse.Equations {
+    moves,
+    leaving: members.map(place => chances.of_leaving(paths, place)),
+    arriving,
   }
 }
 

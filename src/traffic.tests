@@ -3,10 +3,14 @@ import ./model { Sketch, fault_in }
 import ./sketches { Scale, describe, long_sketch, random_sketch, slow_sketch }
 
 // The traffic on each of these routes, which follow a route from the entry point to `a`.
-fn traffic_on(routes: Str, max_solved: Size = max_solved_places) -> Text {
+fn traffic_on(
+  routes: Str,
+  max_solved: Size = max_solved_places,
+  max_steps: Int = solving_steps,
+) -> Text {
   (pipeline, paths) =
     unrolled("entry in payload 9\nstage a\nstage b\nstage c\nroute in -> a\n{routes}")
-  estimate(pipeline, paths, max_solved)[1..].map(amount => amount.to_fixed(4)).join(" ")
+  estimate(pipeline, paths, max_solved, max_steps)[1..].map(amount => amount.to_fixed(4)).join(" ")
 }
 
 test "shares multiply along a path, and add up where paths meet" {
@@ -37,7 +41,8 @@ test "traffic that's slow to leave a loop isn't sent the way of traffic that lea
 
 test "nor is it in a loop that's too large to solve" {
   fork = "route a -> c 30%\nroute a -> b 70%\nroute b -> a 0.000001%\n"
-  expect traffic_on("{fork}route b -> b 99.99%\nroute b -> c 0.009999%", max_solved: 0)
+  max_steps = each(0, solving_steps)
+  expect traffic_on("{fork}route b -> b 99.99%\nroute b -> c 0.009999%", max_solved: 0, max_steps)
     == "0.3000 0.7000 0.0001 6999.7900 0.7000"
 }
 

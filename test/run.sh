@@ -99,6 +99,38 @@ expect_same "$(grep offset err)" \
 forks 2 | sed '1s/$/ offset 0/' | timeout 20 "$PROGRAM" > out
 expect_same "$(grep -c 'copy on' out) $(grep -c 'copy on s.* -> t.* 1\.00%' out)" "50000 50000"
 
+# 5,000 even forks in a loop, with the lines in either order.
+for order in cat tac; do
+  awk 'BEGIN {
+    print "entry in payload 1500\nroute in -> s0\nstage s5000"
+    for (i = 0; i < 5000; i++) {
+      printf "stage s%d\nstage t%d\nroute t%d -> s%d\n", i, i, i, i + 1
+      printf "route s%d -> s%d 50%%\nroute s%d -> t%d 50%%\n", i, i + 1, i, i
+    }
+    print "stage rare: align 2\nstage busy: add 1, align 2"
+    print "route s5000 -> s0 1%\nroute s5000 -> rare 1%\nroute s5000 -> busy 98%"
+  }' | $order | timeout 20 "$PROGRAM" > out 2> err
+  expect_same "$(sed 1,2d out | tr -s ' '; cat err)" " copy on s5000 -> rare 1.01% 0 1500 2"
+done
+
+# Packets wander along $1 stages, a stage at a time.
+wander() {
+  awk -v count="$1" 'BEGIN {
+    print "entry in payload 1500\nroute in -> s0\nstage a: align 2\nstage b: add 1, align 2\nstage s0"
+    for (i = 1; i < count; i++) {
+      printf "stage s%d\nroute s%d -> s%d 50%%\nroute s%d -> s%d 50%%\n", i, i - 1, i, i, i - 1
+    }
+    print "route s0 -> a 0.001%\nroute s0 -> s0 49.999%\nroute s" count - 1 " -> b 50%"
+  }'
+}
+
+# For each packet that leaves at the far end, count / 50,000 leave at the near one.
+wander 10000 | timeout 20 "$PROGRAM" > out 2> err
+expect_same "$(sed 1,2d out | tr -s ' '; cat err)" " copy on s0 -> a 16.67% 0 1500 2"
+
+wander 100000 | timeout 20 "$PROGRAM" > out 2> err
+expect_same "$(sed 1,2d out | tr -s ' '; cat err)" " copy on s99999 -> b 33.33% 1 1501 2"
+
 tunnels() {
   printf 'entry in payload 1500\nstage wrap: add 4, align 4\nroute in -> wrap\n'
   printf 'route wrap -> wrap 1%% limit %s\n' "$1"
