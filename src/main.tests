@@ -551,6 +551,41 @@ test "a large loop that's seldom left gets its copy on the lighter way out" {
   expect answer_for(text) == Answer { report, warnings: [] }
 }
 
+// A packet leaves this loop once it has gone on `count` times in a row, with `share` each time.
+// Then 30% go to `a`, and 70% to `b`, which adds `header` bytes.
+fn slow_loop(count: Int, share: Str, rest: Str, header: Int = 1) -> Text {
+  var text = "entry in payload 9\nroute in -> s0\nstage s{count}\n"
+  for i in 0..count {
+    text.add("stage s{i}\nroute s{i} -> s{i + 1} {share}%\nroute s{i} -> s0 {rest}%\n")
+  }
+
+  text.add("stage a: align 2\nstage b: add {header}, align 2\n")
+  text + "route s{count} -> a 30%\nroute s{count} -> b 70%\n"
+}
+
+const rough_warning = "line 1: traffic is rough for in, since a loop couldn't be worked out"
+
+test "the traffic after a loop is right, or else there's a warning" {
+  set_time_limit(120s)
+  count = each(1, 2, 5, 10, 17, 19, 50, 600)
+  (share, rest, digits) = each(("0.000001", "99.999999", 8), ("0.1", "99.9", 3), ("10", "90", 1))
+  answer = answer_for(slow_loop(count, share, rest))
+
+  // Packets go round 10 ^ (count * digits) times.
+  if count * digits > 18 {
+    expect answer.warnings == [rough_warning]
+  } else {
+    expect answer.warnings == [] and answer.report.contains("-> a   30.00%")
+  }
+}
+
+test "rough traffic isn't mentioned if there's no copy, or if a loop is never left" {
+  expect answer_for(slow_loop(50, "0.1", "99.9", header: 2)).warnings == []
+
+  never_left = answer_for(slow_loop(each(1, 600), "0", "100"))
+  expect never_left.warnings == [] and never_left.report.contains("copy")
+}
+
 // A row of the report. `route` is none for the entry point's own buffer.
 data Row {
   route: Int?,

@@ -131,6 +131,26 @@ expect_same "$(sed 1,2d out | tr -s ' '; cat err)" " copy on s0 -> a 16.67% 0 15
 wander 100000 | timeout 20 "$PROGRAM" > out 2> err
 expect_same "$(sed 1,2d out | tr -s ' '; cat err)" " copy on s99999 -> b 33.33% 1 1501 2"
 
+# A loop of $1 stages that's seldom left, where each stage leads to the next and to two far away.
+tangle() {
+  awk -v count="$1" 'BEGIN {
+    print "entry in payload 1500\nroute in -> s0\nstage a: align 2\nstage b: add 1, align 2"
+    for (i = 0; i < count; i++) {
+      printf "stage s%d\nstage t%d\nroute s%d -> t%d 33%%\n", i, i, i, i
+      printf "route s%d -> s%d %s%%\n", i, (i + 1) % count, i == 0 ? 66 : 67
+      printf "route t%d -> s%d 50%%\nroute t%d -> t%d 50%%\n", i, i * 89 % count, i, (i * 233 + 7) % count
+    }
+    print "route s0 -> a 0.3%\nroute s0 -> b 0.7%"
+  }'
+}
+
+tangle 1000 | timeout 20 "$PROGRAM" > out 2> err
+expect_same "$(sed 1,2d out | tr -s ' '; cat err)" " copy on s0 -> a 30.00% 0 1500 2"
+
+tangle 10000 | timeout 40 "$PROGRAM" > out 2> err
+expect_same "$(grep -c 'copy on' out) $(cat err)" \
+  "1 headroom: line 1: traffic is rough for in, since a loop couldn't be worked out"
+
 tunnels() {
   printf 'entry in payload 1500\nstage wrap: add 4, align 4\nroute in -> wrap\n'
   printf 'route wrap -> wrap 1%% limit %s\n' "$1"
