@@ -41,9 +41,11 @@ None.
   those are all 0%, the open routes get equal shares.
 - Traffic counts packets, not bytes, and counts a packet each time it takes a route, so in a loop it
   can exceed 100%.
-- A loop that's never left, or only after 10^18 turns, is planned, and counts for 1,000 rounds.
-- A loop of more than 500 stages is followed for up to 1,000 rounds and the rest is extrapolated
-  from the last 500. So the figures can be rough, in such a loop and after it, if it's seldom left.
+- A loop that's never left is planned, and counts for 1,000 rounds, with no warning. So does one
+  that's only left after 10^18 turns, but its traffic is rough.
+- Where a loop can't be worked out, it's followed for 1,000 rounds and the rest is extrapolated from
+  the last 500. The figures can then be far off, in the loop and after it.
+- A chance of less than 10^-200 may count as none.
 - The search for lighter copies stops after a fixed number of steps, so a description always gets
   the same plan. Of two sets of copies with the same traffic, it prefers the smaller.
 - With pools, that search also gives up any one attempt that takes too many steps. So on a very

@@ -133,19 +133,28 @@ a time. The graphs have up to 12 stages and entry points, sizes and boundaries u
 - No copy could be left out, and the right ones are marked `(to fit)`.
 - The traffic figures are the model's, and by those, no other set of copies would have less
   traffic. Where packets go round for longer than the model waits, the figures are
-  tested to add up: what comes into any group of stages goes out again, split by the shares.
+  tested to add up: what comes into any group of stages goes out again, split by the shares. Drawn
+  loops of 500 to 800 stages are tested in that way too.
 - A description is refused exactly when it has a growing loop with no limit, a stage that no packet
   is long enough for, or a stage whose own steps conflict or move too far, or else a payload or a
   stage that fits no pool. The other refusals are tested on examples.
 - An offset is suggested exactly when it would save every copy, and it's the lowest that would.
+
+Working out the traffic in an entry point's loops stops after a fixed number of steps, which take
+about two seconds. That's enough for any one loop of up to 2,000 stages, for a grid of 10,000, and
+for a chain of 100,000. A loop inside a limited one counts once for each turn. It isn't enough if
+about 10,000 stages are linked at random and packets seldom leave them. Nor is a loop worked out if
+packets take over 10^18 turns to leave it. The plan is then still safe, but its figures may be far
+off, and so a copy may be on a busy route. If the entry point has copies, a warning says that its
+"traffic is rough".
 
 Finding the lightest set of copies is a hard problem, so the search stops after a fixed number of
 steps. That's usually enough for 40 stages with many conflicts, or 30 with tight pools. On a larger
 graph, the plan is still safe and fits its pools, but it may copy much more traffic than it has to,
 and there's no warning of that.
 
-A graph of 100,000 stages usually takes about a second. It takes longer if many conflicts each span a
-long path: 20,000 of them, each across 20,000 stages, took 11 seconds. Each entry point also takes
+A graph of 100,000 stages usually takes about a second. It takes longer if many conflicts each span
+a long path: 20,000 of them, each across 20,000 stages, took 11 seconds. Each entry point also takes
 time for the whole graph: 4,096 with a conflict each took a second, and 20,000 took 30 seconds.
 
 With pools that call for copies, 10,000 stages usually take under a second for each entry point, and

@@ -15,6 +15,7 @@ import ./rules {
   suits_every_path, suits_in_pool,
 }
 import ./stage { ByteCount }
+import ./traffic { Estimate, estimate }
 
 // The quick search for a lighter set of copies stops after about this many steps. Steps are
 // counted, and not time, so that a description always gets the same plan.
@@ -24,14 +25,14 @@ const search_steps = 20_000_000
 const cost_of_a_buffer = 1e-9
 
 // The demands don't conflict, and they suit the entry point's pools and its fixed offset.
-pub data Choice { demands: Demands, warnings: List<Warning> = [] }
+// `traffic` is for each route, and is only worked out if there are copies.
+pub data Choice { demands: Demands, traffic: List<F64> = [], warnings: List<Warning> = [] }
 
 // Chooses no copies at all if that's possible. `lengths` has the longest packet at each place.
 pub fn choose(
   pipeline: Pipeline,
   paths: Paths,
   lengths: [Int],
-  traffic: [F64],
   max_steps: Int = search_steps,
 ) -> Choice {
   claim every entry: Size {
@@ -44,28 +45,44 @@ pub fn choose(
   fixed_offset = pipeline.nodes[paths.nodes[start]].offset
   proof starts_at_entry(pipeline, paths)
   proof no_copy_needs_an_offset(pipeline, paths.nodes[start])
-  var demands = Demands.with_every_copy(pipeline, paths)
-  if demands.remove_copies(paths, routes) {
-    if entry_fits(pipeline, paths, demands, fixed_offset) { return Choice { demands } }
-    if fixed_offset is not none and entry_fits(pipeline, paths, demands, fixed: none) {
-      headroom = Room.needed(pipeline, paths, demands.is_copied).head[start]
-      lowest = demands.at_start(paths).first_from(headroom)
-      fixed = Demands.within(pipeline, paths, lengths, pipeline.pools, fixed_offset)
-      demands = lightest(pipeline, paths, traffic, fixed, max_steps)
-      return Choice { demands, warnings: [:better_offset(lowest)] }
+  var direct = Demands.with_every_copy(pipeline, paths), better_offset: Size? = none
+  if direct.remove_copies(paths, routes) {
+    if entry_fits(pipeline, paths, direct, fixed_offset) { return Choice { demands: direct } }
+    if fixed_offset is not none and entry_fits(pipeline, paths, direct, fixed: none) {
+      headroom = Room.needed(pipeline, paths, direct.is_copied).head[start]
+      better_offset = direct.at_start(paths).first_from(headroom)
     }
   }
 
-  // A fixed offset changes nothing if it suits the copies that would be chosen without it.
-  unfixed = Demands.within(pipeline, paths, lengths, pipeline.pools)
-  usual = lightest(pipeline, paths, traffic, unfixed, max_steps)
-  if fixed_offset is none { return Choice { demands: usual } }
-  var fixed = Demands.within(pipeline, paths, lengths, pipeline.pools, fixed_offset)
-  if fixed.remove_copies(paths, routes.filter(route => not usual.is_copied[route])) {
-    return Choice { demands: fixed }
+  Estimate { by_route, is_rough } = estimate(pipeline, paths)
+  demands = if better_offset is none {
+    usual_if_suitable(pipeline, paths, lengths, by_route, max_steps)
+  } else {
+    fixed = Demands.within(pipeline, paths, lengths, pipeline.pools, fixed_offset)
+    lightest(pipeline, paths, by_route, fixed, max_steps)
   }
 
-  Choice { demands: lightest(pipeline, paths, traffic, fixed, max_steps) }
+  var warnings = List<Warning>()
+  if better_offset is some(offset) { warnings.push(:better_offset(offset)) }
+  if is_rough { warnings.push(:rough_traffic) }
+  Choice { demands, traffic: by_route, warnings }
+}
+
+// A fixed offset changes nothing if it suits the copies that would be chosen without it.
+fn usual_if_suitable(
+  pipeline: Pipeline,
+  paths: Paths,
+  lengths: [Int],
+  traffic: [F64],
+  max_steps: Int,
+) -> Demands {
+  unfixed = Demands.within(pipeline, paths, lengths, pipeline.pools)
+  usual = lightest(pipeline, paths, traffic, unfixed, max_steps)
+  offset = pipeline.nodes[paths.nodes[start]].offset else return usual
+  routes = List.filled_by(pipeline.routes.size, route => u32(route))
+  var fixed = Demands.within(pipeline, paths, lengths, pipeline.pools, offset)
+  if fixed.remove_copies(paths, routes.filter(route => not usual.is_copied[route])) { return fixed }
+  lightest(pipeline, paths, traffic, fixed, max_steps)
 }
 
 // Starts from a copy on every route, and searches for the lightest set that has to stay.

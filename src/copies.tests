@@ -2,7 +2,6 @@ import ./helpers { unrolled }
 import ./model { Sketch }
 import ./room
 import ./sketches { crowded_sketch, describe, random_sketch, tangled_sketch, with_offsets }
-import ./traffic
 
 fn choose_for(pipeline: Pipeline, paths: Paths, max_steps: Int = search_steps) -> Demands {
   entry = pipeline.nodes[paths.nodes[start]]
@@ -11,7 +10,7 @@ fn choose_for(pipeline: Pipeline, paths: Paths, max_steps: Int = search_steps) -
   // Lengths only matter to a Fit, and working them out refuses a graph whose packets are too short.
   has_fit = not pipeline.pools.is_empty() or entry.offset is not none
   lengths = if has_fit { room.max_lengths(pipeline, paths, payload) } else { [] }
-  choose(pipeline, paths, lengths, traffic.estimate(pipeline, paths), max_steps).demands
+  choose(pipeline, paths, lengths, max_steps).demands
 }
 
 fn copied_routes(text: Str, max_steps: Int = search_steps) -> Text {
@@ -161,7 +160,7 @@ test "no single copy would do with less traffic than the ones that were chosen" 
   for seed in 0..2000 {
     sketch = random_sketch(:small, seed)
     (pipeline, paths) = unrolled(describe(sketch), "n0")
-    amounts = traffic.estimate(pipeline, paths)
+    amounts = estimate(pipeline, paths).by_route
     chosen = cost(choose_for(pipeline, paths), amounts)
     for route, amount in amounts {
       if amount < chosen - 1e-6 { expect not sketch.can_align(0, [route]) }

@@ -13,6 +13,7 @@ pub data RouteCopy { traffic: F64, buffer: Buffer, is_to_fit: Bool }
 // Something that the table can't show.
 pub type Warning =
   | better_offset(Size)  // The fixed offset needs copies, and this is the lowest that wouldn't.
+  | rough_traffic
 
 // The copies are keyed by their routes, in the order that those were declared.
 pub data EntryPlan {

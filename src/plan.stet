@@ -12,7 +12,6 @@ import ./rules {
   has_growing_loop, has_its_pool, is_safe, is_within_pools, keeps_fixed_offset, needs_no_copy,
 }
 import ./safety { Promise }
-import ./traffic
 
 // Each entry point is planned alone, so one's conflict never costs another a copy.
 pub fn plan_all(pipeline: Pipeline) -> List<EntryPlan> {
@@ -91,8 +90,7 @@ fn propose(
   claim keeps_fixed_offset(pipeline, result.0)
   claim if needs_no_copy(pipeline, entry) { result.0.copies.is_empty() }
 
-  route_traffic = traffic.estimate(pipeline, paths)
-  Choice { demands, warnings } = copies.choose(pipeline, paths, lengths, route_traffic)
+  Choice { demands, traffic, warnings } = copies.choose(pipeline, paths, lengths)
   needed = Room.needed(pipeline, paths, demands.is_copied)
   to_fit = copies.made_to_fit(pipeline, paths, lengths, demands)
 
@@ -113,7 +111,7 @@ fn propose(
     offset = alignment.first_from(headroom)
     buffer = smallest_buffer(pipeline.pools, none, offset, extent, alignment.boundary)
     route_copies[route] = RouteCopy {
-      traffic: route_traffic[route],
+      traffic: traffic[route],
       buffer,
       is_to_fit: to_fit.has(u32(route)),
     }

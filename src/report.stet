@@ -57,6 +57,7 @@ fn message(entry: Node, warning: Warning) -> Text {
   match warning {
     :better_offset(offset) =>
       "{entry.name} is copied because of its fixed offset; offset {offset} would need no copy"
+    :rough_traffic => "traffic is rough for {entry.name}, since a loop couldn't be worked out"
   }
 }
 

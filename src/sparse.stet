@@ -16,10 +16,10 @@ const steps_per_move = 32
 pub fn solve(take equations: Equations, edit steps_left: Int) -> List<F64>? {
   var rest = Rest.new(equations), removed = List<Removal>()
   while rest.cheapest() is some(place) {
-    // The places that are left seldom get cheaper, so this gives up before it has wasted much.
+    // The places that are left seldom get cheaper, so this stops if they'd take too long at this
+    // price.
     (count, steps) = (rest.places.size, rest.steps_for(place))
-    if steps >= count * count { break }
-    if steps > steps_left / count { return none }
+    if steps >= count * count or steps > steps_left / count { break }
     steps_left -= steps
     removed.push(try rest.remove(place))
   }

@@ -25,13 +25,16 @@ const tolerance = 1e-10
 // Traffic that's far below this may count as none, since a float can't go much lower.
 const next_to_nothing = 1e-200
 
-// For each route, how many times the average packet takes it.
+// For each route, how many times the average packet takes it. The figures are rough if a loop that
+// packets can leave couldn't be worked out.
+pub data Estimate { by_route: List<F64>, is_rough: Bool }
+
 pub fn estimate(
   pipeline: Pipeline,
   paths: Paths,
   max_solved: Size = max_solved_places,
   max_steps: Int = solving_steps,
-) -> List<F64> {
+) -> Estimate {
   chances = link_chances(pipeline, paths)
   var flow = Flow {
     waiting: List.filled(paths.size(), 0.0),
@@ -54,7 +57,7 @@ pub fn estimate(
     traffic[link.route] += flow.visits[link.from] * chances.of_link[id]
   }
 
-  traffic
+  Estimate { by_route: traffic, is_rough: flow.is_rough }
 }
 
 // What becomes of a packet at each place: it takes one of the links, or its path ends there.
@@ -117,7 +120,7 @@ fn share_units(pipeline: Pipeline, paths: Paths, link: u32) -> Int {
 }
 
 // For each place, the traffic that has yet to be passed on, and the traffic that has been.
-type Flow { waiting: List<F64>, visits: List<F64>, steps_left: Int }
+type Flow { waiting: List<F64>, visits: List<F64>, steps_left: Int, is_rough: Bool = false }
 
 // Works out a loop's visits exactly, or returns false if it's too large or is never left. A place
 // that's in no loop counts as a loop of its own.
@@ -153,6 +156,7 @@ fn Flow.work_out(edit self, paths: Paths, chances: Chances, members: [u32]) {
   if members.any(place => chances.of_leaving(paths, place) > 0.0) {
     exact = @settle(paths, chances, members, arriving)
       else sparse.solve(sparse_equations(paths, chances, members, arriving), edit @steps_left)
+    if exact is none { @is_rough = true }
 
     // A figure that's right stays as it is, since its last digits decide ties between copies.
     for index, amount in exact else [] {

@@ -10,7 +10,9 @@ fn traffic_on(
 ) -> Text {
   (pipeline, paths) =
     unrolled("entry in payload 9\nstage a\nstage b\nstage c\nroute in -> a\n{routes}")
-  estimate(pipeline, paths, max_solved, max_steps)[1..].map(amount => amount.to_fixed(4)).join(" ")
+  estimate(pipeline, paths, max_solved, max_steps).by_route[1..]
+    .map(amount => amount.to_fixed(4))
+    .join(" ")
 }
 
 test "shares multiply along a path, and add up where paths meet" {
@@ -64,7 +66,7 @@ test "so does one that would take longer to leave than a float can count" {
   }
 
   (pipeline, paths) = unrolled(text)
-  amounts = estimate(pipeline, paths)
+  amounts = estimate(pipeline, paths).by_route
   expect amounts[2].to_fixed(2) == "1000.00" and amounts.sum().to_fixed(2) == "1001.00"
 }
 
@@ -79,7 +81,7 @@ test "the figures agree with a model that moves traffic a hop at a time" {
     (pipeline, paths) = unrolled(describe(sketch), "n0")
     expected = sketch.traffic(0)
     if expected.is_whole { whole_count += 1 }
-    for route, amount in estimate(pipeline, paths, max_solved) {
+    for route, amount in estimate(pipeline, paths, max_solved).by_route {
       // The model doesn't wait for a loop that's seldom left, so it only gives a lower bound there.
       expect amount > expected.by_route[route] - 1e-8
       if expected.is_whole { expect amount < expected.by_route[route] + 1e-8 }
@@ -125,7 +127,7 @@ test "however long packets wait, none is lost or made up, and they split by thei
   for seed in 0..1000 {
     sketch = slow_sketch(seed)
     (pipeline, paths) = unrolled(describe(sketch), "n0")
-    amounts = estimate(pipeline, paths, max_solved)
+    amounts = estimate(pipeline, paths, max_solved).by_route
 
     // Every group of nodes is tried, apart from the last two, where packets stay.
     for group in 0..(1 << (sketch.steps.size - 2)) {
@@ -142,7 +144,7 @@ test "the same holds in a large loop, whatever the order of its lines" {
   for seed in 0..30 {
     sketch = long_sketch(seed)
     (pipeline, paths) = unrolled(describe(sketch), "n0")
-    amounts = estimate(pipeline, paths)
+    amounts = estimate(pipeline, paths).by_route
 
     // Each stage is tried alone, and with all of those before it.
     for last in 0..sketch.steps.size - 2 {
@@ -154,4 +156,24 @@ test "the same holds in a large loop, whatever the order of its lines" {
 
     expect_split_by_shares(sketch, amounts)
   }
+}
+
+test "the figures are right unless they're called rough, however few steps there are" {
+  set_time_limit(120s)
+  var rough_count = 0, right_count = 0
+  for seed in 0..300 {
+    sketch = if seed % 2 == 0 { slow_sketch(seed) } else { random_sketch(:small, seed) }
+    (pipeline, paths) = unrolled(describe(sketch), "n0")
+    solved = estimate(pipeline, paths)
+    hurried = estimate(pipeline, paths, max_solved: 0, max_steps: seed % 3 * 20)
+    expect not solved.is_rough
+    if hurried.is_rough {
+      rough_count += 1
+    } else {
+      right_count += 1
+      for route, amount in hurried.by_route { expect is_close(amount, solved.by_route[route]) }
+    }
+  }
+
+  expect rough_count >= 30 and right_count >= 30
 }
