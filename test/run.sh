@@ -151,6 +151,29 @@ tangle 10000 | timeout 40 "$PROGRAM" > out 2> err
 expect_same "$(grep -c 'copy on' out) $(cat err)" \
   "1 headroom: line 1: traffic is rough for in, since a loop couldn't be worked out"
 
+# $1 kinds of tag, each added up to four times, and then 1,024 queues whose trailers are too much
+# for the entry point's pool. $2 is how the entry point's line ends.
+queues() {
+  awk -v tags="$1" -v offset="$2" 'BEGIN {
+    print "pool rx size 1600 align 64\npool large size 2048 align 64"
+    print "entry radio payload 1500 pool rx " offset
+    print "stage hub\nstage out\nroute radio -> hub\nroute hub -> out 90%"
+    for (i = 0; i < tags; i++) {
+      printf "stage tag%d: add 2\nroute hub -> tag%d 1%% limit 4\nroute tag%d -> hub\n", i, i, i
+    }
+    for (i = 0; i < 1024; i++) printf "stage q%d: append 64\nroute out -> q%d 0.001%%\n", i, i
+  }'
+}
+
+# Fixing the offset that would be chosen anyway gives the same table, in about the same time. With
+# seven tags, that's four seconds.
+for tags in 6 7; do
+  queues $tags '' | timeout 40 "$PROGRAM" > usual
+  queues $tags "offset $((tags * 8))" | timeout 40 "$PROGRAM" > out
+  expect_same "$(cat out)" "$(cat usual)"
+  expect_same "$(tr -s ' ' < out | grep -c "(to fit) <0.01% 0 $((1564 + tags * 8)) 1 large")" "1024"
+done
+
 tunnels() {
   printf 'entry in payload 1500\nstage wrap: add 4, align 4\nroute in -> wrap\n'
   printf 'route wrap -> wrap 1%% limit %s\n' "$1"
