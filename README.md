@@ -160,6 +160,6 @@ time for the whole graph: 4,096 with a conflict each took a second, and 20,000 t
 With pools that call for copies, 10,000 stages usually take under a second for each entry point, and
 up to three if they're all in one limited loop.
 
-A fixed offset that calls for other copies takes about as long as pools do, and can likewise copy
-too much on a very large graph. Both together can be slower: 5,000 copies marked `(to fit)`, behind
-a loop of 5,000 stages with a limit of 10, took 7 seconds.
+A fixed offset that calls for other copies takes a search of its own, about as long as one for
+pools, and can likewise copy too much on a very large graph. With both, 10,000 stages in a loop with
+a limit of 10 usually take under three seconds. The slowest of 700 such graphs took 20.

@@ -5,6 +5,7 @@ part proofs/offsets
 import ./alignment { Alignment, Position, allows }
 import ./conflicts
 import ./demands { Demands }
+import ./depths { Depths }
 import ./layout { Warning }
 import ./paths { Paths, reaches, start, unrolls }
 import ./pipeline { Pipeline, Pool }
@@ -173,16 +174,22 @@ fn entry_fits(pipeline: Pipeline, paths: Paths, demands: Demands, fixed: ByteCou
 
 // The copies that no `align` or fixed offset would need if buffers could have any size and
 // alignment. Each is judged with all of the others in place.
-pub fn made_to_fit(pipeline: Pipeline, paths: Paths, lengths: [Int], chosen: Demands) -> Set<u32> {
+pub fn made_to_fit(pipeline: Pipeline, paths: Paths, chosen: Demands) -> Set<u32> {
   if pipeline.pools.is_empty() or chosen.fit is none { return Set() }
   routes = List.filled_by(pipeline.routes.size, route => u32(route))
-  fixed_offset = pipeline.nodes[paths.nodes[start]].offset
-  var unpooled = Demands.within(pipeline, paths, lengths, pools: [], fixed_offset: fixed_offset)
+  var unpooled = Demands.with_every_copy(pipeline, paths)
   if not unpooled.remove_copies(paths, routes.filter(route => not chosen.is_copied[route])) {
-    panic("the chosen copies meet every alignment, and any fixed offset")
+    panic("the chosen copies meet every alignment")
   }
 
-  Set.of(routes.filter(route => chosen.is_copied[route] and unpooled.could_remove(paths, route)))
+  var copied = routes.filter(route => chosen.is_copied[route])
+  fixed_offset = pipeline.nodes[paths.nodes[start]].offset
+  if fixed_offset is some(offset) {
+    var depths = Depths.new(pipeline, paths, chosen.is_copied, offset)
+    copied.retain(route => depths.has_room_without(route))
+  }
+
+  Set.of(copied.filter(route => unpooled.could_align_without(paths, route, fixed_offset)))
 }
 
 type Search {

@@ -130,12 +130,21 @@ pub fn Demands.remove_copies(edit self, paths: Paths, routes: [u32]) -> Bool {
   true
 }
 
-// Whether the copy on this route could be removed. It stays either way.
-pub fn Demands.could_remove(edit self, paths: Paths, route: u32) -> Bool {
+// Whether every `align` could be met without the copy on this route, from the entry point's fixed
+// offset if it has one. The copy stays either way.
+pub fn Demands.could_align_without(
+  edit self,
+  paths: Paths,
+  route: u32,
+  fixed_offset: ByteCount?,
+) -> Bool {
+  require @fit is none
+
   if not @remove_copies(paths, [route]) { return false }
+  first = @slots[start]
   @restore_copies([route])
-  if edit @fit is some(fit) { fit.restore_needs() }
-  true
+  offset = fixed_offset else return true
+  first.first_from(offset) == offset
 }
 
 fn Demands.restore_copies(edit self, routes: [u32]) {

@@ -145,17 +145,12 @@ pub fn Fit.remove_copies(
     }
   } catch _ {
     while @due.pop() is not none {}
-    @restore_needs()
+    for (slot, before) in reverse @changes { @needs[slot] = before }
     @work_wasted += @work_done - work_before
     return false
   }
 
   true
-}
-
-// Undoes the latest removal.
-pub fn Fit.restore_needs(edit self) {
-  for (slot, before) in reverse @changes { @needs[slot] = before }
 }
 
 fn Fit.pass_back(

@@ -92,7 +92,7 @@ fn propose(
 
   Choice { demands, traffic, warnings } = copies.choose(pipeline, paths, lengths)
   needed = Room.needed(pipeline, paths, demands.is_copied)
-  to_fit = copies.made_to_fit(pipeline, paths, lengths, demands)
+  to_fit = copies.made_to_fit(pipeline, paths, demands)
 
   var route_copies = Map<Size, RouteCopy>()
   for route, is_copied in demands.is_copied {

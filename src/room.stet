@@ -97,7 +97,8 @@ fn needed_at(end: End, pipeline: Pipeline, paths: Paths, is_copied: [Bool]) -> L
   room
 }
 
-const unknown = Int.min_value()
+// The value at a place that nothing has reached.
+pub const unknown = Int.min_value()
 
 // Raises each place's value until no link offers it more. `offer_of` is given a link and the value
 // at its other end.
