@@ -328,3 +328,39 @@ fn copies_from_offset(sketch: Sketch, max_steps: Int) -> List<Int>? {
   demands = choose_for(pipeline, paths, max_steps)
   routes.filter(id => demands.is_copied[id])
 }
+
+test "no set of copies is lighter unless there's a warning, wherever the search is stopped" {
+  set_time_limit(300s)
+  var warned_count = 0, sure_count = 0
+  for seed in 0..120 {
+    sketch = match seed % 4 {
+      0 => tangled_sketch(seed)
+      1 => crowded_sketch(seed)
+      2 => with_offsets(crowded_sketch(seed), seed)
+      else => with_offsets(crowded_sketch(seed).without_pools(), seed)
+    }
+
+    routes = List.filled_by(sketch.edges.size, id => Int(id))
+    if not sketch.can_place(0, routes) { continue }
+    (pipeline, paths) = unrolled(describe(sketch), "n0")
+    lengths = room.max_lengths(pipeline, paths, sketch.payloads[0])
+    costs = sketch.traffic(0).by_route.map(amount => amount + 1e-9)
+
+    // Only the heaviest of the sets that come with no warning has to be tried against the model.
+    var heaviest = 0.0
+    for max_steps in [0, 10, 100, 300, 1000, 3000, 10_000, 30_000, 100_000] {
+      choice = choose(pipeline, paths, lengths, max_steps)
+      if choice.warnings.any(warning => warning is not :better_offset(_)) {
+        warned_count += 1
+      } else {
+        sure_count += 1
+        chosen = routes.filter(id => choice.demands.is_copied[id])
+        heaviest = max(heaviest, chosen.sum(route => costs[route]))
+      }
+    }
+
+    expect not sketch.can_place_for(0, costs, heaviest - 0.6e-9)
+  }
+
+  expect warned_count >= 200 and sure_count >= 200
+}
