@@ -14,11 +14,13 @@ None.
 6. A buffer is no larger than the paths through it need, from its offset if I fixed that.
 7. When I declare pools, every buffer in the plan fits the pool printed beside it, and an entry
    point that names a pool gets that pool.
-8. A description with no pool and no fixed offset gets exactly the answer that it got before there
-   were pools, apart from the two messages in rule 10.
+8. A description with no pool and no fixed offset gets exactly the table or the refusal that it got
+   before there were pools, apart from the exceptions in rule 10.
 9. When I fix an entry point's offset, no plan starts its packets anywhere else.
-10. A description that fixes no offset gets exactly the answer that it got before offsets could be
-    fixed, apart from the messages for an unknown kind of line and for a malformed entry line.
+10. A description that fixes no offset gets exactly the table or the refusal that it got before
+    offsets could be fixed. The exceptions are the messages for an unknown kind of line and for a
+    malformed entry line, and a plan whose traffic was wrong in or after a loop of over 500 stages.
+11. Unless I'm warned, the traffic figures are right and no set of copies is lighter.
 
 ## Other rules
 - A size, a fixed offset, a boundary, and how far one stage moves either end of a packet are each at
@@ -47,7 +49,8 @@ None.
   the last 500. The figures can then be far off, in the loop and after it.
 - A chance of less than 10^-200 may count as none.
 - The search for lighter copies stops after a fixed number of steps, so a description always gets
-  the same plan. Of two sets of copies with the same traffic, it prefers the smaller.
+  the same plan. Of two sets of copies with the same traffic, it prefers the smaller. To that end,
+  each copy counts for an extra 0.0000001% of the traffic when sets are compared.
 - With pools, that search also gives up any one attempt that takes too many steps. So on a very
   large graph, even pools with room to spare can lead to other copies than there would be without
   them. So does the search for copies that suit a fixed offset.

@@ -138,6 +138,7 @@ a time. The graphs have up to 12 stages and entry points, sizes and boundaries u
 - A description is refused exactly when it has a growing loop with no limit, a stage that no packet
   is long enough for, or a stage whose own steps conflict or move too far, or else a payload or a
   stage that fits no pool. The other refusals are tested on examples.
+- Wherever the search is stopped, no set of copies is lighter unless there's a warning.
 - An offset is suggested exactly when it would save every copy, and it's the lowest that would.
 
 Working out the traffic in an entry point's loops stops after a fixed number of steps, which take
@@ -149,9 +150,11 @@ off, and so a copy may be on a busy route. If the entry point has copies, a warn
 "traffic is rough".
 
 Finding the lightest set of copies is a hard problem, so the search stops after a fixed number of
-steps. That's usually enough for 40 stages with many conflicts, or 30 with tight pools. On a larger
-graph, the plan is still safe and fits its pools, but it may copy much more traffic than it has to,
-and there's no warning of that.
+steps. That's usually enough for 40 stages with many conflicts, or 30 with tight pools. Limits
+matter too, since each turn of a limited loop counts as that many more stages: with `limit 255`, a
+much smaller graph can use up the steps. If the search stops before it's sure, a warning says that
+the entry point's copies "may not be the lightest". The plan is still safe and fits its pools, but
+it may copy much more traffic than it has to, and the order of your lines can change how much.
 
 A graph of 100,000 stages usually takes about a second. It takes longer if many conflicts each span
 a long path: 20,000 of them, each across 20,000 stages, took 11 seconds. Each entry point also takes

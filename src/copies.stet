@@ -56,7 +56,7 @@ pub fn choose(
   }
 
   Estimate { by_route, is_rough } = estimate(pipeline, paths)
-  demands = if better_offset is none {
+  Found { demands, is_sure } = if better_offset is none {
     usual_if_suitable(pipeline, paths, lengths, by_route, max_steps)
   } else {
     fixed = Demands.within(pipeline, paths, lengths, pipeline.pools, fixed_offset)
@@ -66,8 +66,12 @@ pub fn choose(
   var warnings = List<Warning>()
   if better_offset is some(offset) { warnings.push(:better_offset(offset)) }
   if is_rough { warnings.push(:rough_traffic) }
+  if not is_sure { warnings.push(:unfinished_search) }
   Choice { demands, traffic: by_route, warnings }
 }
+
+// The lightest copies that a search found. It's sure of them if it has ruled out every lighter set.
+data Found { demands: Demands, is_sure: Bool }
 
 // A fixed offset changes nothing if it suits the copies that would be chosen without it.
 fn usual_if_suitable(
@@ -76,13 +80,16 @@ fn usual_if_suitable(
   lengths: [Int],
   traffic: [F64],
   max_steps: Int,
-) -> Demands {
+) -> Found {
   unfixed = Demands.within(pipeline, paths, lengths, pipeline.pools)
   usual = lightest(pipeline, paths, traffic, unfixed, max_steps)
   offset = pipeline.nodes[paths.nodes[start]].offset else return usual
   routes = List.filled_by(pipeline.routes.size, route => u32(route))
   var fixed = Demands.within(pipeline, paths, lengths, pipeline.pools, offset)
-  if fixed.remove_copies(paths, routes.filter(route => not usual.is_copied[route])) { return fixed }
+  if fixed.remove_copies(paths, routes.filter(route => not usual.demands.is_copied[route])) {
+    return Found { demands: fixed, is_sure: usual.is_sure }
+  }
+
   lightest(pipeline, paths, traffic, fixed, max_steps)
 }
 
@@ -93,7 +100,7 @@ fn lightest(
   traffic: [F64],
   every_copy: Demands,
   max_steps: Int,
-) -> Demands {
+) -> Found {
   routes = List.filled_by(pipeline.routes.size, route => u32(route))
   busiest_first = routes.sorted_by(route => -traffic[route])
   var search = Search {
@@ -122,7 +129,7 @@ fn lightest(
   // The full search usually finishes early or not at all, so more steps would gain little.
   search.steps_left = max_steps / 5
   search.try_every_set([], Set())
-  search.best
+  Found { demands: search.best, is_sure: not search.has_given_up }
 }
 
 // Whether the entry point's own buffer fits a pool that it may use, if any is declared, and meets
@@ -201,6 +208,7 @@ type Search {
   best: Demands,
   best_cost: F64,
   steps_left: Int,
+  has_given_up: Bool = false,  // on some sets that could be lighter than the best
 }
 
 fn Search.is_improvement(self, new_cost: F64) -> Bool {
@@ -277,7 +285,7 @@ fn Search.try_every_set(edit self, copies: [u32], take direct: Set<u32>) {
   for route in copies { least_cost += replace(edit unpaid[route], 0.0) }
 
   var found = List<List<u32>>()  // for each conflict, the routes that could have its copy
-  while @is_worth_trying(least_cost) {
+  while @goes_on_with(least_cost) {
     @steps_left -= @paths.size() + @paths.links.size
     conflict = conflicts.find(
       @pipeline,
@@ -293,7 +301,7 @@ fn Search.try_every_set(edit self, copies: [u32], take direct: Set<u32>) {
     found.push(choices)
   }
 
-  if not @is_worth_trying(least_cost) { return }
+  if not @goes_on_with(least_cost) { return }
 
   // The routes that were paid for are usually a good set themselves.
   var trial = copy @every_copy
@@ -301,16 +309,23 @@ fn Search.try_every_set(edit self, copies: [u32], take direct: Set<u32>) {
     @finish_trial(trial, @busiest_first.filter(route => unpaid[route] == 0.0), search_steps)
   }
 
+  // That trial may have used up the steps without finishing.
+  if not @goes_on_with(least_cost) { return }
+
   fewest_choices = found.min_by(choices => choices.size) else return
   for route in fewest_choices.sorted_by(route => unpaid[route]) {
-    if not @is_worth_trying(least_cost) { return }
+    if not @goes_on_with(least_cost) { return }
     @try_every_set(copies + [route], copy direct)
     direct.add(route)
   }
 }
 
-fn Search.is_worth_trying(self, least_cost: F64) -> Bool {
-  @steps_left > 0 and @is_improvement(least_cost)
+// Whether to go on with some sets that cost at least this much. If they could be lighter than the
+// best, only a lack of steps stops that, and the search has then given up.
+fn Search.goes_on_with(edit self, least_cost: F64) -> Bool {
+  if not @is_improvement(least_cost) { return false }
+  if @steps_left <= 0 { @has_given_up = true }
+  @steps_left > 0
 }
 
 // An order of removal that leaves a copy on `route`, if that lets any of the current copies go.

@@ -350,7 +350,7 @@ test "no set of copies is lighter unless there's a warning, wherever the search 
     var heaviest = 0.0
     for max_steps in [0, 10, 100, 300, 1000, 3000, 10_000, 30_000, 100_000] {
       choice = choose(pipeline, paths, lengths, max_steps)
-      if choice.warnings.any(warning => warning is not :better_offset(_)) {
+      if choice.warnings.has(:unfinished_search) {
         warned_count += 1
       } else {
         sure_count += 1

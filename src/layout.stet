@@ -13,7 +13,8 @@ pub data RouteCopy { traffic: F64, buffer: Buffer, is_to_fit: Bool }
 // Something that the table can't show.
 pub type Warning =
   | better_offset(Size)  // The fixed offset needs copies, and this is the lowest that wouldn't.
-  | rough_traffic
+  | rough_traffic        // A loop couldn't be worked out.
+  | unfinished_search    // Some other set of copies may be lighter.
 
 // The copies are keyed by their routes, in the order that those were declared.
 pub data EntryPlan {

@@ -58,6 +58,8 @@ fn message(entry: Node, warning: Warning) -> Text {
     :better_offset(offset) =>
       "{entry.name} is copied because of its fixed offset; offset {offset} would need no copy"
     :rough_traffic => "traffic is rough for {entry.name}, since a loop couldn't be worked out"
+    :unfinished_search =>
+      "the copies for {entry.name} may not be the lightest, since the search stopped early"
   }
 }
 

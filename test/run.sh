@@ -92,7 +92,7 @@ expect_same "$(sed 1d out | tr -s ' ')" "entry in 100.00% 400004 401504 4"
 
 forks 8 | sed '1s/$/ offset 399992/' | timeout 20 "$PROGRAM" > out 2> err
 expect_same "$(grep -c 'copy on' out) $(grep -c 'copy on .* 1\.00%' out)" "1 1"
-expect_same "$(grep offset err)" \
+expect_same "$(cat err)" \
   "headroom: line 1: in is copied because of its fixed offset; offset 400000 would need no copy"
 
 # Each detour needs a copy anyway, and from offset 0 it has to come before the header.
