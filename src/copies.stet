@@ -7,14 +7,11 @@ import ./conflicts
 import ./demands { Demands }
 import ./depths { Depths }
 import ./layout { Warning }
-import ./paths { Paths, reaches, start, unrolls }
+import ./paths { Paths, start, unrolls }
 import ./pipeline { Pipeline, Pool }
 import ./pools
 import ./room { Room }
-import ./rules {
-  Journey, Margins, fits, has_room, needs_no_copy, one_offset_fits, one_offset_suits,
-  suits_every_path, suits_in_pool,
-}
+import ./rules { fits, needs_no_copy, one_offset_suits, suits_every_path, suits_in_pool }
 import ./stage { ByteCount }
 import ./traffic { Estimate, estimate }
 
@@ -166,12 +163,11 @@ fn entry_fits(pipeline: Pipeline, paths: Paths, demands: Demands, fixed: ByteCou
       }
     }
   } by {
+    // This is why the pool is aligned enough.
     suits_at_two_bases(pipeline, entry, pool, at.offset)
     spec next = Position { offset: pool.boundary + at.offset }
     prove allows(alignment, at.offset) and allows(alignment, next.offset)
     boundary_is_at_most_gap(alignment, at.offset, pool.boundary)
-    spec free = Margins { head: at.offset, tail: pool.size - at.offset - payload }
-    prove has_room(pipeline, entry, free)
   }
 
   if offset < needed.head[start] or alignment.first_from(offset) != offset { return false }

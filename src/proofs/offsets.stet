@@ -18,25 +18,11 @@ proof fn starts_at_entry(pipeline: Pipeline, paths: Paths) {
     if unrolls(paths.nodes, paths.links, pipeline, entry) {
       paths.nodes.get(start) is some(node) and node == entry
     }
-  } by {
-    spec journey = Journey { path: [] }
-    prove reaches(paths.links, journey.path, start)
   }
 }
 
 proof fn no_copy_needs_an_offset(pipeline: Pipeline, entry: Int) {
   claim if needs_no_copy(pipeline, entry) { one_offset_suits(pipeline, entry) }
-
-  if pipeline.nodes.get(entry) is some(node) and node.offset is some(offset) {
-    spec at = Position { offset }
-    prove every pool in pipeline.pools {
-      if suits_in_pool(pipeline, entry, pool, offset) {
-        suits_every_path(pipeline, entry, at.offset)
-      }
-    } by {
-      suits_at_two_bases(pipeline, entry, pool, offset)
-    }
-  }
 }
 
 // A pool's buffer may be at 0, or one boundary farther on.
