@@ -19,7 +19,7 @@ None.
 9. When I fix an entry point's offset, no plan starts its packets anywhere else.
 10. A description that fixes no offset gets exactly the table or the refusal that it got before
     offsets could be fixed. The exceptions are the messages for an unknown kind of line and for a
-    malformed entry line, and a plan whose traffic was wrong in or after a loop of over 500 stages.
+    malformed entry line, and a plan whose traffic figures were wrong, in or after a loop.
 11. Unless I'm warned, the traffic figures are right and no set of copies is lighter.
 
 ## Other rules
@@ -43,8 +43,8 @@ None.
   those are all 0%, the open routes get equal shares.
 - Traffic counts packets, not bytes, and counts a packet each time it takes a route, so in a loop it
   can exceed 100%.
-- A loop that's never left is planned, and counts for 1,000 rounds, with no warning. So does one
-  that's only left after 10^18 turns, but its traffic is rough.
+- A loop that's never left is planned, and counts for 1,000 rounds, with no warning. One that's
+  only left after 10^18 turns counts for the same, but its traffic is rough.
 - Where a loop can't be worked out, it's followed for 1,000 rounds and the rest is extrapolated from
   the last 500. The figures can then be far off, in the loop and after it.
 - A chance of less than 10^-200 may count as none.

@@ -1,8 +1,9 @@
 # headroom
 
 Chooses where a payload should start in its buffer, so that headers can be added and removed along
-every processing path without moving it. Where the paths' alignments conflict, or a buffer would fit
-none of your pools, it places a copy on a lightly used route.
+every processing path without moving it. Where the paths' alignments conflict, a buffer would fit
+none of your pools, or an offset that you fixed doesn't suit a path, it places a copy on a lightly
+used route.
 
 Build it with `stet build -o headroom`, and give it a description in a file or on standard input:
 
@@ -17,7 +18,8 @@ packet's first byte goes at `offset`. A copy applies only to packets from the en
 and `traffic` is how often it's made, for each 100 of those packets.
 
 It exits with 0 for a plan, 1 for a description that it refuses, 2 for a wrong argument or a file
-that it can't read, and 3 if output was lost.
+that it can't read, and 3 if output was lost. A plan may come with warnings on standard error, a
+line for each. Unless there's one, the traffic figures are right and no set of copies is lighter.
 
 ## Describing the stages
 
@@ -96,12 +98,12 @@ or its packets would be too short to finish it. src/rules.stet says exactly what
 **Proved,** of every plan that's made.
 - Each entry point is in the plan.
 - An entry point that fixes its offset starts its packets there.
-- It gets no copy if that offset gives all of its paths their room and alignment, in a pool that it
-  may use if you declare any.
-- Without pools, any other entry point gets no copy if one starting offset meets every `align` on
-  all of its paths.
-- With pools, it gets no copy if one offset, in a pool that it may use, gives all of its paths their
-  room and alignment.
+- Such an entry point gets no copy if that offset gives all of its paths their room and alignment,
+  in a pool that it may use if you declare any.
+- Without pools, an entry point that fixes no offset gets no copy if one starting offset meets every
+  `align` on all of its paths.
+- With pools, an entry point that fixes no offset gets no copy if one offset, in a pool that it may
+  use, gives all of its paths their room and alignment.
 - A buffer's pool is the one that its entry point names for it, or else the smallest that it fits,
   and of equal sizes the first declared.
 
@@ -164,5 +166,6 @@ With pools that call for copies, 10,000 stages usually take under a second for e
 up to three if they're all in one limited loop.
 
 A fixed offset that calls for other copies takes a search of its own, about as long as one for
-pools, and can likewise copy too much on a very large graph. With both, 10,000 stages in a loop with
-a limit of 10 usually take under three seconds. The slowest of 700 such graphs took 20.
+pools, and can likewise copy too much on a very large graph. With both, 10,000 stages and a loop
+with a limit of up to 10 usually take under three seconds. The slowest of 400 random ones took 15 to
+20.
