@@ -16,9 +16,9 @@ data Options {
 
 Options is cli.Cli { file as "FILE" }
 
-data Answer { report: Text, warnings: List<Text> }
+pub data Answer { report: Text, warnings: List<Text> }
 
-fn answer_for(description: [u8]) -> Answer {
+pub fn answer_for(description: [u8]) -> Answer {
   text = description.utf8() else fail Mistake { line: none, message: "the description isn't UTF-8" }
   pipeline = parse(text)
   plans = plan.plan_all(pipeline)
