@@ -1,8 +1,9 @@
 // Compares the command's whole answer with the slow model's, on generated graphs.
 
-import ../main { advice, answer_for, report_for }
+import ../main { answer_for, report_for }
 import ../model { Shape, Sketch, fault_in }
 import ../sketches { Scale, crowded_sketch, describe, random_sketch, with_offsets, with_pools }
+import ./offsets { advice }
 
 // A row of the report. `route` is none for the entry point's own buffer.
 data Row {
