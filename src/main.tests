@@ -26,7 +26,8 @@ const two_entries_report = """
 
 pub fn report_for(description: [u8]) -> Text { answer_for(description).report }
 
-pub fn refusal_of(description: Str) -> Text {
+// Why a description is refused, as "LINE: MESSAGE", or else "accepted".
+pub fn refusal(description: Str) -> Text {
   _ = report_for(description) catch e { return "{e.line else 0}: {e.message}" }
   "accepted"
 }

@@ -1,7 +1,4 @@
-fn refusal(text: Str) -> Text {
-  _ = parse(text) catch e { return "{e.line else 0}: {e.message}" }
-  "accepted"
-}
+import ./main { refusal }
 
 const entry_usage = "expected 'entry NAME payload BYTES [offset BYTES] [pool NAME]'"
 

@@ -1,7 +1,7 @@
 // The tables, the advice and the refusals for entry points that fix their offsets.
 
 import server/scenarios { CommandResult, run_command }
-import ../main { refusal_of, report_for, with_tool }
+import ../main { refusal, report_for, with_tool }
 
 test "a fixed offset is used even where a smaller one would do, and only by its own entry point" {
   expect report_for("""
@@ -229,11 +229,11 @@ test "a fixed offset gets a copy only if it doesn't suit the paths" with scenari
 
 test "a payload has to fit a pool behind its fixed offset" {
   stages = "pool small size 256 align 8\npool large size 2048 align 8\nentry in payload 200"
-  expect refusal_of("{stages} offset 56 pool small") == "accepted"
-  expect refusal_of("{stages} offset 57 pool small")
+  expect refusal("{stages} offset 56 pool small") == "accepted"
+  expect refusal("{stages} offset 57 pool small")
     == "3: the payload of in plus its offset of 57 is larger than its pool, small"
-  expect refusal_of("{stages} offset 1848") == "accepted"
-  expect refusal_of("{stages} offset 1849")
+  expect refusal("{stages} offset 1848") == "accepted"
+  expect refusal("{stages} offset 1849")
     == "3: the payload of in plus its offset of 1849 is larger than every pool"
 }
 

@@ -1,7 +1,7 @@
 // The tables and the refusals for descriptions that declare pools.
 
 import server/scenarios { CommandResult, run_command }
-import ../main { refusal_of, report_for, with_tool }
+import ../main { refusal, report_for, with_tool }
 
 test "an entry point gets the pool that it names, or else the smallest that it fits" {
   expect report_for("""
@@ -122,11 +122,11 @@ test "one copy's buffer fits every turn of a loop" {
 test "a payload that's larger than every pool that it may use is refused" {
   stages =
     "pool small size 256 align 8\npool large size 2048 align 8\nstage send\nroute control -> send\n"
-  expect refusal_of("{stages}entry control payload 256 pool small") == "accepted"
-  expect refusal_of("{stages}entry control payload 257 pool small")
+  expect refusal("{stages}entry control payload 256 pool small") == "accepted"
+  expect refusal("{stages}entry control payload 257 pool small")
     == "5: the payload of control is larger than its pool, small"
-  expect refusal_of("{stages}entry control payload 2048") == "accepted"
-  expect refusal_of("{stages}entry control payload 2049")
+  expect refusal("{stages}entry control payload 2048") == "accepted"
+  expect refusal("{stages}entry control payload 2049")
     == "5: the payload of control is larger than every pool"
 }
 
@@ -150,7 +150,7 @@ test "so is a stage that fits no pool, even if it has no traffic" with scenarios
 }
 
 test "the size that a stage would need is for its last turn in a loop" {
-  expect refusal_of("""
+  expect refusal("""
     pool p size 105 align 1
     entry in payload 100
     stage wrap: add 10
@@ -163,6 +163,6 @@ test "the size that a stage would need is for its last turn in a loop" {
 test "a later entry point's other refusals come before a pool's" {
   first =
     "pool p size 100 align 1\nentry a payload {each(100, 101)}\nstage s: add 1\nroute a -> s\n"
-  expect refusal_of("{first}entry b payload 1\nstage t: strip 2\nroute b -> t")
+  expect refusal("{first}entry b payload 1\nstage t: strip 2\nroute b -> t")
     == "6: t removes 2 bytes, but no packet from b is that long there"
 }
