@@ -23,7 +23,7 @@ test "a demand reaches the entry point once no copy is in its way" {
   expect demands.at_place(start) == Alignment { boundary: 8, remainder: 2 }
 }
 
-test "a conflict changes nothing" {
+test "a removal that would cause a conflict changes no demand" {
   (pipeline, paths) = unrolled(fork)
   untouched = Demands.with_every_copy(pipeline, paths)
   var demands = copy untouched

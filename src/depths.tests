@@ -24,7 +24,7 @@ test "an offset has room without a copy exactly when the model's packets stay be
   expect room_count >= 200 and short_count >= 200
 }
 
-test "every turn on which a route is taken counts" {
+test "without its copy, a route needs headroom for every turn on which it's taken" {
   (pipeline, paths) = unrolled("""
     entry in payload 9
     stage hub

@@ -20,7 +20,7 @@ test "a loop that grows needs a limit, even if it has no traffic" {
   check_bounded(two_stage_loop("add 8", "strip 4", "limit 3"))
 }
 
-test "so does one that keeps its length, but creeps along the buffer" {
+test "a loop that keeps its length, but creeps along the buffer, needs a limit" {
   expect check_bounded(two_stage_loop("add 1", "trim 1")) fails Mistake { .. }
   expect check_bounded(two_stage_loop("strip 1", "append 1")) fails Mistake {
     line: 5,
@@ -28,7 +28,7 @@ test "so does one that keeps its length, but creeps along the buffer" {
   }
 }
 
-test "a loop that takes off what it adds, or more, needs none" {
+test "a loop that takes off what it adds, or more, needs no limit" {
   check_bounded(two_stage_loop("add 8, append 2", each("strip 8, trim 2", "strip 9, trim 3")))
 }
 

@@ -68,7 +68,7 @@ test "a file that can't be read exits with 2" with scenarios {
   })
 }
 
-test "so does a wrong argument" with scenarios {
+test "a wrong argument exits with 2, and prints no plan" with scenarios {
   with_tool(() => {
     result = run_command(each("--fast", "radio radio"))
     expect result.exit_code == 2 and result.stdout == ""

@@ -128,7 +128,7 @@ test "an entry point can only name a pool that's declared" {
   expect refusal("entry radio payload 1500 pool\n{pools}") == "1: {entry_usage}"
 }
 
-test "an offset comes before or after the pool, and needs none" {
+test "an offset comes before or after the pool, or without one" {
   pipeline = parse("""
     entry a payload 9 offset 0
     entry b payload 9 offset 1073741824 pool offset
@@ -152,7 +152,7 @@ test "an offset that has no number or is given twice is refused" {
     == "1: {entry_usage}"
 }
 
-test "so is an offset out of range" {
+test "an offset out of range is refused" {
   offset = each("-1", "1073741825", "99999999999999999999", "pool")
   expect refusal("stage send\nentry radio payload 1500 offset {offset}\nroute radio -> send")
     == "2: expected a size from 0 to 1073741824, but found '{offset}'"

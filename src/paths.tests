@@ -30,14 +30,14 @@ test "a loop that unrolls too far is refused" {
   expect places("route a -> b\nroute b -> b limit 5", max_repeats: 3) fails Mistake { line: 6, .. }
 }
 
-test "the refusal points at the limit, and not at a route that leaves its loop" {
+test "too many turns are blamed on the limit, and not on a route that leaves its loop" {
   expect places("route a -> b 95%\nroute a -> a 5% limit 9", max_repeats: 4) fails Mistake {
     line: 6,
     ..,
   }
 }
 
-test "whenever it gives up, and in whatever order the routes are, it names the loop's highest limit" (
+test "wherever unrolling gives up, in any order of routes, it names the loop's highest limit" (
   seed: Int,
   max_repeats: u8,
 ) {

@@ -22,7 +22,7 @@ fn damaged(buffer: Buffer, damage: Damage) -> Buffer {
   }
 }
 
-test "the check refuses a plan with any buffer slightly wrong, or without its copy" {
+test "the safety check refuses a plan with any buffer slightly wrong, or without its copy" {
   (pipeline, paths) = unrolled(fork)
   (good, promises) = propose(pipeline, paths, 0, room.max_lengths(pipeline, paths, 100))
   expect safety.check(pipeline, paths, good, promises)

@@ -72,7 +72,7 @@ test "a packet that was dropped on the way doesn't count as long enough" {
   }
 }
 
-test "but room is still kept for the path that it would have taken" {
+test "room is kept for the path that a dropped packet would have taken" {
   (pipeline, paths) = unrolled(swap_then_unwrap(115))
   expect max_lengths(pipeline, paths, 10).max() == 200
 }
@@ -101,7 +101,7 @@ fn gain_on(pipeline: Pipeline, route: Route) -> Int {
   if (to[1..].to_int() else 0) < (from[1..].to_int() else 0) { -1000 } else { 0 }
 }
 
-test "the work grows no faster than the loop, in either direction and from any values" {
+test "raising a loop's values takes a few passes, in either direction and from any values" {
   (direction, seed) = (each(Direction.all), each(0..10))
   var rng = random.new(seed)
   (pipeline, paths) = unrolled(long_loop(edit rng))

@@ -41,7 +41,7 @@ test "traffic that's slow to leave a loop isn't sent the way of traffic that lea
   expect traffic_on("{routes} 100%") == "0.3000 0.7000 0.0000 700.0000"
 }
 
-test "nor is it in a loop that's too large to solve" {
+test "a loop that's followed doesn't send its slow traffic the way of what leaves at once" {
   fork = "route a -> c 30%\nroute a -> b 70%\nroute b -> a 0.000001%\n"
   max_steps = each(0, solving_steps)
   expect traffic_on("{fork}route b -> b 99.99%\nroute b -> c 0.009999%", max_solved: 0, max_steps)
@@ -59,7 +59,7 @@ test "a loop that's never left counts for a fixed number of rounds" {
   expect traffic_on("route a -> b\nroute b -> a\nroute b -> c 0%") == "1000.0000 1000.0000 0.0000"
 }
 
-test "so does one that would take longer to leave than a float can count" {
+test "a loop that takes longer to leave than a float can count gets a fixed number of rounds" {
   var text = "entry in payload 9\nroute in -> s0\nstage s50\n"
   for i in 0..50 {
     text.add("stage s{i}\nroute s{i} -> s{i + 1} 0.000001%\nroute s{i} -> s0 99.999999%\n")
@@ -70,7 +70,7 @@ test "so does one that would take longer to leave than a float can count" {
   expect amounts[2].to_fixed(2) == "1000.00" and amounts.sum().to_fixed(2) == "1001.00"
 }
 
-test "the figures agree with a model that moves traffic a hop at a time" {
+test "the traffic figures agree with a model that moves traffic a hop at a time" {
   set_time_limit(120s)
   (scale, max_solved) = (each(Scale.all), each(0, max_solved_places))
   var whole_count = 0
@@ -139,7 +139,7 @@ test "however long packets wait, none is lost or made up, and they split by thei
   }
 }
 
-test "the same holds in a large loop, whatever the order of its lines" {
+test "a large loop loses no packets and splits them by their shares, in any order of lines" {
   set_time_limit(120s)
   for seed in 0..30 {
     sketch = long_sketch(seed)
@@ -158,7 +158,7 @@ test "the same holds in a large loop, whatever the order of its lines" {
   }
 }
 
-test "the figures are right unless they're called rough, however few steps there are" {
+test "the traffic figures are right unless they're called rough, however few steps there are" {
   set_time_limit(120s)
   var rough_count = 0, right_count = 0
   for seed in 0..300 {

@@ -221,7 +221,7 @@ test "the printed plan keeps the rules on every path" (scale: Scale, seed: Int) 
   _ = compare_with_model(random_sketch(scale, seed))
 }
 
-test "it does so on 2,000 small graphs, with many of each outcome" {
+test "2,000 small graphs agree with the model, with many of each outcome" {
   set_time_limit(120s)
   outcomes = List.filled_by(2000, seed => compare_with_model(random_sketch(:small, seed)))
   expect outcomes.count(found => found is :unlimited_growth | :too_short) >= 200
@@ -229,7 +229,7 @@ test "it does so on 2,000 small graphs, with many of each outcome" {
   expect outcomes.count(found => found == :copies) >= 200
 }
 
-test "and on 4,000 wide ones" {
+test "4,000 wide graphs agree with the model, with many of each outcome" {
   set_time_limit(120s)
   outcomes = List.filled_by(4000, seed => compare_with_model(random_sketch(:wide, seed)))
   for outcome in Outcome.all {
@@ -239,12 +239,12 @@ test "and on 4,000 wide ones" {
   }
 }
 
-test "the printed plan keeps the rules within pools too" (scale: Scale, seed: Int) {
+test "the printed plan keeps the rules within pools" (scale: Scale, seed: Int) {
   set_time_limit(120s)
   _ = compare_with_model(with_pools(random_sketch(scale, seed), seed))
 }
 
-test "it does so on 2,000 graphs of each scale, with many of each outcome" {
+test "2,000 graphs of each scale agree with the model within pools, with many of each outcome" {
   set_time_limit(120s)
   scale = each(Scale.all)
   outcomes =
@@ -254,7 +254,7 @@ test "it does so on 2,000 graphs of each scale, with many of each outcome" {
   }
 }
 
-test "and on graphs whose paths compete for both room and alignment" {
+test "the printed plan keeps the rules where paths compete for both room and alignment" {
   set_time_limit(120s)
   var to_fit_count = 0, mixed_count = 0
   for seed in 1000..1300 {
@@ -283,7 +283,7 @@ test "the printed plan keeps the rules from fixed offsets" (
   _ = compare_with_model(fixed_sketch(scale, has_pools, seed))
 }
 
-test "it does so on 1,000 graphs of each kind, with many of each outcome" {
+test "1,000 graphs of each kind agree with the model from fixed offsets, with many of each outcome" {
   set_time_limit(120s)
   (scale, has_pools) = (each(Scale.all), each(false, true))
   outcomes = List.filled_by(1000, seed => compare_with_model(fixed_sketch(scale, has_pools, seed)))
@@ -292,7 +292,7 @@ test "it does so on 1,000 graphs of each kind, with many of each outcome" {
   }
 }
 
-test "and on crowded graphs, where the offset often changes the copies" {
+test "the printed plan keeps the rules where a fixed offset often changes the copies" {
   set_time_limit(120s)
   var changed_count = 0
   for seed in 0..200 {

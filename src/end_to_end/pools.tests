@@ -130,7 +130,7 @@ test "a payload that's larger than every pool that it may use is refused" {
     == "5: the payload of control is larger than every pool"
 }
 
-test "so is a stage that fits no pool, even if it has no traffic" with scenarios {
+test "a stage that fits no pool is refused, even if it has no traffic" with scenarios {
   stages = """
     entry radio payload 1500
     stage classify
