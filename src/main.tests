@@ -1,6 +1,6 @@
 // The command's arguments, streams and exit codes. What it answers is tested in end_to_end/.
 
-import server/scenarios { CommandResult, run_command }
+import server/scenarios { CommandResult, run_command, write_file }
 
 const two_entries = """
   entry data payload 1500
@@ -45,6 +45,36 @@ test "a description comes from a file or from standard input" with scenarios {
   })
 }
 
+test "a file may have CR LF, comments, and routes before their stages" with scenarios {
+  description = """
+    # Only the downlink has a conflict.
+    route down -> mac 95%
+    route down -> vlan 5%
+    route control -> vlan
+    route vlan -> mac 80%
+    route mac -> dma
+    route mac -> trace 0%  # It still needs its room.
+    entry down payload 1500
+    entry control payload 60
+    stage vlan: add 2
+    stage mac: add 14, append 4
+    stage dma: align 8
+    stage trace: add 32, append 8
+
+    """
+  stdout = """
+    buffer                 traffic  offset  size  base alignment
+    entry down             100.00%      46  1558               8
+      copy on vlan -> mac    4.00%      46  1560               8
+    entry control          100.00%      48   120               8
+
+    """
+  with_tool(() => {
+    write_file("radio.stages", description.replace("\n", "\r\n"))
+    expect run_command("radio.stages") == CommandResult { stdout }
+  })
+}
+
 test "an entry point with no routes needs only its payload" {
   expect report_for("entry in payload 0").lines()[1].words().list()
     == ["entry", "in", "100.00%", "0", "0", "1"]
@@ -61,10 +91,22 @@ test "a refused description exits with 1, and prints no plan" with scenarios {
   })
 }
 
+test "a stage is refused if one entry point's packets are too short, even if another's aren't" {
+  expect refusal("""
+    entry long payload 1500
+    entry short payload 19
+    stage ip: strip 20
+    route long -> ip
+    route short -> ip
+    """)
+    == "3: ip removes 20 bytes, but no packet from short is that long there"
+}
+
 test "a file that can't be read exits with 2" with scenarios {
   with_tool(() => {
-    expect run_command("x")
-      == CommandResult { exit_code: 2, stderr: "headroom: \"x\": no such file or folder\n" }
+    name = each("x", "missing.stages")
+    expect run_command(name)
+      == CommandResult { exit_code: 2, stderr: "headroom: \"{name}\": no such file or folder\n" }
   })
 }
 

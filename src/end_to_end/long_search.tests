@@ -1,7 +1,7 @@
 // A graph with too many conflicts for the search to finish.
 
 import server/scenarios { run_command }
-import ../main { with_tool }
+import ../main { report_for, with_tool }
 
 // Twenty layers of five stages, each of which leads to all of the next layer.
 fn layers() -> List<Text> {
@@ -36,4 +36,11 @@ test "a search that gives up says so, and still prints its plan" with scenarios 
     expect result.stdout.lines()[2..].sum(row => if row.contains(" 20.00%") { 20 } else { 4 })
       == copied
   })
+}
+
+const layers_table: [u8] = embed "layers.table"
+
+test "a search that gives up always stops at the same plan" {
+  set_time_limit(120s)
+  expect report_for(layers().join("\n")).bytes == layers_table
 }

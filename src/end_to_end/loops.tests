@@ -1,6 +1,36 @@
-// The traffic in and after loops, and the warning that it's rough.
+// The answers for loops: their limits, the traffic after them, and the warning that it's rough.
 
-import ../main { Answer, answer_for }
+import ../main { Answer, answer_for, refusal }
+
+test "a copy after a limited loop has the traffic of every turn, and room for the last" {
+  description = """
+    entry in payload 1000
+    stage wrap: add 8
+    stage even: align 2
+    stage odd: add 1, align 2
+    route in -> wrap
+    route wrap -> wrap 50% limit 2
+    route wrap -> even 30%
+    route wrap -> odd 10%
+    """
+  report = """
+    buffer                 traffic  offset  size  base alignment
+    entry in               100.00%      24  1024               2
+      copy on wrap -> odd   20.00%       1  1025               2
+
+    """
+  expect answer_for(description) == Answer { report, warnings: [] }
+}
+
+test "a loop that moves a header to the tail needs a limit, even with no traffic" {
+  expect refusal("""
+    entry in payload 100
+    stage shift: strip 4, append 4
+    route in -> shift
+    route shift -> shift 0%
+    """)
+    == "4: the loop shift -> shift adds 4 bytes of trailer on each turn, so one of its routes needs a limit"
+}
 
 // A chain of forks, at whose end 1% go back, 1% go to `rare` and 98% go to `busy`.
 fn retried_forks(count: Int, detour_share: Int) -> Text {
@@ -78,4 +108,33 @@ test "rough traffic isn't mentioned if there's no copy, or if a loop is never le
 
   never_left = answer_for(slow_loop(each(1, 600), "0", "100"))
   expect never_left.warnings == [] and never_left.report.contains("copy")
+}
+
+test "a plan with rough traffic is still printed" {
+  description = """
+    entry radio payload 1500
+    stage a: align 2
+    stage b: add 1, align 2
+    route radio -> a 30%
+    route radio -> b 70%
+    route b -> s0
+    stage s3
+    stage s0
+    route s0 -> s1 0.000001%
+    route s0 -> s0 99.999999%
+    stage s1
+    route s1 -> s2 0.000001%
+    route s1 -> s0 99.999999%
+    stage s2
+    route s2 -> s3 0.000001%
+    route s2 -> s0 99.999999%
+    """
+  report = """
+    buffer                traffic  offset  size  base alignment
+    entry radio           100.00%       1  1501               2
+      copy on radio -> a   30.00%       0  1500               2
+
+    """
+  warning = "line 1: traffic is rough for radio, since a loop couldn't be worked out"
+  expect answer_for(description) == Answer { report, warnings: [warning] }
 }

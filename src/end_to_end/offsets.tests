@@ -1,7 +1,7 @@
 // The tables, the advice and the refusals for entry points that fix their offsets.
 
 import server/scenarios { CommandResult, run_command }
-import ../main { refusal, report_for, with_tool }
+import ../main { Answer, answer_for, refusal, report_for, with_tool }
 
 test "a fixed offset is used even where a smaller one would do, and only by its own entry point" {
   expect report_for("""
@@ -80,6 +80,29 @@ test "a copy's offset is chosen as if none were fixed" {
         copy on compress -> cipher    4.00%       8  1475               8
 
       """
+}
+
+test "a fixed offset may move a copy to the busy side, with no advice if any offset needs one" {
+  description = """
+    entry radio payload 100 offset 2
+    entry host payload 100
+    stage tag: add 2
+    stage send: align 4
+    route radio -> send 90%
+    route radio -> tag 10%
+    route host -> send 80%
+    route host -> tag 20%
+    route tag -> send 50%
+    """
+  report = """
+    buffer                   traffic  offset  size  base alignment
+    entry radio              100.00%       2   102               4
+      copy on radio -> send   90.00%       0   100               4
+    entry host               100.00%       4   104               4
+      copy on tag -> send     10.00%       0   102               4
+
+    """
+  expect answer_for(description) == Answer { report, warnings: [] }
 }
 
 test "a fixed offset has room for every turn of a loop" {
