@@ -2,10 +2,16 @@
 # Runs the built program on the README's examples, and on descriptions far larger than a real one.
 set -eu
 
+# Names the check that follows. That name is printed if the script stops there, whether for a wrong
+# answer, a crash or a timeout.
+check() { current=$1; }
+trap 'status=$?; [ $status = 0 ] || echo "failed, with status $status: $current"' EXIT
+
 expect_same() {
   [ "$1" = "$2" ] || { printf 'expected:\n%s\nbut got:\n%s\n' "$2" "$1"; exit 1; }
 }
 
+check "examples/radio.stages gives its table"
 "$PROGRAM" "$(dirname "$0")/../examples/radio.stages" > out
 expect_same "$(cat out)" "\
 buffer                        traffic  offset  size  base alignment
@@ -13,6 +19,7 @@ entry downlink                100.00%       2  1520               8
   copy on compress -> cipher    8.00%       8  1475               8
 entry uplink                  100.00%     126  1632               8"
 
+check "examples/pools.stages gives its table"
 "$PROGRAM" "$(dirname "$0")/../examples/pools.stages" > out
 expect_same "$(cat out)" "\
 buffer                                traffic  offset  size  base alignment   pool
@@ -32,13 +39,16 @@ forks() {
   }'
 }
 
+check "50,000 forks that agree need no copy"
 forks 8 | "$PROGRAM" > out
 expect_same "$(sed 1d out | tr -s ' ')" "entry in 100.00% 400000 401500 4"
 
+check "50,000 forks that conflict each get a light copy"
 forks 2 | "$PROGRAM" > out
 expect_same "$(grep -c 'copy on' out) $(grep -c 'copy on .* 1\.00%' out)" "50000 50000"
 
 # The same forks in one loop, which takes off all that they can add. This takes about a second.
+check "50,000 forks in one loop need no copy"
 { forks 8; printf 'stage back: strip 400000\nroute s50000 -> back 50%%\nroute back -> s0\n'; } |
   timeout 20 "$PROGRAM" > out
 expect_same "$(sed 1d out | tr -s ' ')" "entry in 100.00% 400000 401500 4"
@@ -52,15 +62,18 @@ creep() {
 }
 
 # A buffer lasts for 36 of them.
+check "a creeping packet is copied whenever its buffer runs out"
 { creep; echo 'pool rx size 1536 align 64'; } | timeout 20 "$PROGRAM" > out
 expect_same "$(grep -c '(to fit) .* 1536 .* rx$' out) $(grep -c 'copy on' out)" "276 277"
 
 # One lasts for 7,500 here, and the chain is followed 101 times. This takes about two seconds.
+check "a creeping packet in a limited loop needs two copies"
 { creep; printf 'pool jumbo size 9000 align 64\nroute s10000 -> s0 50%% limit 100\n'; } |
   timeout 40 "$PROGRAM" > out
 expect_same "$(grep -c 'copy on' out)" "2"
 
 # 5,000 forks, whose headers are too much for the entry point's pool unless one early copy is made.
+check "one early copy replaces thousands of light ones"
 { forks 8 5000 | sed '1s/$/ pool rx/'; printf 'pool rx size 1536 align 4\npool large size 41500 align 4\n'; } |
   timeout 20 "$PROGRAM" > out
 expect_same "$(sed 1d out | tr -s ' ')" "\
@@ -69,11 +82,13 @@ entry in 100.00% 0 1500 1 rx
 
 # The same forks, followed 11 times, where each detour also trims what it adds. Every packet has to
 # be copied between turns, and on both sides of the middle fork.
+check "5,000 creeping forks in a limited loop need three copies"
 { forks '8, trim 8' 5000; printf 'pool jumbo size 21500 align 4\nroute s5000 -> s0 50%% limit 10\n'; } |
   timeout 40 "$PROGRAM" > out
 expect_same "$(grep -c 'copy on' out)" "3"
 
 # 5,000 stages that each need more alignment than the entry point's pool has, after a long loop.
+check "one copy into an aligned pool serves 5,000 stages"
 awk 'BEGIN {
   print "pool rx size 2048 align 4\npool dma size 2048 align 64\nentry in payload 1500 pool rx"
   print "route in -> s0\nstage s5000\nroute s5000 -> s0 10% limit 10"
@@ -87,20 +102,24 @@ entry in 100.00% 0 1500 1 rx
  copy on in -> s0 (to fit) 100.00% 0 1500 64 dma"
 
 # The chain of 50,000 forks, from a fixed offset that suits it and from one that's a header short.
+check "a fixed offset that suits 50,000 forks needs no copy"
 forks 8 | sed '1s/$/ offset 400004/' | "$PROGRAM" > out
 expect_same "$(sed 1d out | tr -s ' ')" "entry in 100.00% 400004 401504 4"
 
+check "a fixed offset that's a header short gets one light copy, and advice"
 forks 8 | sed '1s/$/ offset 399992/' | timeout 20 "$PROGRAM" > out 2> err
 expect_same "$(grep -c 'copy on' out) $(grep -c 'copy on .* 1\.00%' out)" "1 1"
 expect_same "$(cat err)" \
   "headroom: line 1: in is copied because of its fixed offset; offset 400000 would need no copy"
 
 # Each detour needs a copy anyway, and from offset 0 it has to come before the header.
+check "from offset 0, each of 50,000 copies comes before its header"
 forks 2 | sed '1s/$/ offset 0/' | timeout 20 "$PROGRAM" > out
 expect_same "$(grep -c 'copy on' out) $(grep -c 'copy on s.* -> t.* 1\.00%' out)" "50000 50000"
 
 # 5,000 even forks in a loop, with the lines in either order.
 for order in cat tac; do
+  check "the traffic after a loop of 5,000 forks is right, with the lines through $order"
   awk 'BEGIN {
     print "entry in payload 1500\nroute in -> s0\nstage s5000"
     for (i = 0; i < 5000; i++) {
@@ -125,9 +144,11 @@ wander() {
 }
 
 # For each packet that leaves at the far end, count / 50,000 leave at the near one.
+check "packets that wander along 10,000 stages are copied at the near end"
 wander 10000 | timeout 20 "$PROGRAM" > out 2> err
 expect_same "$(sed 1,2d out | tr -s ' '; cat err)" " copy on s0 -> a 16.67% 0 1500 2"
 
+check "packets that wander along 100,000 stages are copied at the far end"
 wander 100000 | timeout 20 "$PROGRAM" > out 2> err
 expect_same "$(sed 1,2d out | tr -s ' '; cat err)" " copy on s99999 -> b 33.33% 1 1501 2"
 
@@ -144,9 +165,11 @@ tangle() {
   }'
 }
 
+check "a tangled loop of 2,000 stages is worked out"
 tangle 1000 | timeout 20 "$PROGRAM" > out 2> err
 expect_same "$(sed 1,2d out | tr -s ' '; cat err)" " copy on s0 -> a 30.00% 0 1500 2"
 
+check "a tangled loop of 20,000 stages gets a warning that its traffic is rough"
 tangle 10000 | timeout 40 "$PROGRAM" > out 2> err
 expect_same "$(grep -c 'copy on' out) $(cat err)" \
   "1 headroom: line 1: traffic is rough for in, since a loop couldn't be worked out"
@@ -168,6 +191,7 @@ queues() {
 # Fixing the offset that would be chosen anyway gives the same table, in about the same time. With
 # seven tags, that's four seconds.
 for tags in 6 7; do
+  check "with $tags tags, fixing the usual offset gives the usual table"
   queues $tags '' | timeout 40 "$PROGRAM" > usual
   queues $tags "offset $((tags * 8))" | timeout 40 "$PROGRAM" > out
   expect_same "$(cat out)" "$(cat usual)"
@@ -180,12 +204,15 @@ tunnels() {
 }
 
 # This is the highest limit that a loop of one route can have.
+check "the highest limit is planned"
 tunnels 4000001 | "$PROGRAM" > out
 expect_same "$(sed 1d out | tr -s ' ')" "entry in 100.00% 16000008 16001508 4"
 
+check "the highest limit is planned from the largest fixed offset"
 tunnels 4000001 | sed '1s/$/ offset 1073741824/' | "$PROGRAM" > out
 expect_same "$(sed 1d out | tr -s ' ')" "entry in 100.00% 1073741824 1073743324 4"
 
+check "a limit above the highest is refused"
 code=0
 tunnels 4000002 | "$PROGRAM" 2> err || code=$?
 expect_same "$code $(cat err)" \
@@ -193,12 +220,14 @@ expect_same "$code $(cat err)" \
 
 # A plan that couldn't be written mustn't look like a success.
 if [ -w /dev/full ]; then
+  check "lost output exits with 3"
   code=0
   tunnels 1 | "$PROGRAM" > /dev/full 2> err || code=$?
   expect_same "$code $(cut -d: -f1,2 err)" "3 headroom: output was lost"
 fi
 
 # The largest sizes, on each of a million turns.
+check "the largest sizes add up over a million turns"
 printf 'entry in payload %s\nstage wrap: add %s, append %s, align %s\n%s\n%s\n' \
   1073741824 1073741824 1073741824 1073741824 'route in -> wrap' 'route wrap -> wrap limit 999999' |
   "$PROGRAM" > out
