@@ -4,8 +4,9 @@
 
 import ./paths { Link, Paths, start }
 import ./pipeline { Pipeline }
-import ./room { Room, raise, unknown }
+import ./room { Room }
 import ./stage { ByteCount }
+import ./walks
 import ./worklist { Worklist }
 
 // All of the lists but `is_copied` are for each place.
@@ -27,9 +28,9 @@ pub fn Depths.new(
   offset: ByteCount,
 ) -> Depths {
   growth = List.filled_by(paths.size(), place => Int(paths.stage(pipeline, place).head_growth))
-  var deepest = List.filled(paths.size(), unknown)
+  var deepest = List.filled(paths.size(), walks.unknown)
   deepest[start] = 0
-  raise(edit deepest, paths, :forward, (link, depth) => {
+  walks.raise(edit deepest, paths, :forward, (link, depth) => {
     if is_copied[link.route] { none } else { depth + growth[link.from] }
   })
 
@@ -69,7 +70,7 @@ type Trial {
 }
 
 fn Depths.pass_on(edit self, link: Link, edit trial: Trial) {
-  if @deepest[link.from] == unknown { return }
+  if @deepest[link.from] == walks.unknown { return }
   depth = @deepest[link.from] + @growth[link.from]
   if depth <= @deepest[link.to] { return }
   trial.changes.push((link.to, replace(edit @deepest[link.to], depth)))

@@ -4,8 +4,8 @@
 import ./alignment { Alignment, Boundary, max_boundary }
 import ./paths { Link, Paths, start }
 import ./pipeline { Pipeline, Pool }
-import ./room { raise }
 import ./stage { ByteCount }
+import ./walks
 import ./worklist { Worklist }
 
 // `extent` is how far the packet's end can get from where the packet starts.
@@ -219,7 +219,7 @@ pub fn Fit.lower_ceilings(edit self, paths: Paths, is_copied: [Bool], alignments
 // For each place, the least of its own value and those that reach it by routes with no copy.
 fn lowest(paths: Paths, is_copied: [Bool], own: [Int], gain_on: fn(Link) -> Int) -> List<Int> {
   var negated = own.map(value => -value)
-  raise(edit negated, paths, :forward, (link, value) => {
+  walks.raise(edit negated, paths, :forward, (link, value) => {
     if is_copied[link.route] { none } else { value - gain_on(link) }
   })
 

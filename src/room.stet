@@ -8,15 +8,15 @@ import ./paths { Link, Paths, reaches, start, unrolls }
 import ./pipeline { Mistake, Pipeline }
 import ./rules { Journey, Margins, appended_along, gained_along, has_room }
 import ./stage { End }
-import ./worklist { Direction, Worklist }
+import ./walks
 
 // The longest packet that can arrive at each place, if no stage drops it. It may be negative at a
 // place that only follows more stripping than any packet could survive.
 pub fn max_lengths(pipeline: Pipeline, paths: Paths, payload: Size) -> List<Int> {
   growth = List.filled_by(paths.size(), place => paths.stage(pipeline, place).length_growth())
-  var lengths = List.filled(paths.size(), unknown)
+  var lengths = List.filled(paths.size(), walks.unknown)
   lengths[start] = payload
-  raise(edit lengths, paths, :forward, (link, length) => length + growth[link.from])
+  walks.raise(edit lengths, paths, :forward, (link, length) => length + growth[link.from])
   if any place, length in lengths { length < paths.stage(pipeline, place).min_length } {
     check_long_enough(pipeline, paths, surviving_lengths(pipeline, paths, payload))
   }
@@ -26,9 +26,9 @@ pub fn max_lengths(pipeline: Pipeline, paths: Paths, payload: Size) -> List<Int>
 
 // The same, but a packet goes no farther than a stage that it's too short for.
 fn surviving_lengths(pipeline: Pipeline, paths: Paths, payload: Size) -> List<Int> {
-  var lengths = List.filled(paths.size(), unknown)
+  var lengths = List.filled(paths.size(), walks.unknown)
   lengths[start] = payload
-  raise(edit lengths, paths, :forward, (link, length) => {
+  walks.raise(edit lengths, paths, :forward, (link, length) => {
     visited = paths.stage(pipeline, link.from)
     if length < visited.min_length { none } else { length + visited.length_growth() }
   })
@@ -41,7 +41,7 @@ fn surviving_lengths(pipeline: Pipeline, paths: Paths, payload: Size) -> List<In
 fn check_long_enough(pipeline: Pipeline, paths: Paths, lengths: [Int]) {
   var longest_at_node = Map<u32, Int>()
   for place, node in paths.nodes {
-    if lengths[place] == unknown { continue }
+    if lengths[place] == walks.unknown { continue }
     edit longest = longest_at_node.get_or_insert(node, lengths[place])
     longest = max(longest, lengths[place])
   }
@@ -84,7 +84,7 @@ fn needed_at(end: End, pipeline: Pipeline, paths: Paths, is_copied: [Bool]) -> L
   claim every place, bytes in result { is_needed(pipeline, paths, end, place, bytes) }
 
   var room = List.filled_by(paths.size(), place => Int(paths.stage(pipeline, place).room_at(end)))
-  raise(edit room, paths, :backward, (link, ahead) => {
+  walks.raise(edit room, paths, :backward, (link, ahead) => {
     // Each value starts as a stage's own need, and only ever rises to what a longer path needs.
     invariant every place, bytes in room { is_needed(pipeline, paths, end, place, bytes) }
 
@@ -95,39 +95,4 @@ fn needed_at(end: End, pipeline: Pipeline, paths: Paths, is_copied: [Bool]) -> L
   })
 
   room
-}
-
-// The value at a place that nothing has reached.
-pub const unknown = Int.min_value()
-
-// Raises each place's value until no link offers it more. `offer_of` is given a link and the value
-// at its other end.
-pub fn raise(
-  edit values: [Int],
-  paths: Paths,
-  direction: Direction,
-  offer_of: fn(Link, Int) -> Int?,
-) {
-  is_forward = direction == :forward
-  network = if is_forward { paths.forward } else { paths.backward }
-  loops = paths.loops
-
-  // Only one loop is due at a time, which keeps the worklist short.
-  var due = Worklist.new(paths, direction)
-  for step in 0..loops.count {
-    loop_id = if is_forward { loops.count - 1 - step } else { step }
-    for place in loops.members(loop_id) { due.push(place) }
-
-    while due.pop() is some(place) {
-      if values[place] == unknown { continue }
-      for id in network.out_edges(place) {
-        link = paths.links[id]
-        (here, next) = if is_forward { (link.from, link.to) } else { (link.to, link.from) }
-        offer = offer_of(link, values[here]) else continue
-        if offer <= values[next] { continue }
-        values[next] = offer
-        if loops.labels[next] == loop_id { due.push(next) }
-      }
-    }
-  }
 }
