@@ -57,6 +57,7 @@ pub fn plan_all(pipeline: Pipeline) -> List<EntryPlan> {
     payload = node.max_payload else continue
     paths = unroller.paths_from(pipeline, entry)
     lengths = room.max_lengths(pipeline, paths, payload)
+    room.check_long_enough(pipeline, paths, lengths)
     if misfit is none { misfit = pools.oversized_stage(pipeline, paths, lengths) }
     if misfit is none { plans.push(checked_plan(pipeline, paths, entry, lengths)) }
   }

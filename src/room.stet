@@ -17,10 +17,6 @@ pub fn max_lengths(pipeline: Pipeline, paths: Paths, payload: Size) -> List<Int>
   var lengths = List.filled(paths.size(), walks.unknown)
   lengths[start] = payload
   walks.raise(edit lengths, paths, :forward, (link, length) => length + growth[link.from])
-  if any place, length in lengths { length < paths.stage(pipeline, place).min_length } {
-    check_long_enough(pipeline, paths, surviving_lengths(pipeline, paths, payload))
-  }
-
   lengths
 }
 
@@ -37,13 +33,16 @@ fn surviving_lengths(pipeline: Pipeline, paths: Paths, payload: Size) -> List<In
 }
 
 // A stage may drop a short packet, but one that would drop them all is a mistake in the
-// description.
-fn check_long_enough(pipeline: Pipeline, paths: Paths, lengths: [Int]) {
+// description. `lengths` is what `max_lengths` returned.
+pub fn check_long_enough(pipeline: Pipeline, paths: Paths, lengths: [Int]) {
+  if every place, length in lengths { length >= paths.stage(pipeline, place).min_length } { return }
+
+  surviving = surviving_lengths(pipeline, paths, lengths[start])
   var longest_at_node = Map<u32, Int>()
   for place, node in paths.nodes {
-    if lengths[place] == walks.unknown { continue }
-    edit longest = longest_at_node.get_or_insert(node, lengths[place])
-    longest = max(longest, lengths[place])
+    if surviving[place] == walks.unknown { continue }
+    edit longest = longest_at_node.get_or_insert(node, surviving[place])
+    longest = max(longest, surviving[place])
   }
 
   for id, longest in longest_at_node {

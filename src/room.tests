@@ -9,11 +9,17 @@ const tunnel = """
   route wrap -> send 90%
   """
 
+fn checked_lengths(pipeline: Pipeline, paths: Paths, payload: Size) -> List<Int> {
+  lengths = max_lengths(pipeline, paths, payload)
+  check_long_enough(pipeline, paths, lengths)
+  lengths
+}
+
 test "room and length count every turn of a limited loop" {
   (pipeline, paths) = unrolled(tunnel)
   room = Room.needed(pipeline, paths, [false, false, false])
   expect room.head[start] == 3 * 20 + 8 and room.tail[start] == 3 * 4
-  expect max_lengths(pipeline, paths, 100).max() == 100 + 3 * 24
+  expect checked_lengths(pipeline, paths, 100).max() == 100 + 3 * 24
 }
 
 test "what comes after a copy needs no room before it" {
@@ -34,13 +40,13 @@ test "a stripped header's bytes are used again, even around a loop" {
     route b -> c 50%
     """)
   expect Room.needed(pipeline, paths, [false; 4]).head == [7, 7, 37, 12]
-  expect max_lengths(pipeline, paths, 100) == [100, 100, 70, 95]
+  expect checked_lengths(pipeline, paths, 100) == [100, 100, 70, 95]
 }
 
 test "a stage that no packet is long enough for is refused" {
   (pipeline, paths) = unrolled("entry in payload 9\nstage a: strip 8, trim 2, add 9\nroute in -> a")
-  expect max_lengths(pipeline, paths, 10) == [10, 10]
-  expect max_lengths(pipeline, paths, 9) fails Mistake {
+  expect checked_lengths(pipeline, paths, 10) == [10, 10]
+  expect checked_lengths(pipeline, paths, 9) fails Mistake {
     line: 2,
     message: "a removes 10 bytes, but no packet from in is that long there",
   }
@@ -64,7 +70,7 @@ fn swap_then_unwrap(header: Int) -> Text {
 
 test "a packet that was dropped on the way doesn't count as long enough" {
   (pipeline, paths) = unrolled(swap_then_unwrap(116))
-  expect max_lengths(pipeline, paths, 10) fails Mistake {
+  expect checked_lengths(pipeline, paths, 10) fails Mistake {
     line: 4,
     message: "unwrap removes 116 bytes, but no packet from in is that long there",
   }
@@ -72,5 +78,5 @@ test "a packet that was dropped on the way doesn't count as long enough" {
 
 test "room is kept for the path that a dropped packet would have taken" {
   (pipeline, paths) = unrolled(swap_then_unwrap(115))
-  expect max_lengths(pipeline, paths, 10).max() == 200
+  expect checked_lengths(pipeline, paths, 10).max() == 200
 }
