@@ -19,6 +19,12 @@ pub spec fn allows(alignment: Alignment, offset: Int) -> Bool {
   (offset - alignment.remainder) % alignment.boundary == 0
 }
 
+pub fn Alignment.is_met_at(self, offset: Size) -> Bool {
+  claim result == allows(self, offset)
+
+  offset & (@boundary - 1) == @remainder
+}
+
 // Where a packet has to start now, if it's to be aligned after it gains `growth` bytes in front.
 pub fn Alignment.before(self, growth: i32) -> Alignment {
   claim result.boundary == @boundary

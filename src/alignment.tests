@@ -18,3 +18,8 @@ test "the first offset leaves the headroom free, and no more than it has to" {
   expect at(8, 2).first_from(10) == 10
   expect at(8, 2).first_from(11) == 18
 }
+
+test "an alignment is met at each offset that's its remainder past a boundary" {
+  expect at(8, 2).is_met_at(2) and at(8, 2).is_met_at(18) and anywhere.is_met_at(7)
+  expect not at(8, 2).is_met_at(0) and not at(8, 2).is_met_at(6)
+}

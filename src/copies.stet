@@ -39,8 +39,8 @@ pub fn choose(
     }
   }
 
-  routes = List.filled_by(pipeline.routes.size, route => u32(route))
-  fixed_offset = pipeline.nodes[paths.nodes[start]].offset
+  routes = pipeline.route_ids()
+  fixed_offset = paths.entry(pipeline).offset
   proof starts_at_entry(pipeline, paths)
   proof no_copy_needs_an_offset(pipeline, paths.nodes[start])
   var direct = Demands.with_every_copy(pipeline, paths), better_offset: Size? = none
@@ -80,8 +80,8 @@ fn usual_if_suitable(
 ) -> Found {
   unfixed = Demands.within(pipeline, paths, lengths, pipeline.pools)
   usual = lightest(pipeline, paths, traffic, unfixed, max_steps)
-  offset = pipeline.nodes[paths.nodes[start]].offset else return usual
-  routes = List.filled_by(pipeline.routes.size, route => u32(route))
+  offset = paths.entry(pipeline).offset else return usual
+  routes = pipeline.route_ids()
   var fixed = Demands.within(pipeline, paths, lengths, pipeline.pools, offset)
   if fixed.remove_copies(paths, routes.filter(route => not usual.demands.is_copied[route])) {
     return Found { demands: fixed, is_sure: usual.is_sure }
@@ -98,7 +98,7 @@ fn lightest(
   every_copy: Demands,
   max_steps: Int,
 ) -> Found {
-  routes = List.filled_by(pipeline.routes.size, route => u32(route))
+  routes = pipeline.route_ids()
   busiest_first = routes.sorted_by(route => -traffic[route])
   var search = Search {
     pipeline,
@@ -143,7 +143,7 @@ fn entry_fits(pipeline: Pipeline, paths: Paths, demands: Demands, fixed: ByteCou
   }
 
   if pipeline.pools.is_empty() and fixed is none { return true }
-  node = pipeline.nodes[paths.nodes[start]]
+  node = paths.entry(pipeline)
   payload = node.max_payload else panic("paths start at an entry point")
   needed = Room.needed(pipeline, paths, demands.is_copied)
   alignment = demands.at_start(paths)
@@ -170,7 +170,7 @@ fn entry_fits(pipeline: Pipeline, paths: Paths, demands: Demands, fixed: ByteCou
     boundary_is_at_most_gap(alignment, at.offset, pool.boundary)
   }
 
-  if offset < needed.head[start] or alignment.first_from(offset) != offset { return false }
+  if offset < needed.head[start] or not alignment.is_met_at(offset) { return false }
   pipeline.pools.is_empty()
     or pools.choose(pipeline.pools, node.pool, size, alignment.boundary) is not none
 }
@@ -179,14 +179,14 @@ fn entry_fits(pipeline: Pipeline, paths: Paths, demands: Demands, fixed: ByteCou
 // alignment. Each is judged with all of the others in place.
 pub fn made_to_fit(pipeline: Pipeline, paths: Paths, chosen: Demands) -> Set<u32> {
   if pipeline.pools.is_empty() or chosen.fit is none { return Set() }
-  routes = List.filled_by(pipeline.routes.size, route => u32(route))
+  routes = pipeline.route_ids()
   var unpooled = Demands.with_every_copy(pipeline, paths)
   if not unpooled.remove_copies(paths, routes.filter(route => not chosen.is_copied[route])) {
     panic("the chosen copies meet every alignment")
   }
 
   var copied = routes.filter(route => chosen.is_copied[route])
-  fixed_offset = pipeline.nodes[paths.nodes[start]].offset
+  fixed_offset = paths.entry(pipeline).offset
   if fixed_offset is some(offset) {
     var depths = Depths.new(pipeline, paths, chosen.is_copied, offset)
     copied.retain(route => depths.has_room_without(route))

@@ -4,7 +4,7 @@ import ./room
 import ./sketches { crowded_sketch, describe, random_sketch, tangled_sketch, with_offsets }
 
 fn choose_for(pipeline: Pipeline, paths: Paths, max_steps: Int = search_steps) -> Demands {
-  entry = pipeline.nodes[paths.nodes[start]]
+  entry = paths.entry(pipeline)
   payload = entry.max_payload else panic("it's an entry point")
   lengths = room.max_lengths(pipeline, paths, payload)
   choose(pipeline, paths, lengths, max_steps).demands
@@ -140,11 +140,7 @@ test "a copy is left out if it was only needed for the sake of another" {
     route back -> hub
     """)
   var demands = Demands.with_every_copy(pipeline, paths)
-  expect remove_in_order(
-    edit demands,
-    paths,
-    List.filled_by(pipeline.routes.size, route => u32(route)),
-  )
+  expect remove_in_order(edit demands, paths, pipeline.route_ids())
   expect not demands.is_copied.has(true)
 }
 

@@ -144,7 +144,7 @@ pub fn Demands.could_align_without(
   first = @slots[start]
   @restore_copies([route])
   offset = fixed_offset else return true
-  first.first_from(offset) == offset
+  first.is_met_at(offset)
 }
 
 fn Demands.restore_copies(edit self, routes: [u32]) {

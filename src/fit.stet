@@ -49,7 +49,7 @@ pub fn Fit.with_every_copy(
   pools: [Pool],
   fixed_offset: ByteCount? = none,
 ) -> Fit {
-  named = if pools.is_empty() { none } else { pipeline.nodes[paths.nodes[start]].pool }
+  named = if pools.is_empty() { none } else { paths.entry(pipeline).pool }
   var fit = Fit {
     named_pool: named.map(id => pools[id]),
     fixed_offset,
@@ -112,9 +112,7 @@ fn Fit.largest_size(self, slot: Size, boundary: Boundary) -> Int {
 pub fn Fit.has_buffer_for(self, slot: Size, alignment: Alignment, need: Need) -> Bool {
   largest = @largest_size(slot, alignment.boundary)
   if slot == start and @fixed_offset is some(offset) {
-    need.headroom <= offset
-      and alignment.first_from(offset) == offset
-      and offset + need.extent <= largest
+    need.headroom <= offset and alignment.is_met_at(offset) and offset + need.extent <= largest
   } else {
     alignment.first_from(need.headroom) + need.extent <= largest
   }

@@ -10,7 +10,7 @@ test "ceilings never rule out a removal that would fit" {
     (pipeline, paths) = unrolled(describe(crowded_sketch(seed)), "n0")
     var demands =
       Demands.within(pipeline, paths, room.max_lengths(pipeline, paths, 1000), pipeline.pools)
-    var routes = List.filled_by(pipeline.routes.size, route => u32(route)), rng = random.new(seed)
+    var routes = pipeline.route_ids(), rng = random.new(seed)
     rng.shuffle(edit routes)
     for route in routes {
       var before = copy demands.fit else panic("there are pools")

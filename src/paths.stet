@@ -5,7 +5,7 @@ part proofs/unrolling
 
 import graph
 import ./loops { TurnCounter, Turns, too_many_turns }
-import ./pipeline { Pipeline, Route }
+import ./pipeline { Node, Pipeline, Route }
 import ./rules { Journey, end_of, is_path, may_take }
 import ./stage { Stage }
 
@@ -133,6 +133,8 @@ fn Paths.new(take nodes: List<u32>, take links: List<Link>, route_count: Size) -
 }
 
 pub fn Paths.size(self) -> Size { @nodes.size }
+
+pub fn Paths.entry(self, pipeline: Pipeline) -> read Node { pipeline.nodes[@nodes[start]] }
 
 pub fn Paths.stage(self, pipeline: Pipeline, place: Size) -> read Stage {
   pipeline.nodes[@nodes[place]].stage

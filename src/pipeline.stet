@@ -43,6 +43,8 @@ pub fn Pipeline.entries(self) -> List<Int> {
   entries
 }
 
+pub fn Pipeline.route_ids(self) -> List<u32> { List.filled_by(@routes.size, id => u32(id)) }
+
 pub fn Pipeline.route_name(self, route: Route) -> Text {
   "{@nodes[route.from].name} -> {@nodes[route.to].name}"
 }

@@ -1,7 +1,7 @@
 // Chooses a buffer's pool, and refuses the descriptions that no copies could fit into their pools.
 
 import ./alignment { Boundary }
-import ./paths { Paths, start }
+import ./paths { Paths }
 import ./pipeline { Mistake, Pipeline, Pool }
 import ./rules { fits, is_best_pool, may_use }
 
@@ -59,7 +59,7 @@ pub fn oversized_stage(pipeline: Pipeline, paths: Paths, lengths: [Int]) -> Mist
     node = pipeline.nodes[id]
     boundary = node.stage.alignment.boundary
     if choose(pipeline.pools, none, size, boundary) is not none { continue }
-    entry = pipeline.nodes[paths.nodes[start]].name
+    entry = paths.entry(pipeline).name
     need = "a size of {size} and a base alignment of {boundary}"
     message = "{node.name} fits no pool, since packets from {entry} need {need} there"
     return Mistake { line: node.line, message }

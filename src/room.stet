@@ -48,7 +48,7 @@ pub fn check_long_enough(pipeline: Pipeline, paths: Paths, lengths: [Int]) {
   for id, longest in longest_at_node {
     node = pipeline.nodes[id]
     if longest < node.stage.min_length {
-      entry = pipeline.nodes[paths.nodes[start]].name
+      entry = paths.entry(pipeline).name
       removed = node.stage.min_length.with_noun("byte", "bytes")
       message = "{node.name} removes {removed}, but no packet from {entry} is that long there"
       fail Mistake { line: node.line, message }
