@@ -6,6 +6,7 @@ import ./fit { Fit, Need }
 import ./paths { Paths }
 import ./pipeline { Pipeline }
 import ./room { Room }
+import ./slots
 import ./stage { End }
 
 // The strictest demand on each place, and the link that it came by, unless it's the stage's own.
@@ -106,7 +107,7 @@ fn Misfits.find(self, copies: [u32]) -> List<u32>? {
       Arrival { place: @paths.links[id].to, length: @fit.length_on(@paths.links[id]) }
     })
 
-    if @in_slot(@paths.size() + route, arrivals) is some(routes) { return routes }
+    if @in_slot(slots.of_copy(@paths, route), arrivals) is some(routes) { return routes }
   }
 
   none

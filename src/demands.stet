@@ -9,15 +9,16 @@ import ./fit { Fit }
 import ./paths { Link, Paths, reaches, start, unrolls }
 import ./pipeline { Pipeline, Pool }
 import ./rules { Journey, gained_along, steps_of, suits_every_path }
+import ./slots
 import ./stage { ByteCount, head_growth, is_aligned_in }
 
 // Where a packet may start, at each place and in each copy's buffer. At first every route has a
 // copy, which can't conflict. Copies are then removed, for as long as that stays true.
 pub type Demands {
   pub readonly is_copied: List<Bool>,  // for each route
-  // One for each place, and then one for each route. A copy has a single offset, however many
-  // places its route leads to, so the demands of those places have to agree too.
-  slots: List<Alignment>,
+  // A copy has a single offset, however many places its route leads to, so the demands of those
+  // places have to agree too.
+  by_slot: List<Alignment>,
   head_growth: List<i32>,         // for each place
   pub readonly fit: Fit? = none,  // none if buffers may have any size, alignment and offset
   // the slots that this attempt changed, and their old values
@@ -37,16 +38,16 @@ pub fn Demands.with_every_copy(pipeline: Pipeline, paths: Paths) -> Demands {
       }
     }
   } by {
-    stages_admit(pipeline, paths, result.slots, result.head_growth, entry, first.offset)
+    stages_admit(pipeline, paths, result.by_slot, result.head_growth, entry, first.offset)
   }
 
-  var slots = List.filled(paths.size() + pipeline.routes.size, anywhere)
-  for place in 0..paths.size() { slots[place] = paths.stage(pipeline, place).alignment }
-  for link in paths.links { slots[paths.size() + link.route] = slots[link.to] }
+  var by_slot = List.filled(slots.count(paths), anywhere)
+  for place in 0..paths.size() { by_slot[place] = paths.stage(pipeline, place).alignment }
+  for link in paths.links { by_slot[slots.of_copy(paths, link.route)] = by_slot[link.to] }
 
   Demands {
     is_copied: List.filled(pipeline.routes.size, true),
-    slots,
+    by_slot,
     head_growth: List.filled_by(
       paths.size(),
       place => i32(paths.stage(pipeline, place).head_growth),
@@ -73,7 +74,7 @@ pub fn Demands.within(
 
 // Whether the demands let a packet that starts at this offset go everywhere without being copied.
 pub spec fn Demands.admits(self, paths: Paths, first: Int) -> Bool {
-  admit(@slots, @head_growth, paths, first)
+  admit(@by_slot, @head_growth, paths, first)
 }
 
 pub spec fn Demands.has_no_copy(self) -> Bool {
@@ -82,7 +83,7 @@ pub spec fn Demands.has_no_copy(self) -> Bool {
 
 pub fn Demands.steps_taken(self) -> Int { @work_done + (@fit?.work_done else 0) }
 
-pub fn Demands.at_place(self, place: Size) -> Alignment { @slots[place] }
+pub fn Demands.at_place(self, place: Size) -> Alignment { @by_slot[place] }
 
 pub fn Demands.at_start(self, paths: Paths) -> Alignment {
   claim every first: Position {
@@ -92,13 +93,13 @@ pub fn Demands.at_start(self, paths: Paths) -> Alignment {
     prove arrives(@head_growth, paths.links, first.offset, at.hops, start, at.offset)
   }
 
-  @slots[start]
+  @by_slot[start]
 }
 
 pub fn Demands.of_copy(self, paths: Paths, route: Size) -> Alignment {
   require @is_copied[route]
 
-  @slots[paths.size() + route]
+  @by_slot[slots.of_copy(paths, route)]
 }
 
 // Removes the copies on all of these routes. If that would cause a conflict, it changes nothing and
@@ -123,7 +124,7 @@ pub fn Demands.remove_copies(edit self, paths: Paths, routes: [u32]) -> Bool {
     @refit(paths, routes)
   } catch _ {
     @restore_copies(routes)
-    if edit @fit is some(fit) { fit.lower_ceilings(paths, @is_copied, @slots) }
+    if edit @fit is some(fit) { fit.lower_ceilings(paths, @is_copied, @by_slot) }
     return false
   }
 
@@ -141,14 +142,14 @@ pub fn Demands.could_align_without(
   require @fit is none
 
   if not @remove_copies(paths, [route]) { return false }
-  first = @slots[start]
+  first = @by_slot[start]
   @restore_copies([route])
   offset = fixed_offset else return true
   first.is_met_at(offset)
 }
 
 fn Demands.restore_copies(edit self, routes: [u32]) {
-  for (slot, before) in reverse @changes { @slots[slot] = before }
+  for (slot, before) in reverse @changes { @by_slot[slot] = before }
   for route in routes { @is_copied[route] = true }
 }
 
@@ -178,7 +179,7 @@ fn Demands.propagate(edit self, paths: Paths, routes: [u32]) {
 
     slot = @changes[next].0
     next += 1
-    if slot >= paths.size() { continue }
+    if not slots.is_place(paths, slot) { continue }
     for link in paths.backward.out_edges(slot) { @pass_back(paths, link) }
   }
 }
@@ -186,8 +187,8 @@ fn Demands.propagate(edit self, paths: Paths, routes: [u32]) {
 // A stricter alignment can make a buffer too large, even where the room stays the same.
 fn Demands.refit(edit self, paths: Paths, routes: [u32]) {
   edit fit = @fit else return
-  if not @changes.all(((slot, _)) => fit.allows(slot, @slots[slot])) { fail Conflict {} }
-  if not fit.remove_copies(paths, routes, @is_copied, @slots) { fail Conflict {} }
+  if not @changes.all(((slot, _)) => fit.allows(slot, @by_slot[slot])) { fail Conflict {} }
+  if not fit.remove_copies(paths, routes, @is_copied, @by_slot) { fail Conflict {} }
 }
 
 fn Demands.pass_back(edit self, paths: Paths, link_id: u32) {
@@ -200,9 +201,9 @@ fn Demands.pass_back(edit self, paths: Paths, link_id: u32) {
 
   @work_done += 1
   link = paths.links[link_id]
-  ahead = @slots[link.to]
+  ahead = @by_slot[link.to]
   if @is_copied[link.route] {
-    @tighten(paths.size() + link.route, ahead)
+    @tighten(slots.of_copy(paths, link.route), ahead)
   } else {
     demand = ahead.before(@head_growth[link.from])
     prove every first: Position {
@@ -210,7 +211,7 @@ fn Demands.pass_back(edit self, paths: Paths, link_id: u32) {
         allows_arrivals(demand, @head_growth, paths, first.offset, link.from)
       }
     } by {
-      demand_is_real(@slots, @head_growth, paths, first.offset, link, demand)
+      demand_is_real(@by_slot, @head_growth, paths, first.offset, link, demand)
     }
 
     @tighten(link.from, demand)
@@ -218,10 +219,10 @@ fn Demands.pass_back(edit self, paths: Paths, link_id: u32) {
 }
 
 fn Demands.tighten(edit self, slot: Size, demand: Alignment) {
-  before = @slots[slot]
+  before = @by_slot[slot]
   after = before.both(demand) else fail Conflict {}
   if after != before {
     @changes.push((slot, before))
-    @slots[slot] = after
+    @by_slot[slot] = after
   }
 }

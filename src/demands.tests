@@ -28,7 +28,7 @@ test "a removal that would cause a conflict changes no demand" {
   untouched = Demands.with_every_copy(pipeline, paths)
   var demands = copy untouched
   expect not demands.remove_copies(paths, [0, 1, 2, 3])
-  expect demands.slots == untouched.slots and demands.is_copied == untouched.is_copied
+  expect demands.by_slot == untouched.by_slot and demands.is_copied == untouched.is_copied
 }
 
 test "a copy's one offset has to suit every turn on which its route is taken" {

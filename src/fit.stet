@@ -4,6 +4,7 @@
 import ./alignment { Alignment, Boundary, max_boundary }
 import ./paths { Link, Paths, start }
 import ./pipeline { Pipeline, Pool }
+import ./slots
 import ./stage { ByteCount }
 import ./walks
 import ./worklist { Worklist }
@@ -19,16 +20,15 @@ type Ceiling { headroom: Int, extent: Int, total: Int }
 // New ceilings take a few passes over the links, so they wait until misfits have wasted this many.
 const passes_between_ceilings = 8
 
-// As in Demands, there's a slot for each place, and then one for each route's copy. A place has no
-// buffer of its own, but its longest packet is in one, so a place that fits no pool is a misfit
-// too.
+// A place has no buffer of its own, but its longest packet is in one, so a place that fits no pool
+// is a misfit too.
 pub type Fit {
   named_pool: Pool?,
   fixed_offset: ByteCount?,
   largest_sizes: List<Int>,         // for each power of two, among the pools that are aligned to it
   pub readonly lengths: List<Int>,  // the longest packet at each place
   growth: List<(i32, i32)>,         // for each place, at the packet's head and its tail
-  needs: List<Need>,
+  needs: List<Need>,                // for each slot
   due: Worklist,
   // the slots that this attempt changed, and their old values
   changes: List<(Size, Need)> = [],
@@ -60,7 +60,7 @@ pub fn Fit.with_every_copy(
     }),
     lengths,
     growth: [],
-    needs: List.filled(paths.size() + pipeline.routes.size, Need { headroom: 0, extent: 0 }),
+    needs: List.filled(slots.count(paths), Need { headroom: 0, extent: 0 }),
     due: Worklist.new(paths, :backward),
   }
 
@@ -71,7 +71,7 @@ pub fn Fit.with_every_copy(
   }
 
   for link in paths.links {
-    slot = paths.size() + link.route
+    slot = slots.of_copy(paths, link.route)
     fit.needs[slot] = fit.needs[slot].both(fit.need_on(link))
   }
 
@@ -164,7 +164,7 @@ fn Fit.pass_back(
 
   // A header that's added before the link takes headroom, and doesn't move the packet's end.
   (slot, head) = if is_copied[link.route] {
-    (paths.size() + link.route, 0)
+    (slots.of_copy(paths, link.route), 0)
   } else {
     (Int(link.from), Int(@growth[link.from].0))
   }
@@ -176,7 +176,7 @@ fn Fit.pass_back(
   if @ceilings.get(slot) is some(ceiling) and not ceiling.allows(after) { fail Misfit {} }
   @changes.push((slot, before))
   @needs[slot] = after
-  if slot < paths.size() { @due.push(link.from) }
+  if slots.is_place(paths, slot) { @due.push(link.from) }
 }
 
 // Works the ceilings out again, if that's likely to save time. Every slot has to fit.
