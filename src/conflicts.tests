@@ -55,7 +55,7 @@ test "a misfit has the routes to both of its needs, as far as the first stage th
     route in -> idle 30%
     route tag -> wrap
     """)
-  fit = Fit.with_every_copy(pipeline, paths, room.max_lengths(pipeline, paths, 100), pipeline.pools)
+  fit = Fit.with_every_copy(pipeline, paths, room.max_lengths(pipeline, paths, 100))
   expect find(pipeline, paths, [], _ => true, fit)?.sorted() == [0, 1]
 
   copied: u32 = each(0, 1)

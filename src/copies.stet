@@ -56,7 +56,7 @@ pub fn choose(
   Found { demands, is_sure } = if better_offset is none {
     usual_if_suitable(pipeline, paths, lengths, by_route, max_steps)
   } else {
-    fixed = Demands.within(pipeline, paths, lengths, pipeline.pools, fixed_offset)
+    fixed = Demands.within(pipeline, paths, lengths, fixed_offset)
     lightest(pipeline, paths, by_route, fixed, max_steps)
   }
 
@@ -78,11 +78,11 @@ fn usual_if_suitable(
   traffic: [F64],
   max_steps: Int,
 ) -> Found {
-  unfixed = Demands.within(pipeline, paths, lengths, pipeline.pools)
+  unfixed = Demands.within(pipeline, paths, lengths)
   usual = lightest(pipeline, paths, traffic, unfixed, max_steps)
   offset = paths.entry(pipeline).offset else return usual
   routes = pipeline.route_ids()
-  var fixed = Demands.within(pipeline, paths, lengths, pipeline.pools, offset)
+  var fixed = Demands.within(pipeline, paths, lengths, offset)
   if fixed.remove_copies(paths, routes.filter(route => not usual.demands.is_copied[route])) {
     return Found { demands: fixed, is_sure: usual.is_sure }
   }

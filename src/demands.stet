@@ -7,7 +7,7 @@ part proofs/arrivals
 import ./alignment { Alignment, Position, allows, anywhere }
 import ./fit { Fit }
 import ./paths { Link, Paths, reaches, start, unrolls }
-import ./pipeline { Pipeline, Pool }
+import ./pipeline { Pipeline }
 import ./rules { Journey, gained_along, steps_of, suits_every_path }
 import ./slots
 import ./stage { ByteCount, head_growth, is_aligned_in }
@@ -55,18 +55,17 @@ pub fn Demands.with_every_copy(pipeline: Pipeline, paths: Paths) -> Demands {
   }
 }
 
-// The same, but every buffer has to go on fitting one of these pools, if there are any, and the
-// entry point's own has to suit the fixed offset, if there's one.
+// The same, but every buffer has to go on fitting a pool, if any is declared, and the entry point's
+// own has to suit `fixed_offset`, if that's given.
 pub fn Demands.within(
   pipeline: Pipeline,
   paths: Paths,
   lengths: [Int],
-  pools: [Pool],
   fixed_offset: ByteCount? = none,
 ) -> Demands {
   var demands = Demands.with_every_copy(pipeline, paths)
-  if not pools.is_empty() or fixed_offset is not none {
-    demands.fit = Fit.with_every_copy(pipeline, paths, lengths, pools, fixed_offset)
+  if not pipeline.pools.is_empty() or fixed_offset is not none {
+    demands.fit = Fit.with_every_copy(pipeline, paths, lengths, fixed_offset)
   }
 
   demands

@@ -40,18 +40,16 @@ pub type Fit {
 
 type Misfit {}
 
-// `lengths` has the longest packet at each place. `pools` has all of the pipeline's, or none if
-// buffers may have any size and alignment. No payload or stage may be oversized.
+// `lengths` has the longest packet at each place. No payload or stage may be oversized.
 pub fn Fit.with_every_copy(
   pipeline: Pipeline,
   paths: Paths,
   lengths: [Int],
-  pools: [Pool],
   fixed_offset: ByteCount? = none,
 ) -> Fit {
-  named = if pools.is_empty() { none } else { paths.entry(pipeline).pool }
+  pools = pipeline.pools
   var fit = Fit {
-    named_pool: named.map(id => pools[id]),
+    named_pool: paths.entry(pipeline).pool.map(id => pools[id]),
     fixed_offset,
     largest_sizes: List.filled_by(max_boundary.trailing_zeros() + 1, power => {
       if pools.is_empty() { return Int(Size.largest()) }

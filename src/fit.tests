@@ -8,8 +8,7 @@ test "ceilings never rule out a removal that would fit" {
   var refused_count = 0
   for seed in 0..500 {
     (pipeline, paths) = unrolled(describe(crowded_sketch(seed)), "n0")
-    var demands =
-      Demands.within(pipeline, paths, room.max_lengths(pipeline, paths, 1000), pipeline.pools)
+    var demands = Demands.within(pipeline, paths, room.max_lengths(pipeline, paths, 1000))
     var routes = pipeline.route_ids(), rng = random.new(seed)
     rng.shuffle(edit routes)
     for route in routes {
@@ -38,8 +37,7 @@ test "many misfits at the end of one long path don't each go back along it" {
   }
 
   (pipeline, paths) = unrolled(text)
-  var demands =
-    Demands.within(pipeline, paths, room.max_lengths(pipeline, paths, 1500), pipeline.pools)
+  var demands = Demands.within(pipeline, paths, room.max_lengths(pipeline, paths, 1500))
   for route in 0..pipeline.routes.size {
     expect demands.remove_copies(paths, [u32(route)]) == (route <= 300)
   }
