@@ -1,24 +1,28 @@
-import ./helpers { unrolled }
+import ./helpers { unrolled, unrolled_sketch }
 import ./model { Sketch }
 import ./room
-import ./sketches { crowded_sketch, describe, random_sketch, tangled_sketch, with_offsets }
+import ./sketches { crowded_sketch, random_sketch, tangled_sketch, with_offsets }
 
-fn choose_for(pipeline: Pipeline, paths: Paths, max_steps: Int = search_steps) -> Demands {
-  entry = paths.entry(pipeline)
-  payload = entry.max_payload else panic("it's an entry point")
-  lengths = room.max_lengths(pipeline, paths, payload)
-  choose(pipeline, paths, lengths, max_steps).demands
+fn choose_for(pipeline: Pipeline, paths: Paths, max_steps: Int) -> Choice {
+  payload = paths.entry(pipeline).max_payload else panic("it's an entry point")
+  choose(pipeline, paths, room.max_lengths(pipeline, paths, payload), max_steps)
+}
+
+fn choose_for_sketch(sketch: Sketch, max_steps: Int = search_steps) -> Choice {
+  (pipeline, paths) = unrolled_sketch(sketch)
+  choose_for(pipeline, paths, max_steps)
+}
+
+// The numbers of the routes that are copied.
+fn Choice.copies(self) -> List<Int> {
+  is_copied = @demands.is_copied
+  List.filled_by(is_copied.size, route => Int(route)).filter(route => is_copied[route])
 }
 
 fn copied_routes(text: Str, max_steps: Int = search_steps) -> Text {
   (pipeline, paths) = unrolled(text)
-  demands = choose_for(pipeline, paths, max_steps)
-  var names = List<Text>()
-  for id, route in pipeline.routes {
-    if demands.is_copied[id] { names.push(pipeline.route_name(route)) }
-  }
-
-  names.join(", ")
+  copies = choose_for(pipeline, paths, max_steps).copies()
+  copies.map(route => pipeline.route_name(pipeline.routes[route])).join(", ")
 }
 
 fn fork(header: Int, tagged_share: Int) -> Text {
@@ -148,16 +152,39 @@ test "a search that runs out of steps still resolves every conflict" {
   expect copied_routes(three_branches(40), max_steps: 0) == "a -> send, b -> send, c -> send"
 }
 
+// What each copy counts for beyond its traffic, as NOTES.md says.
+const cost_of_a_copy = 1e-9
+
+// Two sets tie if their costs are closer than this. It's a little over the half of a copy's cost
+// that the search ignores as rounding, and under the whole, so one copy too many is still caught.
+const tie_margin = 0.6 * cost_of_a_copy
+
+// Expects that the model finds no set of copies that would do, and is lighter than one of these.
+fn expect_none_lighter(sketch: Sketch, sets: [List<Int>]) {
+  costs = sketch.traffic(0).by_route.map(amount => amount + cost_of_a_copy)
+  heaviest = sets.map(copies => copies.sum(route => costs[route])).max() else return
+  expect not sketch.can_place_for(0, costs, heaviest - tie_margin)
+}
+
+// Expects that these copies would do, and that none of them could be left out.
+fn expect_none_to_spare(sketch: Sketch, copies: [Int]) {
+  expect sketch.can_place(0, copies)
+  for route in copies {
+    expect not sketch.can_place(0, copies.filter(other => other != route))
+  }
+}
+
 test "no single copy would do with less traffic than the ones that were chosen" {
   set_time_limit(120s)
   for seed in 0..2000 {
     sketch = random_sketch(:small, seed)
-    (pipeline, paths) = unrolled(describe(sketch), "n0")
+    (pipeline, paths) = unrolled_sketch(sketch)
     amounts = estimate(pipeline, paths).by_route
 
     // Some of these graphs have a loop that grows for ever, so no packet is the longest. With no
     // pools and no fixed offset, the choice doesn't depend on lengths.
-    chosen = cost(choose(pipeline, paths, lengths: []).demands, amounts)
+    copies = choose(pipeline, paths, lengths: []).copies()
+    chosen = copies.sum(route => amounts[route] + cost_of_a_copy)
     for route, amount in amounts {
       if amount < chosen - 1e-6 { expect not sketch.can_align(0, [route]) }
     }
@@ -193,14 +220,11 @@ test "no set of copies would do with less traffic, or with as little and fewer b
   var several_count = 0
   for seed in 0..graph_count {
     sketch = if has_pools { crowded_sketch(seed) } else { tangled_sketch(seed) }
-    (pipeline, paths) = unrolled(describe(sketch), "n0")
-    demands = choose_for(pipeline, paths)
-    chosen = List.filled_by(sketch.edges.size, id => Int(id)).filter(id => demands.is_copied[id])
+    chosen = choose_for_sketch(sketch).copies()
     if chosen.size >= 3 { several_count += 1 }
 
-    costs = sketch.traffic(0).by_route.map(amount => amount + 1e-9)
     expect sketch.can_place(0, chosen)
-    expect not sketch.can_place_for(0, costs, chosen.sum(route => costs[route]) - 0.6e-9)
+    expect_none_lighter(sketch, [chosen])
   }
 
   expect several_count >= graph_count / 3
@@ -251,13 +275,7 @@ test "a search that runs out of steps still fits every buffer, with no copy to s
   max_steps = each(0, 20, 200)
   for seed in 0..100 {
     sketch = crowded_sketch(seed)
-    (pipeline, paths) = unrolled(describe(sketch), "n0")
-    demands = choose_for(pipeline, paths, max_steps)
-    chosen = List.filled_by(sketch.edges.size, id => Int(id)).filter(id => demands.is_copied[id])
-    expect sketch.can_place(0, chosen)
-    for route in chosen {
-      expect not sketch.can_place(0, chosen.filter(other => other != route))
-    }
+    expect_none_to_spare(sketch, choose_for_sketch(sketch, max_steps).copies())
   }
 }
 
@@ -295,9 +313,8 @@ test "no set of copies that suits a fixed offset would do with less traffic" {
     chosen = copies_from_offset(sketch, search_steps) else continue
     if chosen.size >= 3 { several_count += 1 }
 
-    costs = sketch.traffic(0).by_route.map(amount => amount + 1e-9)
     expect sketch.can_place(0, chosen)
-    expect not sketch.can_place_for(0, costs, chosen.sum(route => costs[route]) - 0.6e-9)
+    expect_none_lighter(sketch, [chosen])
   }
 
   expect several_count >= 10
@@ -309,20 +326,19 @@ test "a search that runs out of steps still suits a fixed offset, with no copy t
   for seed in 0..100 {
     sketch = with_offsets(crowded_sketch(seed).without_pools(), seed)
     chosen = copies_from_offset(sketch, max_steps) else continue
-    expect sketch.can_place(0, chosen)
-    for route in chosen {
-      expect not sketch.can_place(0, chosen.filter(other => other != route))
-    }
+    expect_none_to_spare(sketch, chosen)
   }
+}
+
+// Whether the graph has a plan at all, even with a copy on every route.
+fn has_plan(sketch: Sketch) -> Bool {
+  sketch.can_place(0, List.filled_by(sketch.edges.size, route => Int(route)))
 }
 
 // None if there's nothing to search for, as no copy is needed or the payload fits no pool.
 fn copies_from_offset(sketch: Sketch, max_steps: Int) -> List<Int>? {
-  routes = List.filled_by(sketch.edges.size, id => Int(id))
-  if sketch.can_place(0, []) or not sketch.can_place(0, routes) { return none }
-  (pipeline, paths) = unrolled(describe(sketch), "n0")
-  demands = choose_for(pipeline, paths, max_steps)
-  routes.filter(id => demands.is_copied[id])
+  if sketch.can_place(0, []) or not has_plan(sketch) { return none }
+  choose_for_sketch(sketch, max_steps).copies()
 }
 
 test "no set of copies is lighter unless there's a warning, wherever the search is stopped" {
@@ -336,26 +352,19 @@ test "no set of copies is lighter unless there's a warning, wherever the search 
       else => with_offsets(crowded_sketch(seed).without_pools(), seed)
     }
 
-    routes = List.filled_by(sketch.edges.size, id => Int(id))
-    if not sketch.can_place(0, routes) { continue }
-    (pipeline, paths) = unrolled(describe(sketch), "n0")
-    lengths = room.max_lengths(pipeline, paths, sketch.payloads[0])
-    costs = sketch.traffic(0).by_route.map(amount => amount + 1e-9)
-
-    // Only the heaviest of the sets that come with no warning has to be tried against the model.
-    var heaviest = 0.0
+    if not has_plan(sketch) { continue }
+    var sure_sets = List<List<Int>>()
     for max_steps in [0, 10, 100, 300, 1000, 3000, 10_000, 30_000, 100_000] {
-      choice = choose(pipeline, paths, lengths, max_steps)
+      choice = choose_for_sketch(sketch, max_steps)
       if choice.warnings.has(:unfinished_search) {
         warned_count += 1
       } else {
         sure_count += 1
-        chosen = routes.filter(id => choice.demands.is_copied[id])
-        heaviest = max(heaviest, chosen.sum(route => costs[route]))
+        sure_sets.push(choice.copies())
       }
     }
 
-    expect not sketch.can_place_for(0, costs, heaviest - 0.6e-9)
+    expect_none_lighter(sketch, sure_sets)
   }
 
   expect warned_count >= 200 and sure_count >= 200

@@ -1,13 +1,13 @@
 import random
-import ./helpers { unrolled }
-import ./sketches { crowded_sketch, describe }
+import ./helpers { unrolled, unrolled_sketch }
+import ./sketches { crowded_sketch }
 
 test "an offset has room without a copy exactly when the model's packets stay behind it" {
   set_time_limit(120s)
   var room_count = 0, short_count = 0
   for seed in 0..800 {
     sketch = crowded_sketch(seed)
-    (pipeline, paths) = unrolled(describe(sketch), "n0")
+    (pipeline, paths) = unrolled_sketch(sketch)
     var rng = random.new(seed)
     is_copied = sketch.edges.map(_ => rng.chance(0.3))
     copies = List.filled_by(is_copied.size, route => Int(route)).filter(route => is_copied[route])

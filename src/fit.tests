@@ -1,13 +1,13 @@
 import random
 import ./demands { Demands }
-import ./helpers { unrolled }
+import ./helpers { unrolled, unrolled_sketch }
 import ./room
-import ./sketches { crowded_sketch, describe }
+import ./sketches { crowded_sketch }
 
 test "ceilings never rule out a removal that would fit" {
   var refused_count = 0
   for seed in 0..500 {
-    (pipeline, paths) = unrolled(describe(crowded_sketch(seed)), "n0")
+    (pipeline, paths) = unrolled_sketch(crowded_sketch(seed))
     var demands = Demands.within(pipeline, paths, room.max_lengths(pipeline, paths, 1000))
     var routes = pipeline.route_ids(), rng = random.new(seed)
     rng.shuffle(edit routes)

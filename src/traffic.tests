@@ -1,6 +1,6 @@
-import ./helpers { unrolled }
+import ./helpers { unrolled, unrolled_sketch }
 import ./model { Sketch, fault_in }
-import ./sketches { Scale, describe, long_sketch, random_sketch, slow_sketch }
+import ./sketches { Scale, long_sketch, random_sketch, slow_sketch }
 
 // The traffic on each of these routes, which follow a route from the entry point to `a`.
 fn traffic_on(
@@ -78,7 +78,7 @@ test "the traffic figures agree with a model that moves traffic a hop at a time"
     sketch = random_sketch(scale, seed)
     if sketch.steps.any(steps => fault_in(steps) is not none) { continue }
 
-    (pipeline, paths) = unrolled(describe(sketch), "n0")
+    (pipeline, paths) = unrolled_sketch(sketch)
     expected = sketch.traffic(0)
     if expected.is_whole { whole_count += 1 }
     for route, amount in estimate(pipeline, paths, max_solved).by_route {
@@ -126,7 +126,7 @@ test "however long packets wait, none is lost or made up, and they split by thei
   max_solved = each(0, max_solved_places)
   for seed in 0..1000 {
     sketch = slow_sketch(seed)
-    (pipeline, paths) = unrolled(describe(sketch), "n0")
+    (pipeline, paths) = unrolled_sketch(sketch)
     amounts = estimate(pipeline, paths, max_solved).by_route
 
     // Every group of nodes is tried, apart from the last two, where packets stay.
@@ -143,7 +143,7 @@ test "a large loop loses no packets and splits them by their shares, in any orde
   set_time_limit(120s)
   for seed in 0..30 {
     sketch = long_sketch(seed)
-    (pipeline, paths) = unrolled(describe(sketch), "n0")
+    (pipeline, paths) = unrolled_sketch(sketch)
     amounts = estimate(pipeline, paths).by_route
 
     // Each stage is tried alone, and with all of those before it.
@@ -163,7 +163,7 @@ test "the traffic figures are right unless they're called rough, however few ste
   var rough_count = 0, right_count = 0
   for seed in 0..300 {
     sketch = if seed % 2 == 0 { slow_sketch(seed) } else { random_sketch(:small, seed) }
-    (pipeline, paths) = unrolled(describe(sketch), "n0")
+    (pipeline, paths) = unrolled_sketch(sketch)
     solved = estimate(pipeline, paths)
     hurried = estimate(pipeline, paths, max_solved: 0, max_steps: seed % 3 * 20)
     expect not solved.is_rough
