@@ -15,7 +15,7 @@ import ./search { Found }
 import ./stage { ByteCount }
 import ./traffic { Estimate, estimate }
 
-// The quick search for a lighter set of copies stops after about this many steps. Steps are
+// Each phase of the search for lighter copies stops after a multiple of this many steps. Steps are
 // counted, and not time, so that a description always gets the same plan.
 const search_steps = 20_000_000
 

@@ -1,4 +1,7 @@
 // Searches for the set of copies with the least traffic.
+//
+// A trial starts with a copy on every route, and removes them in some order until none can go. The
+// search makes trials in different orders, and keeps the lightest.
 
 import ./conflicts
 import ./demands { Demands }
@@ -11,7 +14,8 @@ const cost_of_a_buffer = 1e-9
 // The lightest copies that a search found. It's sure of them if it has ruled out every lighter set.
 pub data Found { demands: Demands, is_sure: Bool }
 
-// Starts from a copy on every route, and searches for the lightest set that has to stay.
+// Finds the lightest set of copies that meets the demands. Each phase of the search gets its own
+// multiple of `max_steps`, so a slow one can't starve those after it.
 pub fn lightest(
   pipeline: Pipeline,
   paths: Paths,
@@ -34,7 +38,11 @@ pub fn lightest(
   }
 
   // The busiest routes go first, so each conflict ends up on the lightest route that's part of it.
+  // This trial gets the most steps, since it's usually close to the best, and one that runs out of
+  // steps has nothing to show for them.
   search.try_order(busiest_first, max_steps * 5)
+
+  // With pools or a fixed offset, that trial may have given up. These make sure of a plan.
   if every_copy.fit is not none {
     search.steps_left = max_steps / 5
     search.try_early_copies()
@@ -60,7 +68,7 @@ type Search {
   best: Demands,
   best_cost: F64,
   max_steps: Int,
-  steps_left: Int,
+  steps_left: Int,             // in this phase
   has_given_up: Bool = false,  // on some sets that could be lighter than the best
 }
 
@@ -68,13 +76,13 @@ fn Search.is_improvement(self, new_cost: F64) -> Bool {
   new_cost < @best_cost - cost_of_a_buffer / 2.0
 }
 
-fn Search.try_order(edit self, routes: [u32], max_steps: Int) {
-  @finish_trial(copy @every_copy, routes, max_steps)
+fn Search.try_order(edit self, routes: [u32], trial_steps: Int) {
+  @finish_trial(copy @every_copy, routes, trial_steps)
 }
 
 // Removes what copies it can from these routes, and keeps the trial if it's the lightest so far.
-fn Search.finish_trial(edit self, take trial: Demands, routes: [u32], max_steps: Int) {
-  is_finished = remove_in_order(edit trial, @paths, routes, max_steps)
+fn Search.finish_trial(edit self, take trial: Demands, routes: [u32], trial_steps: Int) {
+  is_finished = remove_in_order(edit trial, @paths, routes, trial_steps)
   @steps_left -= trial.steps_taken() + @paths.size() + @traffic.size
   trial_cost = cost(trial, @traffic)
   if is_finished and @is_improvement(trial_cost) {
