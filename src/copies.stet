@@ -4,7 +4,6 @@ part proofs/offsets
 
 import ./alignment { Alignment, Position, allows }
 import ./demands { Demands }
-import ./depths { Depths }
 import ./layout { Warning }
 import ./paths { Paths, start, unrolls }
 import ./pipeline { Pipeline, Pool }
@@ -75,9 +74,8 @@ fn usual_if_suitable(
   unfixed = Demands.within(pipeline, paths, lengths)
   usual = search.lightest(pipeline, paths, traffic, unfixed, max_steps)
   offset = paths.entry(pipeline).offset else return usual
-  routes = pipeline.route_ids()
   var fixed = Demands.within(pipeline, paths, lengths, offset)
-  if fixed.remove_copies(paths, routes.filter(route => not usual.demands.is_copied[route])) {
+  if fixed.remove_copies(paths, usual.demands.direct_routes(pipeline)) {
     return Found { demands: fixed, is_sure: usual.is_sure }
   }
 
@@ -128,24 +126,4 @@ fn entry_fits(pipeline: Pipeline, paths: Paths, demands: Demands, fixed: ByteCou
   if offset < needed.head[start] or not alignment.is_met_at(offset) { return false }
   pipeline.pools.is_empty()
     or pools.choose(pipeline.pools, node.pool, size, alignment.boundary) is not none
-}
-
-// The copies that no `align` or fixed offset would need if buffers could have any size and
-// alignment. Each is judged with all of the others in place.
-pub fn made_to_fit(pipeline: Pipeline, paths: Paths, chosen: Demands) -> Set<u32> {
-  if pipeline.pools.is_empty() or chosen.fit is none { return Set() }
-  routes = pipeline.route_ids()
-  var unpooled = Demands.with_every_copy(pipeline, paths)
-  if not unpooled.remove_copies(paths, routes.filter(route => not chosen.is_copied[route])) {
-    panic("the chosen copies meet every alignment")
-  }
-
-  var copied = routes.filter(route => chosen.is_copied[route])
-  fixed_offset = paths.entry(pipeline).offset
-  if fixed_offset is some(offset) {
-    var depths = Depths.new(pipeline, paths, chosen.is_copied, offset)
-    copied.retain(route => depths.has_room_without(route))
-  }
-
-  Set.of(copied.filter(route => unpooled.could_align_without(paths, route, fixed_offset)))
 }

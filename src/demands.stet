@@ -82,6 +82,11 @@ pub spec fn Demands.has_no_copy(self) -> Bool {
 
 pub fn Demands.steps_taken(self) -> Int { @work_done + (@fit?.work_done else 0) }
 
+// The routes that have no copy.
+pub fn Demands.direct_routes(self, pipeline: Pipeline) -> List<u32> {
+  pipeline.route_ids().filter(route => not @is_copied[route])
+}
+
 pub fn Demands.at_place(self, place: Size) -> Alignment { @by_slot[place] }
 
 pub fn Demands.at_start(self, paths: Paths) -> Alignment {
@@ -130,21 +135,15 @@ pub fn Demands.remove_copies(edit self, paths: Paths, routes: [u32]) -> Bool {
   true
 }
 
-// Whether every `align` could be met without the copy on this route, from the entry point's fixed
-// offset if it has one. The copy stays either way.
-pub fn Demands.could_align_without(
-  edit self,
-  paths: Paths,
-  route: u32,
-  fixed_offset: ByteCount?,
-) -> Bool {
+// What the demand at the start would be without the copy on this route, or none if there would be a
+// conflict. The copy stays either way.
+pub fn Demands.at_start_without(edit self, paths: Paths, route: u32) -> Alignment? {
   require @fit is none
 
-  if not @remove_copies(paths, [route]) { return false }
-  first = @by_slot[start]
+  if not @remove_copies(paths, [route]) { return none }
+  alignment = @by_slot[start]
   @restore_copies([route])
-  offset = fixed_offset else return true
-  first.is_met_at(offset)
+  alignment
 }
 
 fn Demands.restore_copies(edit self, routes: [u32]) {

@@ -12,6 +12,7 @@ import ./rules {
   has_growing_loop, has_its_pool, is_safe, is_within_pools, keeps_fixed_offset, needs_no_copy,
 }
 import ./safety { Promise }
+import ./to_fit
 
 // Each entry point is planned alone, so one's conflict never costs another a copy.
 pub fn plan_all(pipeline: Pipeline) -> List<EntryPlan> {
@@ -93,7 +94,7 @@ fn propose(
 
   Choice { demands, traffic, warnings } = copies.choose(pipeline, paths, lengths)
   needed = Room.needed(pipeline, paths, demands.is_copied)
-  to_fit = copies.made_to_fit(pipeline, paths, demands)
+  made_to_fit = to_fit.copies_among(pipeline, paths, demands)
 
   var route_copies = Map<Size, RouteCopy>()
   for route, is_copied in demands.is_copied {
@@ -114,7 +115,7 @@ fn propose(
     route_copies[route] = RouteCopy {
       traffic: traffic[route],
       buffer,
-      is_to_fit: to_fit.has(u32(route)),
+      is_to_fit: made_to_fit.has(u32(route)),
     }
   }
 

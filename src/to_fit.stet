@@ -1,7 +1,6 @@
-// Tells whether a fixed offset would still have room for every header, if one copy were left out.
-//
-// A packet's depth is how far its start has moved toward the front of the entry point's buffer.
+// Finds the copies that the table marks `(to fit)`, which are those that a better pool would save.
 
+import ./demands { Demands }
 import ./paths { Link, Paths, start }
 import ./pipeline { Pipeline }
 import ./room { Room }
@@ -9,8 +8,42 @@ import ./stage { ByteCount }
 import ./walks
 import ./worklist { Worklist }
 
+// The copies that no `align` or fixed offset would need if buffers could have any size and
+// alignment. Each is judged with all of the others in place.
+pub fn copies_among(pipeline: Pipeline, paths: Paths, chosen: Demands) -> Set<u32> {
+  if pipeline.pools.is_empty() or chosen.fit is none { return Set() }
+  var unpooled = Demands.with_every_copy(pipeline, paths)
+  if not unpooled.remove_copies(paths, chosen.direct_routes(pipeline)) {
+    panic("the chosen copies meet every alignment")
+  }
+
+  var copied = pipeline.route_ids().filter(route => chosen.is_copied[route])
+  fixed_offset = paths.entry(pipeline).offset
+  if fixed_offset is some(offset) {
+    var depths = Depths.new(pipeline, paths, chosen.is_copied, offset)
+    copied.retain(route => depths.has_room_without(route))
+  }
+
+  Set.of(copied.filter(route => could_align_without(edit unpooled, paths, route, fixed_offset)))
+}
+
+// Whether every `align` could be met without the copy on this route, from the entry point's fixed
+// offset if it has one.
+fn could_align_without(
+  edit unpooled: Demands,
+  paths: Paths,
+  route: u32,
+  fixed_offset: ByteCount?,
+) -> Bool {
+  alignment = unpooled.at_start_without(paths, route) else return false
+  offset = fixed_offset else return true
+  alignment.is_met_at(offset)
+}
+
+// Tells whether a fixed offset would still have room for every header, if one copy were left out.
+// A packet's depth is how far its start has moved toward the front of the entry point's buffer.
 // All of the lists but `is_copied` are for each place.
-pub type Depths {
+type Depths {
   paths: read Paths,
   is_copied: [Bool],
   offset: ByteCount,
@@ -21,12 +54,7 @@ pub type Depths {
 }
 
 // The offset has to have room while all of the copies are in place.
-pub fn Depths.new(
-  pipeline: Pipeline,
-  paths: Paths,
-  is_copied: [Bool],
-  offset: ByteCount,
-) -> Depths {
+fn Depths.new(pipeline: Pipeline, paths: Paths, is_copied: [Bool], offset: ByteCount) -> Depths {
   growth = List.filled_by(paths.size(), place => Int(paths.stage(pipeline, place).head_growth))
   var deepest = List.filled(paths.size(), walks.unknown)
   deepest[start] = 0
@@ -40,7 +68,7 @@ pub fn Depths.new(
 
 // One use of the route is judged on the spot, from the depth before it and the headroom after it.
 // So a packet is only followed for as long as it could run out of room by taking the route again.
-pub fn Depths.has_room_without(edit self, route: u32) -> Bool {
+fn Depths.has_room_without(edit self, route: u32) -> Bool {
   links = @paths.links_of_route[route].map(id => @paths.links[id])
   var trial = Trial {
     last_loop: links.map(link => @paths.loops.labels[link.from]).min() else return true,
