@@ -1,17 +1,16 @@
-// Chooses the routes on which an entry point's packets are copied.
+// Decides whether an entry point's packets have to be copied, and if so, what to search for.
 
 part proofs/offsets
 
-import ./alignment { Alignment, Position, allows }
+import ./alignment { Alignment, Boundary, Position, allows }
 import ./demands { Demands }
 import ./layout { Warning }
 import ./paths { Paths, start, unrolls }
-import ./pipeline { Pipeline, Pool }
+import ./pipeline { Node, Pipeline, Pool }
 import ./pools
 import ./room { Room }
 import ./rules { fits, needs_no_copy, one_offset_suits, suits_every_path, suits_in_pool }
 import ./search { Found }
-import ./stage { ByteCount }
 import ./traffic { Estimate, estimate }
 
 // Each phase of the search for lighter copies stops after a multiple of this many steps. Steps are
@@ -35,83 +34,58 @@ pub fn choose(
     }
   }
 
-  routes = pipeline.route_ids()
-  fixed_offset = paths.entry(pipeline).offset
   proof starts_at_entry(pipeline, paths)
   proof no_copy_needs_an_offset(pipeline, paths.nodes[start])
-  var direct = Demands.with_every_copy(pipeline, paths), better_offset: Size? = none
-  if direct.remove_copies(paths, routes) {
-    if entry_fits(pipeline, paths, direct, fixed_offset) { return Choice { demands: direct } }
-    if fixed_offset is not none and entry_fits(pipeline, paths, direct, fixed: none) {
-      headroom = Room.needed(pipeline, paths, direct.is_copied).head[start]
-      better_offset = direct.at_start(paths).first_from(headroom)
-    }
-  }
+  var direct = Demands.with_every_copy(pipeline, paths)
+  is_aligned = direct.remove_copies(paths, pipeline.route_ids())
+  verdict: Verdict = if is_aligned { judge(pipeline, paths, direct) } else { :no_offset_suits }
+  if verdict is :suits { return Choice { demands: direct } }
 
   Estimate { by_route, is_rough } = estimate(pipeline, paths)
-  Found { demands, is_sure } = if better_offset is none {
-    usual_if_suitable(pipeline, paths, lengths, by_route, max_steps)
-  } else {
-    fixed = Demands.within(pipeline, paths, lengths, fixed_offset)
-    search.lightest(pipeline, paths, by_route, fixed, max_steps)
-  }
+  Found { demands, is_sure } = find_copies(pipeline, paths, lengths, by_route, verdict, max_steps)
 
   var warnings = List<Warning>()
-  if better_offset is some(offset) { warnings.push(:better_offset(offset)) }
+  if verdict is :other_offset_suits(offset) { warnings.push(:better_offset(offset)) }
   if is_rough { warnings.push(:rough_traffic) }
   if not is_sure { warnings.push(:unfinished_search) }
   Choice { demands, traffic: by_route, warnings }
 }
 
-// A fixed offset changes nothing if it suits the copies that would be chosen without it.
-fn usual_if_suitable(
-  pipeline: Pipeline,
-  paths: Paths,
-  lengths: [Int],
-  traffic: [F64],
-  max_steps: Int,
-) -> Found {
-  unfixed = Demands.within(pipeline, paths, lengths)
-  usual = search.lightest(pipeline, paths, traffic, unfixed, max_steps)
-  offset = paths.entry(pipeline).offset else return usual
-  var fixed = Demands.within(pipeline, paths, lengths, offset)
-  if fixed.remove_copies(paths, usual.demands.direct_routes(pipeline)) {
-    return Found { demands: fixed, is_sure: usual.is_sure }
-  }
+// Whether one buffer, in a pool that the entry point may use, can serve all of its paths.
+type Verdict =
+  | suits                     // It can, and from the fixed offset if there's one.
+  | other_offset_suits(Size)  // It can't from the fixed offset. This is the lowest that would do.
+  | no_offset_suits
 
-  search.lightest(pipeline, paths, traffic, fixed, max_steps)
-}
-
-// Whether the entry point's own buffer fits a pool that it may use, if any is declared, and meets
-// the demands from the `fixed` offset, if there's one.
-fn entry_fits(pipeline: Pipeline, paths: Paths, demands: Demands, fixed: ByteCount?) -> Bool {
+// `direct` has no copies, so the alignments agree. What's left to judge is the room, the pool and
+// the fixed offset.
+fn judge(pipeline: Pipeline, paths: Paths, direct: Demands) -> Verdict {
   claim every entry: Size {
     if unrolls(paths.nodes, paths.links, pipeline, entry)
-        and admits_all_that_suit(demands, pipeline, paths, entry)
-        and needs_no_copy(pipeline, entry)
-        and pipeline.nodes.get(entry) is some(node)
-        and node.offset == fixed {
-      result
+        and admits_all_that_suit(direct, pipeline, paths, entry)
+        and needs_no_copy(pipeline, entry) {
+      result is :suits
     }
   }
 
-  if pipeline.pools.is_empty() and fixed is none { return true }
   node = paths.entry(pipeline)
+  if pipeline.pools.is_empty() and node.offset is none { return :suits }
   payload = node.max_payload else panic("paths start at an entry point")
-  needed = Room.needed(pipeline, paths, demands.is_copied)
-  alignment = demands.at_start(paths)
-  offset = fixed else alignment.first_from(needed.head[start])
-  size = offset + payload + needed.tail[start]
+  needed = Room.needed(pipeline, paths, direct.is_copied)
+  (headroom, extent) = (needed.head[start], payload + needed.tail[start])
+  alignment = direct.at_start(paths)
+  lowest = alignment.first_from(headroom)
+  offset = node.offset else lowest
   proof starts_at_entry(pipeline, paths)
   spec entry = Int(paths.nodes[start])
   prove every pool in pipeline.pools {
     every at: Position {
       if unrolls(paths.nodes, paths.links, pipeline, entry)
-          and admits_all_that_suit(demands, pipeline, paths, entry)
+          and admits_all_that_suit(direct, pipeline, paths, entry)
           and suits_in_pool(pipeline, entry, pool, at.offset)
-          and (fixed is none or offset == at.offset) {
-        fits(pool, size, alignment.boundary)
-          and offset >= needed.head[start]
+          and (node.offset is none or offset == at.offset) {
+        fits(pool, offset + extent, alignment.boundary)
+          and offset >= headroom
           and allows(alignment, offset)
       }
     }
@@ -123,7 +97,43 @@ fn entry_fits(pipeline: Pipeline, paths: Paths, demands: Demands, fixed: ByteCou
     boundary_is_at_most_gap(alignment, at.offset, pool.boundary)
   }
 
-  if offset < needed.head[start] or not alignment.is_met_at(offset) { return false }
-  pipeline.pools.is_empty()
-    or pools.choose(pipeline.pools, node.pool, size, alignment.boundary) is not none
+  if offset >= headroom
+      and alignment.is_met_at(offset)
+      and has_pool(pipeline, node, offset + extent, alignment.boundary) {
+    :suits
+  } else if has_pool(pipeline, node, lowest + extent, alignment.boundary) {
+    :other_offset_suits(lowest)
+  } else {
+    :no_offset_suits
+  }
+}
+
+// Whether an entry point can have such a buffer. If no pool is declared, it can have any.
+fn has_pool(pipeline: Pipeline, entry: Node, size: Int, boundary: Boundary) -> Bool {
+  pipeline.pools.is_empty() or pools.choose(pipeline.pools, entry.pool, size, boundary) is not none
+}
+
+// The lightest copies that suit the pools and the fixed offset.
+fn find_copies(
+  pipeline: Pipeline,
+  paths: Paths,
+  lengths: [Int],
+  traffic: [F64],
+  verdict: Verdict,
+  max_steps: Int,
+) -> Found {
+  fixed_offset = paths.entry(pipeline).offset
+  var demands = Demands.within(pipeline, paths, lengths, fixed_offset)
+
+  // A fixed offset keeps the copies that would be chosen without it, if they suit it. That's only
+  // worth a search if every offset needs some, since it's already known that having none won't do.
+  if fixed_offset is not none and verdict is :no_offset_suits {
+    unfixed = Demands.within(pipeline, paths, lengths)
+    usual = search.lightest(pipeline, paths, traffic, unfixed, max_steps)
+    if demands.remove_copies(paths, usual.demands.direct_routes(pipeline)) {
+      return Found { demands, is_sure: usual.is_sure }
+    }
+  }
+
+  search.lightest(pipeline, paths, traffic, demands, max_steps)
 }
