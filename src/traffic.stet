@@ -1,10 +1,10 @@
 // Estimates how much of an entry point's traffic takes each route. Only the choice among copies
 // depends on this. Safety doesn't, since a path counts however rare it is.
 
-import graph
 import ./balance { Equations }
-import ./paths { Link, Paths, start }
-import ./pipeline { Pipeline, Share }
+import ./chances { Chances }
+import ./paths { Paths, start }
+import ./pipeline { Pipeline }
 import ./sparse
 
 // Solving a loop exactly can take the cube of its size.
@@ -35,7 +35,7 @@ pub fn estimate(
   max_solved: Size = max_solved_places,
   max_steps: Int = solving_steps,
 ) -> Estimate {
-  chances = link_chances(pipeline, paths)
+  chances = Chances.new(pipeline, paths)
   var flow = Flow {
     waiting: List.filled(paths.size(), 0.0),
     visits: List.filled(paths.size(), 0.0),
@@ -58,65 +58,6 @@ pub fn estimate(
   }
 
   Estimate { by_route: traffic, is_rough: flow.is_rough }
-}
-
-// What becomes of a packet at each place: it takes one of the links, or its path ends there.
-// `loops` leaves out the links that have no chance, so a part that's never left is a loop of its
-// own.
-type Chances { of_link: List<F64>, of_ending: List<F64>, loops: graph.Components }
-
-fn Chances.stays_in_loop(self, link: Link) -> Bool {
-  @loops.labels[link.from] == @loops.labels[link.to]
-}
-
-fn Chances.of_leaving(self, paths: Paths, place: u32) -> F64 {
-  var leaving = @of_ending[place]
-  for link in paths.forward.out_edges(place) {
-    if not @stays_in_loop(paths.links[link]) { leaving += @of_link[link] }
-  }
-
-  leaving
-}
-
-fn link_chances(pipeline: Pipeline, paths: Paths) -> Chances {
-  all_traffic: Share = 100
-  var ending_shares = List.filled(pipeline.nodes.size, all_traffic)
-  for route in pipeline.routes { ending_shares[route.from] -= route.share }
-
-  var of_link = List.filled(paths.links.size, 0.0), of_ending = List.filled(paths.size(), 0.0)
-  for place, node in paths.nodes {
-    // A route that has reached its limit has no link here, and its share goes to what's still open.
-    links = paths.forward.out_edges(place)
-    ending = ending_shares[node].units
-    open = ending + links.sum(link => share_units(pipeline, paths, link))
-    of_ending[place] = if links.is_empty() {
-      1.0
-    } else if open == 0 {
-      0.0
-    } else {
-      F64(ending) / F64(open)
-    }
-
-    for link in links {
-      of_link[link] = if open == 0 {
-        1.0 / F64(links.size)
-      } else {
-        F64(share_units(pipeline, paths, link)) / F64(open)
-      }
-    }
-  }
-
-  taken = graph.Graph.filled_by(paths.size(), (edit successors, place) => {
-    for link in paths.forward.out_edges(place) {
-      if of_link[link] > 0.0 { successors.add(paths.links[link].to) }
-    }
-  })
-
-  Chances { of_link, of_ending, loops: taken.strongly_connected_components() }
-}
-
-fn share_units(pipeline: Pipeline, paths: Paths, link: u32) -> Int {
-  pipeline.routes[paths.links[link].route].share.units
 }
 
 // For each place, the traffic that has yet to be passed on, and the traffic that has been.
