@@ -1,19 +1,24 @@
 // Solves the balance equations of a loop: each place is visited as often as packets come to it.
 
-// `moves[from][to]` is the chance that a packet goes from one of the loop's places to another, and
-// `leaving` is the chance that it goes to none of them. `arriving` is the traffic from outside.
-pub data Equations { moves: List<List<F64>>, leaving: List<F64>, arriving: List<F64> }
+// The chance that a packet goes on to one of the loop's places, which are numbered from 0.
+pub data Move { to: u32, chance: F64 }
+
+// For each place: its moves, of which no two go to the same place, the chance that a packet makes
+// none of them, and the traffic that arrives from outside the loop.
+pub data Equations { moves: List<List<Move>>, leaving: List<F64>, arriving: List<F64> }
 
 // A loop that's visited more often than this is as good as never left, and could overflow a float.
 pub const max_visits = 1e18
 
-// Returns each place's visits, or none if packets never leave.
+// Returns each place's visits, or none if packets as good as never leave. It can take the cube of
+// the loop's size.
 //
 // This is Gaussian elimination in the form of Grassmann, Taksar and Heyman. It never subtracts, so
 // it keeps its precision however small the chance of leaving is.
-pub fn solve(take equations: Equations) -> List<F64>? {
-  var moves = take equations.moves, leaving = take equations.leaving
-  var arriving = take equations.arriving, moving_on = List.filled(moves.size, 0.0)
+pub fn solve(equations: Equations) -> List<F64>? {
+  var leaving = copy equations.leaving, arriving = copy equations.arriving
+  var moving_on = List.filled(leaving.size, 0.0)
+  var moves = equations.moves.map(onward => chances_by_place(onward, leaving.size))
 
   // Each place is taken out in turn, and whatever came to it goes straight to where it leads.
   for place in reverse 0..moves.size {
@@ -39,4 +44,11 @@ pub fn solve(take equations: Equations) -> List<F64>? {
   }
 
   if visits.all(amount => amount <= max_visits) { visits } else { none }
+}
+
+fn chances_by_place(moves: [Move], place_count: Size) -> List<F64> {
+  var chances = List.filled(place_count, 0.0)
+  for move in moves { chances[move.to] = move.chance }
+
+  chances
 }

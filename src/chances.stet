@@ -1,6 +1,7 @@
 // Turns the routes' shares into the chances that a packet goes from one place to another.
 
 import graph
+import ./balance { Equations, Move }
 import ./paths { Link, Paths }
 import ./pipeline { Pipeline, Share }
 
@@ -11,6 +12,7 @@ pub type Chances {
   pub readonly of_link: List<F64>,
   pub readonly of_ending: List<F64>,
   pub readonly loops: graph.Components,
+  index_in_loop: List<u32>,  // for each place, among its loop's members
 }
 
 pub fn Chances.new(pipeline: Pipeline, paths: Paths) -> Chances {
@@ -47,7 +49,13 @@ pub fn Chances.new(pipeline: Pipeline, paths: Paths) -> Chances {
     }
   })
 
-  Chances { of_link, of_ending, loops: taken.strongly_connected_components() }
+  loops = taken.strongly_connected_components()
+  var index_in_loop = List.filled(paths.size(), u32(0))
+  for loop_id in 0..loops.count {
+    for index, place in loops.members(loop_id) { index_in_loop[place] = u32(index) }
+  }
+
+  Chances { of_link, of_ending, loops, index_in_loop }
 }
 
 fn share_units(pipeline: Pipeline, paths: Paths, link: u32) -> Int {
@@ -58,7 +66,29 @@ pub fn Chances.stays_in_loop(self, link: Link) -> Bool {
   @loops.labels[link.from] == @loops.labels[link.to]
 }
 
-pub fn Chances.of_leaving(self, paths: Paths, place: u32) -> F64 {
+// The equations of the loop that has these members. `arriving` has the traffic that comes to each
+// place from outside its loop.
+pub fn Chances.equations(self, paths: Paths, members: [u32], arriving: [F64]) -> Equations {
+  Equations {
+    moves: members.map(place => @moves_from(paths, place)),
+    leaving: members.map(place => @of_leaving(paths, place)),
+    arriving: members.map(place => arriving[place]),
+  }
+}
+
+fn Chances.moves_from(self, paths: Paths, place: u32) -> List<Move> {
+  var moves = List<Move>()
+  for id in paths.forward.out_edges(place) {
+    link = paths.links[id]
+    if @of_link[id] > 0.0 and @stays_in_loop(link) {
+      moves.push(Move { to: @index_in_loop[link.to], chance: @of_link[id] })
+    }
+  }
+
+  moves
+}
+
+fn Chances.of_leaving(self, paths: Paths, place: u32) -> F64 {
   var leaving = @of_ending[place]
   for link in paths.forward.out_edges(place) {
     if not @stays_in_loop(paths.links[link]) { leaving += @of_link[link] }

@@ -3,17 +3,14 @@
 // Places are taken out as in balance.stet, but those with the fewest links go first. So a chain
 // takes time in proportion to its length. Once the rest are closely linked, balance.stet has them.
 
-import ./balance
-
-// As in balance.Equations, but `moves[from]` has only the other places that a packet can go to.
-pub data Equations { moves: List<Map<u32, F64>>, leaving: List<F64>, arriving: List<F64> }
+import ./balance { Equations, Move }
 
 // A step changes one of balance.stet's moves. Changing one in a Map takes about this many.
 const steps_per_move = 32
 
 // Returns each place's visits. It's none if that would take more steps than are left, or if packets
 // as good as never leave.
-pub fn solve(take equations: Equations, edit steps_left: Int) -> List<F64>? {
+pub fn solve(equations: Equations, edit steps_left: Int) -> List<F64>? {
   var rest = Rest.new(equations), removed = List<Removal>()
   while rest.cheapest() is some(place) {
     // The places that are left seldom get cheaper, so this stops if they'd take too long at this
@@ -45,26 +42,40 @@ data Removal { place: u32, arriving: F64, sources: List<(u32, F64)>, moving_on: 
 // The places that haven't been taken out.
 type Rest {
   places: Set<u32>,
-  equations: Equations,
+  moves: List<Map<u32, F64>>,  // for each place, the chance of going to each other one
+  leaving: List<F64>,
+  arriving: List<F64>,
   sources: List<Set<u32>>,              // for each place, those that have a move to it
   by_steps: Heap<(Int, u32)> = Heap(),  // It has old entries too, which are skipped.
 }
 
-fn Rest.new(take equations: Equations) -> Rest {
-  var sources = List.filled(equations.moves.size, Set<u32>())
+fn Rest.new(equations: Equations) -> Rest {
+  count = equations.moves.size
+  var moves = List.filled(count, Map<u32, F64>()), sources = List.filled(count, Set<u32>())
   for from, onward in equations.moves {
-    for to, _ in onward { sources[to].add(u32(from)) }
+    for move in onward {
+      if move.to == from { continue }
+      moves[from][move.to] = move.chance
+      sources[move.to].add(u32(from))
+    }
   }
 
-  places = List.filled_by(sources.size, place => u32(place))
-  var rest = Rest { places: Set.of(places), equations, sources }
+  places = List.filled_by(count, place => u32(place))
+  var rest = Rest {
+    places: Set.of(places),
+    moves,
+    leaving: equations.leaving,
+    arriving: equations.arriving,
+    sources,
+  }
+
   for place in places { rest.queue(place) }
 
   rest
 }
 
 fn Rest.steps_for(self, place: u32) -> Int {
-  @sources[place].size * @equations.moves[place].size * steps_per_move
+  @sources[place].size * @moves[place].size * steps_per_move
 }
 
 fn Rest.queue(edit self, place: u32) { @by_steps.push((@steps_for(place), place), (a, b) => a < b) }
@@ -80,18 +91,18 @@ fn Rest.cheapest(edit self) -> u32? {
 
 // Whatever came to the place goes straight to where it leads. It's none if packets never go on.
 fn Rest.remove(edit self, place: u32) -> Removal? {
-  onward = replace(edit @equations.moves[place], Map()).into_list()
-  (leaving, arriving) = (@equations.leaving[place], @equations.arriving[place])
+  onward = replace(edit @moves[place], Map()).into_list()
+  (leaving, arriving) = (@leaving[place], @arriving[place])
   moving_on = leaving + onward.sum(((_, chance)) => chance)
   if moving_on == 0.0 { return none }
 
   var sources = List<(u32, F64)>()
   for from in replace(edit @sources[place], Set()) {
-    edit moves = @equations.moves[from]
+    edit moves = @moves[from]
     chance = moves.swap_remove(place) else panic("a source has a move to the place")
     sources.push((from, chance))
     passed_on = chance / moving_on
-    @equations.leaving[from] += passed_on * leaving
+    @leaving[from] += passed_on * leaving
     for (to, onward_chance) in onward {
       if to == from { continue }
       size_before = moves.size
@@ -101,7 +112,7 @@ fn Rest.remove(edit self, place: u32) -> Removal? {
   }
 
   for (to, chance) in onward {
-    @equations.arriving[to] += arriving * chance / moving_on
+    @arriving[to] += arriving * chance / moving_on
     @sources[to].swap_remove(place)
   }
 
@@ -111,10 +122,14 @@ fn Rest.remove(edit self, place: u32) -> Removal? {
   Removal { place, arriving, sources, moving_on }
 }
 
-fn Rest.among(self, core: [u32]) -> balance.Equations {
-  balance.Equations {
-    moves: core.map(from => core.map(to => @equations.moves[from].get(to) else 0.0)),
-    leaving: core.map(place => @equations.leaving[place]),
-    arriving: core.map(place => @equations.arriving[place]),
+// The equations of the places that are left, which are numbered as in `core`.
+fn Rest.among(self, core: [u32]) -> Equations {
+  var indexes = List.filled(@moves.size, u32(0))
+  for index, place in core { indexes[place] = u32(index) }
+
+  Equations {
+    moves: core.map(from => @moves[from].map((to, chance) => Move { to: indexes[to], chance })),
+    leaving: core.map(place => @leaving[place]),
+    arriving: core.map(place => @arriving[place]),
   }
 }

@@ -45,8 +45,9 @@ pub fn estimate(
   flow.waiting[start] = 1.0
   for loop_id in reverse 0..chances.loops.count {
     members = chances.loops.members(loop_id)
-    if not flow.solve(paths, chances, members, max_solved) {
-      flow.work_out(paths, chances, members)
+    equations = chances.equations(paths, members, flow.waiting)
+    if not flow.solve(members, equations, max_solved) {
+      flow.work_out(paths, chances, members, equations)
     }
 
     flow.pass_out(paths, chances, members)
@@ -65,25 +66,8 @@ type Flow { waiting: List<F64>, visits: List<F64>, steps_left: Int, is_rough: Bo
 
 // Works out a loop's visits exactly, or returns false if it's too large or is never left. A place
 // that's in no loop counts as a loop of its own.
-fn Flow.solve(edit self, paths: Paths, chances: Chances, members: [u32], max_solved: Size) -> Bool {
+fn Flow.solve(edit self, members: [u32], equations: Equations, max_solved: Size) -> Bool {
   if members.size > max_solved { return false }
-
-  var equations = Equations {
-    moves: List.filled(members.size, List.filled(members.size, 0.0)),
-    leaving: members.map(place => chances.of_ending[place]),
-    arriving: members.map(place => @waiting[place]),
-  }
-
-  for from, place in members {
-    for link in paths.forward.out_edges(place) {
-      if members.find(paths.links[link].to) is some(to) {
-        equations.moves[from][to] += chances.of_link[link]
-      } else {
-        equations.leaving[from] += chances.of_link[link]
-      }
-    }
-  }
-
   visits = balance.solve(equations) else return false
   for index, place in members { @visits[place] = visits[index] }
 
@@ -91,12 +75,11 @@ fn Flow.solve(edit self, paths: Paths, chances: Chances, members: [u32], max_sol
 }
 
 // Works out the visits in a loop that `solve` couldn't.
-fn Flow.work_out(edit self, paths: Paths, chances: Chances, members: [u32]) {
-  arriving = members.map(place => @waiting[place])
+fn Flow.work_out(edit self, paths: Paths, chances: Chances, members: [u32], equations: Equations) {
   var visits = @follow(paths, chances, members)
-  if members.any(place => chances.of_leaving(paths, place) > 0.0) {
-    exact = @settle(paths, chances, members, arriving)
-      else sparse.solve(sparse_equations(paths, chances, members, arriving), edit @steps_left)
+  if equations.leaving.any(chance => chance > 0.0) {
+    exact = @settle(paths, chances, members, equations.arriving)
+      else sparse.solve(equations, edit @steps_left)
     if exact is none { @is_rough = true }
 
     // A figure that's right stays as it is, since its last digits decide ties between copies.
@@ -146,30 +129,6 @@ fn Flow.settle(
   }
 
   none
-}
-
-fn sparse_equations(
-  paths: Paths,
-  chances: Chances,
-  members: [u32],
-  arriving: [F64],
-) -> sparse.Equations {
-  indexes = Map.of_pairs(List.filled_by(members.size, index => (members[index], u32(index))))
-  var moves = List.filled(members.size, Map<u32, F64>())
-  for from, place in members {
-    for id in paths.forward.out_edges(place) {
-      link = paths.links[id]
-      if link.to != place and chances.of_link[id] > 0.0 and chances.stays_in_loop(link) {
-        moves[from].get_or_insert(indexes[link.to], 0.0) += chances.of_link[id]
-      }
-    }
-  }
-
-  sparse.Equations {
-    moves,
-    leaving: members.map(place => chances.of_leaving(paths, place)),
-    arriving,
-  }
 }
 
 // Passes on the traffic that leaves a loop, once its visits are known.
