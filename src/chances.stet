@@ -10,7 +10,7 @@ import ./pipeline { Pipeline, Share }
 // own.
 pub type Chances {
   pub readonly of_link: List<F64>,
-  pub readonly of_ending: List<F64>,
+  of_ending: List<F64>,
   pub readonly loops: graph.Components,
   index_in_loop: List<u32>,  // for each place, among its loop's members
 }

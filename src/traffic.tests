@@ -5,12 +5,12 @@ import ./sketches { Scale, long_sketch, random_sketch, slow_sketch }
 // The traffic on each of these routes, which follow a route from the entry point to `a`.
 fn traffic_on(
   routes: Str,
-  max_solved: Size = max_solved_places,
+  max_small: Size = small_loop_places,
   max_steps: Int = solving_steps,
 ) -> Text {
   (pipeline, paths) =
     unrolled("entry in payload 9\nstage a\nstage b\nstage c\nroute in -> a\n{routes}")
-  estimate(pipeline, paths, max_solved, max_steps).by_route[1..]
+  estimate(pipeline, paths, max_small, max_steps).by_route[1..]
     .map(amount => amount.to_fixed(4))
     .join(" ")
 }
@@ -23,14 +23,14 @@ test "shares multiply along a path, and add up where paths meet" {
 }
 
 test "a packet counts each time that it goes round" {
-  max_solved = each(0, max_solved_places)
-  expect traffic_on("route a -> b\nroute b -> a 20%\nroute b -> c 80%", max_solved)
+  max_small = each(0, small_loop_places)
+  expect traffic_on("route a -> b\nroute b -> a 20%\nroute b -> c 80%", max_small)
     == "1.2500 0.2500 1.0000"
 }
 
 test "even a loop that's hardly ever left passes all of its traffic on" {
-  max_solved = each(0, max_solved_places)
-  expect traffic_on("route a -> b\nroute b -> a 99.999%\nroute b -> c 0.001%", max_solved)
+  max_small = each(0, small_loop_places)
+  expect traffic_on("route a -> b\nroute b -> a 99.999%\nroute b -> c 0.001%", max_small)
     == "100000.0000 99999.0000 1.0000"
 }
 
@@ -44,7 +44,7 @@ test "traffic that's slow to leave a loop isn't sent the way of traffic that lea
 test "a loop that's followed doesn't send its slow traffic the way of what leaves at once" {
   fork = "route a -> c 30%\nroute a -> b 70%\nroute b -> a 0.000001%\n"
   max_steps = each(0, solving_steps)
-  expect traffic_on("{fork}route b -> b 99.99%\nroute b -> c 0.009999%", max_solved: 0, max_steps)
+  expect traffic_on("{fork}route b -> b 99.99%\nroute b -> c 0.009999%", max_small: 0, max_steps)
     == "0.3000 0.7000 0.0001 6999.7900 0.7000"
 }
 
@@ -72,7 +72,7 @@ test "a loop that takes longer to leave than a float can count gets a fixed numb
 
 test "the traffic figures agree with a model that moves traffic a hop at a time" {
   set_time_limit(120s)
-  (scale, max_solved) = (each(Scale.all), each(0, max_solved_places))
+  (scale, max_small) = (each(Scale.all), each(0, small_loop_places))
   var whole_count = 0
   for seed in 0..1000 {
     sketch = random_sketch(scale, seed)
@@ -81,7 +81,7 @@ test "the traffic figures agree with a model that moves traffic a hop at a time"
     (pipeline, paths) = unrolled_sketch(sketch)
     expected = sketch.traffic(0)
     if expected.is_whole { whole_count += 1 }
-    for route, amount in estimate(pipeline, paths, max_solved).by_route {
+    for route, amount in estimate(pipeline, paths, max_small).by_route {
       // The model doesn't wait for a loop that's seldom left, so it only gives a lower bound there.
       expect amount > expected.by_route[route] - 1e-8
       if expected.is_whole { expect amount < expected.by_route[route] + 1e-8 }
@@ -123,11 +123,11 @@ fn expect_split_by_shares(sketch: Sketch, amounts: [F64]) {
 // Where there's no limit, only the true figures keep both of these laws.
 test "however long packets wait, none is lost or made up, and they split by their shares" {
   set_time_limit(120s)
-  max_solved = each(0, max_solved_places)
+  max_small = each(0, small_loop_places)
   for seed in 0..1000 {
     sketch = slow_sketch(seed)
     (pipeline, paths) = unrolled_sketch(sketch)
-    amounts = estimate(pipeline, paths, max_solved).by_route
+    amounts = estimate(pipeline, paths, max_small).by_route
 
     // Every group of nodes is tried, apart from the last two, where packets stay.
     for group in 0..(1 << (sketch.steps.size - 2)) {
@@ -165,7 +165,7 @@ test "the traffic figures are right unless they're called rough, however few ste
     sketch = if seed % 2 == 0 { slow_sketch(seed) } else { random_sketch(:small, seed) }
     (pipeline, paths) = unrolled_sketch(sketch)
     solved = estimate(pipeline, paths)
-    hurried = estimate(pipeline, paths, max_solved: 0, max_steps: seed % 3 * 20)
+    hurried = estimate(pipeline, paths, max_small: 0, max_steps: seed % 3 * 20)
     expect not solved.is_rough
     if hurried.is_rough {
       rough_count += 1
