@@ -9,7 +9,7 @@ import ./paths { Paths, start, unrolls }
 import ./pipeline { Node, Pipeline, Pool }
 import ./pools
 import ./room { Room }
-import ./rules { fits, needs_no_copy, one_offset_suits, suits_every_path, suits_in_pool }
+import ./rules { fits, needs_no_copy, needs_no_copy_without_pools, suits_every_path, suits_in_pool }
 import ./search { Found }
 import ./traffic { Estimate, estimate }
 

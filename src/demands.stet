@@ -111,7 +111,8 @@ pub fn Demands.of_copy(self, paths: Paths, route: Size) -> Alignment {
 pub fn Demands.remove_copies(edit self, paths: Paths, routes: [u32]) -> Bool {
   require routes.all(route => @is_copied[route])
 
-  // Without pools, removing every copy works whenever some offset could do without them.
+  // With no pools and no fixed offset to keep to, removing every copy works whenever some offset
+  // could do without them.
   claim every first: Position {
     if old @fit is none
         and (old self).admits(paths, first.offset)

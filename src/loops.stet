@@ -1,6 +1,6 @@
 // Refuses the loops that no buffer could hold, and counts a packet's turns in the limited ones.
 
-part proofs/ceilings, proofs/turns
+part proofs/gains, proofs/turns
 
 import ./pipeline { Limit, Mistake, Pipeline, Route }
 import ./rules {
@@ -22,8 +22,10 @@ fn check_end(pipeline: Pipeline, end: End) {
 
   // The search isn't proved, so whichever answer it gives is checked.
   match search(pipeline, end) {
-    :bounded(ceilings) => {
-      if not rules_out_growth(pipeline, end, ceilings) { panic("the search missed a growing loop") }
+    :bounded(max_gains) => {
+      if not rules_out_growth(pipeline, end, max_gains) {
+        panic("the search missed a growing loop")
+      }
     }
     :grows(route_ids) => {
       if not keeps_growing(pipeline, end, route_ids) { panic("the search found a harmless loop") }
@@ -32,8 +34,8 @@ fn check_end(pipeline: Pipeline, end: End) {
   }
 }
 
-// A node's ceiling is the most that a packet can gain on its way there, by routes with no limit.
-type Finding = bounded(ceilings: List<Int>) | grows(route_ids: List<Size>)
+// `max_gains` has the most that a packet can gain on its way to each node, by routes with no limit.
+type Finding = bounded(max_gains: List<Int>) | grows(route_ids: List<Size>)
 
 fn search(pipeline: Pipeline, end: End) -> Finding {
   ids = List
@@ -89,19 +91,19 @@ fn keeps_growing(pipeline: Pipeline, end: End, route_ids: [Size]) -> Bool {
   gained > 0
 }
 
-fn rules_out_growth(pipeline: Pipeline, end: End, ceilings: [Int]) -> Bool {
+fn rules_out_growth(pipeline: Pipeline, end: End, max_gains: [Int]) -> Bool {
   claim if result { not has_growing_loop(pipeline, end) }
 
   for route in pipeline.routes {
     if route.limit is not none { continue }
-    if ceilings[route.from] + growth_before(pipeline, route, end) > ceilings[route.to] {
+    if max_gains[route.from] + growth_before(pipeline, route, end) > max_gains[route.to] {
       return false
     }
   }
 
   prove every found: Loop { not is_growing_loop(pipeline, found.routes, end) } by {
     if found.routes.size > 0 and is_unlimited_chain(pipeline, found.routes) {
-      chain_stays_under(pipeline, end, ceilings, found.routes)
+      chain_stays_under(pipeline, end, max_gains, found.routes)
     }
   }
 

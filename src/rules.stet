@@ -176,7 +176,8 @@ pub spec fn appended_along(pipeline: Pipeline, entry: Int, path: [Int]) -> Int {
     + steps_of(pipeline, end_of(pipeline, entry, before)).sum(tail_growth)
 }
 
-// Room is left out, since without pools a buffer can be as large as it has to be.
+// Whether a packet that starts at this offset meets every `align` on every path. Room only matters
+// with pools or a fixed offset, and `has_room` covers it.
 pub spec fn suits_every_path(pipeline: Pipeline, entry: Int, offset: Int) -> Bool {
   every journey: Journey {
     if is_path(pipeline, entry, journey.path) {
@@ -188,7 +189,9 @@ pub spec fn suits_every_path(pipeline: Pipeline, entry: Int, offset: Int) -> Boo
   }
 }
 
-pub spec fn one_offset_suits(pipeline: Pipeline, entry: Int) -> Bool {
+// For an entry point that fixes no offset, where no pool is declared. Its offset and its buffer can
+// be as large as they have to be, so there's always room.
+pub spec fn needs_no_copy_without_pools(pipeline: Pipeline, entry: Int) -> Bool {
   any at: Position { suits_every_path(pipeline, entry, at.offset) }
 }
 
@@ -225,15 +228,16 @@ pub spec fn suits_in_pool(pipeline: Pipeline, entry: Int, pool: Pool, offset: In
     }
 }
 
-pub spec fn one_offset_fits(pipeline: Pipeline, entry: Int) -> Bool {
+// For an entry point that fixes no offset, where pools are declared.
+pub spec fn needs_no_copy_with_pools(pipeline: Pipeline, entry: Int) -> Bool {
   node = pipeline.nodes.get(entry) else return false
   any id, pool in pipeline.pools {
     may_use(node.pool, id) and any at: Position { suits_in_pool(pipeline, entry, pool, at.offset) }
   }
 }
 
-// Whether an entry point's packets could start at this very offset, and never be copied.
-pub spec fn suits_as_fixed(pipeline: Pipeline, entry: Int, offset: Int) -> Bool {
+// For an entry point that fixes this offset, with or without pools.
+pub spec fn needs_no_copy_from_fixed_offset(pipeline: Pipeline, entry: Int, offset: Int) -> Bool {
   node = pipeline.nodes.get(entry) else return false
   if pipeline.pools.is_empty() {
     suits_every_path(pipeline, entry, offset)
@@ -248,18 +252,18 @@ pub spec fn suits_as_fixed(pipeline: Pipeline, entry: Int, offset: Int) -> Bool 
 // If the entry point fixes its offset, no other counts.
 pub spec fn needs_no_copy(pipeline: Pipeline, entry: Int) -> Bool {
   if pipeline.nodes.get(entry) is some(node) and node.offset is some(offset) {
-    suits_as_fixed(pipeline, entry, offset)
+    needs_no_copy_from_fixed_offset(pipeline, entry, offset)
   } else if pipeline.pools.is_empty() {
-    one_offset_suits(pipeline, entry)
+    needs_no_copy_without_pools(pipeline, entry)
   } else {
-    one_offset_fits(pipeline, entry)
+    needs_no_copy_with_pools(pipeline, entry)
   }
 }
 
-// So if a plan without copies could be safe, the planner is proved to make no copy.
-pub proof fn safe_offset_suits(pipeline: Pipeline, entry_plan: EntryPlan) {
+// The offset of a safe plan with no copies meets every `align`.
+pub proof fn safe_offset_aligns(pipeline: Pipeline, entry_plan: EntryPlan) {
   require entry_plan.copies.is_empty(), is_safe(pipeline, entry_plan)
-  claim one_offset_suits(pipeline, entry_plan.entry)
+  claim needs_no_copy_without_pools(pipeline, entry_plan.entry)
   claim suits_every_path(pipeline, entry_plan.entry, entry_plan.buffer.offset)
 
   spec first = Position { offset: entry_plan.buffer.offset }
@@ -276,13 +280,14 @@ pub proof fn safe_offset_suits(pipeline: Pipeline, entry_plan: EntryPlan) {
   }
 }
 
-// The same holds if that plan's buffer has to come from a pool, or to keep a fixed offset.
-pub proof fn safe_offset_fits(pipeline: Pipeline, entry_plan: EntryPlan) {
+// If any plan without copies is safe, within its pools and at its fixed offset, then
+// `needs_no_copy` holds, and so the planner is proved to make no copy.
+pub proof fn safe_plan_needs_no_copy(pipeline: Pipeline, entry_plan: EntryPlan) {
   require entry_plan.copies.is_empty(), is_safe(pipeline, entry_plan)
   require is_within_pools(pipeline, entry_plan), keeps_fixed_offset(pipeline, entry_plan)
   claim needs_no_copy(pipeline, entry_plan.entry)
 
-  safe_offset_suits(pipeline, entry_plan)
+  safe_offset_aligns(pipeline, entry_plan)
   if pipeline.nodes[entry_plan.entry].max_payload is some(payload) {
     safe_offset_has_room(pipeline, entry_plan, payload, entry_plan.buffer.size)
     if entry_plan.buffer.pool is some(id) {
