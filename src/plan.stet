@@ -2,10 +2,11 @@
 
 import ./alignment { Boundary }
 import ./copies { Choice }
+import ./demands { Demands }
 import ./layout { Buffer, EntryPlan, RouteCopy }
 import ./loops
 import ./paths { Paths, Unroller, start, unrolls }
-import ./pipeline { Pipeline, Pool }
+import ./pipeline { Node, Pipeline, Pool }
 import ./pools
 import ./room { Room }
 import ./rules {
@@ -81,6 +82,8 @@ fn checked_plan(pipeline: Pipeline, paths: Paths, entry: Size, lengths: [Int]) -
   entry_plan
 }
 
+// Makes an entry point's plan. That it's safe isn't proved here, so it comes with a promise for
+// each place, from which `safety.check` can confirm that.
 fn propose(
   pipeline: Pipeline,
   paths: Paths,
@@ -92,45 +95,76 @@ fn propose(
   claim keeps_fixed_offset(pipeline, result.0)
   claim if needs_no_copy(pipeline, entry) { result.0.copies.is_empty() }
 
-  Choice { demands, traffic, warnings } = copies.choose(pipeline, paths, lengths)
-  needed = Room.needed(pipeline, paths, demands.is_copied)
-  made_to_fit = to_fit.copies_among(pipeline, paths, demands)
+  choice = copies.choose(pipeline, paths, lengths)
+  promises = promises_for(pipeline, paths, lengths, choice.demands)
+  entry_plan = EntryPlan {
+    entry,
+    buffer: entry_buffer(pipeline.pools, pipeline.nodes[entry], promises[start]),
+    copies: sized_copies(pipeline, paths, choice, promises),
+    warnings: choice.warnings,
+  }
 
+  (entry_plan, promises)
+}
+
+// What a packet needs at each place, to last until it ends or is copied.
+fn promises_for(
+  pipeline: Pipeline,
+  paths: Paths,
+  lengths: [Int],
+  demands: Demands,
+) -> List<Promise> {
+  needed = Room.needed(pipeline, paths, demands.is_copied)
+  List.filled_by(paths.size(), place => Promise {
+    headroom: needed.head[place],
+    tailroom: needed.tail[place],
+    max_length: lengths[place],
+    alignment: demands.at_place(place),
+  })
+}
+
+// The smallest buffer that keeps the promise at the entry point, from its fixed offset if it has
+// one.
+fn entry_buffer(declared: [Pool], entry: Node, promise: Promise) -> Buffer {
+  offset = entry.offset else promise.alignment.first_from(promise.headroom)
+  extent = promise.max_length + promise.tailroom
+  smallest_buffer(declared, entry.pool, offset, extent, promise.alignment.boundary)
+}
+
+// Gives each chosen copy the smallest buffer that keeps the promises after its route.
+fn sized_copies(
+  pipeline: Pipeline,
+  paths: Paths,
+  choice: Choice,
+  promises: [Promise],
+) -> Map<Size, RouteCopy> {
+  claim every _, route_copy in result { has_its_pool(pipeline.pools, none, route_copy.buffer) }
+  claim if choice.demands.has_no_copy() { result.is_empty() }
+
+  made_to_fit = to_fit.copies_among(pipeline, paths, choice.demands)
   var route_copies = Map<Size, RouteCopy>()
-  for route, is_copied in demands.is_copied {
+  for route, is_copied in choice.demands.is_copied {
     if not is_copied { continue }
 
     // One buffer serves every turn on which the route is taken.
     var headroom = 0, extent = 0
     for id in paths.links_of_route[route] {
       link = paths.links[id]
-      length = lengths[link.from] + paths.stage(pipeline, link.from).length_growth()
-      headroom = max(headroom, needed.head[link.to])
-      extent = max(extent, length + needed.tail[link.to])
+      length = promises[link.from].max_length + paths.stage(pipeline, link.from).length_growth()
+      headroom = max(headroom, promises[link.to].headroom)
+      extent = max(extent, length + promises[link.to].tailroom)
     }
 
-    alignment = demands.of_copy(paths, route)
+    alignment = choice.demands.of_copy(paths, route)
     offset = alignment.first_from(headroom)
-    buffer = smallest_buffer(pipeline.pools, none, offset, extent, alignment.boundary)
     route_copies[route] = RouteCopy {
-      traffic: traffic[route],
-      buffer,
+      traffic: choice.traffic[route],
+      buffer: smallest_buffer(pipeline.pools, none, offset, extent, alignment.boundary),
       is_to_fit: made_to_fit.has(u32(route)),
     }
   }
 
-  promises = List.filled_by(paths.size(), place => Promise {
-    headroom: needed.head[place],
-    tailroom: needed.tail[place],
-    max_length: lengths[place],
-    alignment: demands.at_place(place),
-  })
-
-  (node, first) = (pipeline.nodes[entry], promises[start])
-  offset = node.offset else first.alignment.first_from(first.headroom)
-  extent = first.max_length + first.tailroom
-  buffer = smallest_buffer(pipeline.pools, node.pool, offset, extent, first.alignment.boundary)
-  (EntryPlan { entry, buffer, copies: route_copies, warnings }, promises)
+  route_copies
 }
 
 // `extent` is how far the packet's end can get from its starting offset.
