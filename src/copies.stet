@@ -35,7 +35,7 @@ pub fn choose(
   }
 
   proof starts_at_entry(pipeline, paths)
-  proof no_copy_needs_an_offset(pipeline, paths.nodes[start])
+  proof no_copy_needs_an_offset(pipeline)
   var direct = Demands.with_every_copy(pipeline, paths)
   is_aligned = direct.remove_copies(paths, pipeline.route_ids())
   verdict: Verdict = if is_aligned { judge(pipeline, paths, direct) } else { :no_offset_suits }

@@ -21,8 +21,10 @@ proof fn starts_at_entry(pipeline: Pipeline, paths: Paths) {
   }
 }
 
-proof fn no_copy_needs_an_offset(pipeline: Pipeline, entry: Int) {
-  claim if needs_no_copy(pipeline, entry) { needs_no_copy_without_pools(pipeline, entry) }
+proof fn no_copy_needs_an_offset(pipeline: Pipeline) {
+  claim every entry: Size {
+    if needs_no_copy(pipeline, entry) { needs_no_copy_without_pools(pipeline, entry) }
+  }
 }
 
 // A pool's buffer may be at 0, or one boundary farther on.
