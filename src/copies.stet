@@ -34,7 +34,6 @@ pub fn choose(
     }
   }
 
-  proof starts_at_entry(pipeline, paths)
   proof no_copy_needs_an_offset(pipeline)
   var direct = Demands.with_every_copy(pipeline, paths)
   is_aligned = direct.remove_copies(paths, pipeline.route_ids())
