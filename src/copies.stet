@@ -122,16 +122,18 @@ fn find_copies(
   max_steps: Int,
 ) -> Found {
   fixed_offset = paths.entry(pipeline).offset
-  var demands = Demands.within(pipeline, paths, lengths, fixed_offset)
 
   // A fixed offset keeps the copies that would be chosen without it, if they suit it. That's only
   // worth a search if every offset needs some, since it's already known that having none won't do.
+  var usual: Found? = none
   if fixed_offset is not none and verdict is :no_offset_suits {
     unfixed = Demands.within(pipeline, paths, lengths)
     usual = search.lightest(pipeline, paths, traffic, unfixed, max_steps)
-    if demands.remove_copies(paths, usual.demands.direct_routes(pipeline)) {
-      return Found { demands, is_sure: usual.is_sure }
-    }
+  }
+
+  var demands = Demands.within(pipeline, paths, lengths, fixed_offset)
+  if usual is some(found) and demands.remove_copies(paths, found.demands.direct_routes(pipeline)) {
+    return Found { demands, is_sure: found.is_sure }
   }
 
   search.lightest(pipeline, paths, traffic, demands, max_steps)
