@@ -15,8 +15,8 @@ pub const max_visits = 1e18
 //
 // This is Gaussian elimination in the form of Grassmann, Taksar and Heyman. It never subtracts, so
 // it keeps its precision however small the chance of leaving is.
-pub fn solve(equations: Equations) -> List<F64>? {
-  var leaving = copy equations.leaving, arriving = copy equations.arriving
+pub fn solve(take equations: Equations) -> List<F64>? {
+  var leaving = take equations.leaving, arriving = take equations.arriving
   var moving_on = List.filled(leaving.size, 0.0)
   var moves = equations.moves.map(onward => chances_by_place(onward, leaving.size))
 

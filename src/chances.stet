@@ -69,30 +69,18 @@ pub fn Chances.stays_in_loop(self, link: Link) -> Bool {
 // The equations of the loop that has these members. `arriving` has the traffic that comes to each
 // place from outside its loop.
 pub fn Chances.equations(self, paths: Paths, members: [u32], arriving: [F64]) -> Equations {
-  Equations {
-    moves: members.map(place => @moves_from(paths, place)),
-    leaving: members.map(place => @of_leaving(paths, place)),
-    arriving: members.map(place => arriving[place]),
-  }
-}
-
-fn Chances.moves_from(self, paths: Paths, place: u32) -> List<Move> {
-  var moves = List<Move>()
-  for id in paths.forward.out_edges(place) {
-    link = paths.links[id]
-    if @of_link[id] > 0.0 and @stays_in_loop(link) {
-      moves.push(Move { to: @index_in_loop[link.to], chance: @of_link[id] })
+  var moves = List.filled(members.size, List<Move>())
+  var leaving = members.map(place => @of_ending[place])
+  for from, place in members {
+    for id in paths.forward.out_edges(place) {
+      (link, chance) = (paths.links[id], @of_link[id])
+      if not @stays_in_loop(link) {
+        leaving[from] += chance
+      } else if chance > 0.0 {
+        moves[from].push(Move { to: @index_in_loop[link.to], chance })
+      }
     }
   }
 
-  moves
-}
-
-fn Chances.of_leaving(self, paths: Paths, place: u32) -> F64 {
-  var leaving = @of_ending[place]
-  for link in paths.forward.out_edges(place) {
-    if not @stays_in_loop(paths.links[link]) { leaving += @of_link[link] }
-  }
-
-  leaving
+  Equations { moves, leaving, arriving: members.map(place => arriving[place]) }
 }

@@ -2,7 +2,7 @@
 // depends on this. Safety doesn't, since a path counts however rare it is.
 //
 // The loops are worked out one at a time, in the order that packets come to them. A place that's in
-// no loop counts as a loop of its own. `Solver.visits_in` says which method each loop gets.
+// no loop counts as a loop of its own. `Flow.visits_in` says which method each loop gets.
 //
 // Take care: the last digits of these figures decide ties between copies. So even adding the same
 // numbers in another order, here or in the modules that this calls, can change a plan.
@@ -31,19 +31,21 @@ pub fn estimate(
   max_steps: Int = solving_steps,
 ) -> Estimate {
   chances = Chances.new(pipeline, paths)
-  var solver = Solver { max_small, steps_left: max_steps }
-  var arriving = List.filled(paths.size(), 0.0), visits = List.filled(paths.size(), 0.0)
-  arriving[start] = 1.0
+  var flow = Flow {
+    paths,
+    chances,
+    max_small,
+    arriving: List.filled(paths.size(), 0.0),
+    steps_left: max_steps,
+  }
+
+  flow.arriving[start] = 1.0
+  var visits = List.filled(paths.size(), 0.0)
   for loop_id in reverse 0..chances.loops.count {
     members = chances.loops.members(loop_id)
-    for index, amount in solver.visits_in(chances.equations(paths, members, arriving)) {
+    for index, amount in flow.visits_in(members) {
       visits[members[index]] = amount
-
-      // What leaves this loop arrives at a later one.
-      for id in paths.forward.out_edges(members[index]) {
-        link = paths.links[id]
-        if not chances.stays_in_loop(link) { arriving[link.to] += amount * chances.of_link[id] }
-      }
+      flow.pass_out(members[index], amount)
     }
   }
 
@@ -52,20 +54,28 @@ pub fn estimate(
     by_route[link.route] += visits[link.from] * chances.of_link[id]
   }
 
-  Estimate { by_route, is_rough: solver.is_rough }
+  Estimate { by_route, is_rough: flow.is_rough }
 }
 
-type Solver { max_small: Size, steps_left: Int, is_rough: Bool = false }
+type Flow {
+  paths: read Paths,
+  chances: read Chances,
+  max_small: Size,
+  arriving: List<F64>,  // for each place, the traffic that comes to it from outside its loop
+  steps_left: Int,
+  is_rough: Bool = false,
+}
 
-// How often the average packet visits each place of one loop.
-fn Solver.visits_in(edit self, equations: Equations) -> List<F64> {
+// How often the average packet visits each member of one loop.
+fn Flow.visits_in(edit self, members: [u32]) -> List<F64> {
   // 1. A small loop is solved at once, which only fails if packets as good as never leave it.
-  if equations.moves.size <= @max_small and balance.solve(equations) is some(visits) {
+  if members.size <= @max_small and balance.solve(@equations_of(members)) is some(visits) {
     return visits
   }
 
   // 2. Any other loop is followed first. That takes none of the steps for solving, it's all that a
   // loop needs if packets soon leave it, and it gives a guess to fall back on.
+  equations = @equations_of(members)
   var rounds = Rounds.new(equations)
   guess = rounds.guess_visits()
 
@@ -84,4 +94,16 @@ fn Solver.visits_in(edit self, equations: Equations) -> List<F64> {
 // A guess that's right stays as it is, since its last digits decide ties between copies.
 fn corrected(guess: F64, exact: F64) -> F64 {
   if (guess - exact).abs() > exact * tolerance { exact } else { guess }
+}
+
+fn Flow.equations_of(self, members: [u32]) -> Equations {
+  @chances.equations(@paths, members, @arriving)
+}
+
+// Passes on the traffic that leaves its loop from this place, once its visits are known.
+fn Flow.pass_out(edit self, place: u32, visits: F64) {
+  for id in @paths.forward.out_edges(place) {
+    link = @paths.links[id]
+    if not @chances.stays_in_loop(link) { @arriving[link.to] += visits * @chances.of_link[id] }
+  }
 }
