@@ -1,27 +1,48 @@
 # headroom
 
-Chooses where a payload should start in its buffer, so that headers can be added and removed along
-every processing path without moving it. Where the paths' alignments conflict, a buffer would fit
-none of your pools, or an offset that you fixed doesn't suit a path, it places a copy on a lightly
-used route.
+A radio unit passes each packet through stages that strip headers, add others and append trailers,
+and some stages need their header aligned. You describe those stages and the routes between them.
+`headroom` tells you where a payload should start in its buffer, and how large that buffer has to
+be, so that every path can add and remove its headers without moving the payload.
 
-Build it with `stet build -o headroom`, and give it a description in a file or on standard input:
+Sometimes no one buffer can serve every path. The paths' alignments may conflict, the buffer may fit
+none of your pools, or an offset that you fixed may not suit a path. `headroom` then chooses lightly
+used routes on which to copy the packet to another buffer.
 
-    $ ./headroom examples/radio.stages
-    buffer                        traffic  offset  size  base alignment
-    entry downlink                100.00%       2  1520               8
-      copy on compress -> cipher    8.00%       8  1475               8
-    entry uplink                  100.00%     126  1632               8
+## Running it
+
+Build it with `stet build -o headroom`, and give it a description in a file or on standard input. In
+this one, packets of up to 1,500 bytes come in at `radio`, and a tenth of them get a tag before
+they're sent.
+
+    $ cat examples/tag.stages
+    entry radio payload 1500
+    stage tag: add 2
+    stage send: add 14, align 4, append 4
+    route radio -> send 90%
+    route radio -> tag 10%
+    route tag -> send
+    $ ./headroom examples/tag.stages
+    buffer                 traffic  offset  size  base alignment
+    entry radio            100.00%      14  1518               4
+      copy on tag -> send   10.00%      14  1520               4
 
 Each row is a buffer of `size` bytes, at an address that's a multiple of `base alignment`. The
 packet's first byte goes at `offset`. A copy applies only to packets from the entry point above it,
 and `traffic` is how often it's made, for each 100 of those packets.
 
-It exits with 0 for a plan, 1 for a description that it refuses, 2 for a wrong argument or a file
-that it can't read, and 3 if output was lost. A plan may come with warnings on standard error, a
-line for each. Unless there's one, the traffic figures are right and no set of copies is lighter.
+Here the payload starts at 14, so the header that `send` adds starts at 0, which is a multiple of 4.
+With the trailer, the buffer needs 14 + 1,500 + 4 = 1,518 bytes. A tag moves a packet's start by 2,
+so no offset aligns both kinds of packet. The tagged ones are rarer, so they're the ones to be
+copied, into a buffer that's 2 bytes larger for the tag. examples/radio.stages is a fuller example,
+with two entry points and a loop.
+
+The command exits with 0 for a plan, 1 for a description that it refuses, 2 for a wrong argument or
+a file that it can't read, and 3 if output was lost. A plan may come with [warnings](#warnings).
 
 ## Describing the stages
+
+A description has one declaration on each line, in any order, and `#` starts a comment.
 
     entry radio payload 1500         # the largest packet that comes in here
     stage decipher: strip 2, align 8, trim 4
@@ -58,6 +79,23 @@ point, and every copy, gets the smallest pool that it fits, and of equal sizes t
 Pool lines may come anywhere, and a pool may go unused or share a name with a stage or an entry
 point.
 
+    $ cat examples/pools.stages
+    # The radio's buffers are too small for the rare path through ipsec. The host's may be larger.
+    pool rx size 1536 align 64
+    pool large size 2048 align 64
+
+    entry radio payload 1500 pool rx
+    entry host payload 1500
+
+    stage classify
+    stage ipsec: add 72, append 33
+    stage ethernet: add 14, append 4
+
+    route radio -> classify
+    route host -> classify
+    route classify -> ipsec 3%
+    route classify -> ethernet 97%
+    route ipsec -> ethernet
     $ ./headroom examples/pools.stages
     buffer                                traffic  offset  size  base alignment   pool
     entry radio                           100.00%      14  1518               1     rx
@@ -86,16 +124,38 @@ will do.
 A fixed offset may leave a path too little room, misalign a stage, or make the buffer too large for
 its pools. Copies are then chosen to suit it, even on the entry point's own route. If the paths need
 copies from any offset, they're the same as without it, unless those wouldn't do. If another offset
-would need none, a warning on standard error gives the lowest:
+would need none, a warning gives the lowest.
+
+## Warnings
+
+A warning is one line on standard error, with the line number of the entry point that it's about.
+The plan is still printed, it's still safe and fits its pools, and the command still exits with 0.
+Unless there's a warning, the traffic figures are right and no set of copies is lighter. There are
+three kinds.
 
     headroom: line 1: radio is copied because of its fixed offset; offset 86 would need no copy
+
+Your fixed offset is the only reason for this entry point's copies. If you can change it, the one in
+the warning is the lowest that would save them all.
+
+    headroom: line 1: traffic is rough for radio, since a loop couldn't be worked out
+
+A loop was too large and tangled to work out, or packets hardly ever leave it. The traffic figures
+in and after it may be far off, so a copy may be on a busy route. Check that the copied routes are
+ones that you know to be light. An entry point with no copies never gets this warning.
+
+    headroom: line 1: the copies for radio may not be the lightest, since the search stopped early
+
+The search for lighter copies ran out of steps before it was sure. The plan may copy much more
+traffic than it has to, and the order of your lines can change how much.
 
 ## What's proved, checked and tested
 
 A path here is any that your routes and limits allow, however long it is, even if it has no traffic
 or its packets would be too short to finish it. src/rules.stet says exactly what each rule means.
+`stet prove` checks the proofs, and `stet test --scripts` runs the tests.
 
-**Proved,** of every plan that's made.
+**These are proved** of every plan that's made.
 - Each entry point is in the plan.
 - An entry point that fixes its offset starts its packets there.
 - Such an entry point gets no copy if that offset gives all of its paths their room and alignment,
@@ -107,7 +167,7 @@ or its packets would be too short to finish it. src/rules.stet says exactly what
 - A buffer's pool is the one that its entry point names for it, or else the smallest that it fits,
   and of equal sizes the first declared.
 
-**Checked on every run, by checks that are proved.** If a check fails, the command crashes and
+**These are checked on every run, by checks that are proved.** If a check fails, the command crashes and
 prints no plan. That they pass is only tested.
 - On every path, with any payload up to the largest, the packet never starts before its buffer or
   ends after it, and each `align` step is met.
@@ -116,7 +176,7 @@ prints no plan. That they pass is only tested.
 - No plan is made if a loop of routes with no limit keeps adding headers or trailers, and a loop is
   only refused for lack of a limit if there is such a loop.
 
-**Where the proofs stop.** These are only tested:
+**These are only tested.** The proofs don't cover:
 - Reading the description, and printing the table.
 - The warnings, and the offset that one suggests.
 - That a valid description gets a plan at all, and not a refusal or a crash. That includes when
@@ -127,45 +187,57 @@ prints no plan. That they pass is only tested.
 - How far `add`, `strip`, `append` and `trim` move the ends of a packet. The proofs and the code
   both take that from two short tables in src/stage.stet.
 
-**Tested** on thousands of generated graphs, against a separate model that follows packets a step at
-a time. The graphs have up to 12 stages and entry points, sizes and boundaries up to 1 GiB, several
-`align` steps in a stage, limits up to 60, up to four pools, and fixed offsets up to 1 GiB.
+**The tests compare thousands of generated graphs** with a separate model that follows packets a
+step at a time. The graphs have up to 12 stages and entry points, sizes and boundaries up to 1 GiB,
+several `align` steps in a stage, limits up to 60, up to four pools, and fixed offsets up to 1 GiB.
+On each of them, the tests check the following.
 - The printed plan keeps the rules above, and its sizes, its base alignments and the offsets that
   aren't fixed are the smallest that would do for its copies.
 - No copy could be left out, and the right ones are marked `(to fit)`.
 - The traffic figures are the model's, and by those, no other set of copies would have less
-  traffic. Where packets go round for longer than the model waits, the figures are
-  tested to add up: what comes into any group of stages goes out again, split by the shares. Drawn
-  loops of 500 to 800 stages are tested in that way too.
+  traffic. Where packets go round for longer than the model waits, the figures are tested to add up:
+  what comes into any group of stages goes out again, split by the shares. Generated loops of 500 to
+  800 stages are tested in that way too.
 - A description is refused exactly when it has a growing loop with no limit, a stage that no packet
   is long enough for, or a stage whose own steps conflict or move too far, or else a payload or a
   stage that fits no pool. The other refusals are tested on examples.
 - Wherever the search is stopped, no set of copies is lighter unless there's a warning.
 - An offset is suggested exactly when it would save every copy, and it's the lowest that would.
 
-Working out the traffic in an entry point's loops stops after a fixed number of steps, which take
-about two seconds. That's enough for any one loop of up to 2,000 stages, for a grid of 10,000, and
-for a chain of 100,000. A loop inside a limited one counts once for each turn. It isn't enough if
-about 10,000 stages are linked at random and packets seldom leave them. Nor is a loop worked out if
-packets take over 10^18 turns to leave it. The plan is then still safe, but its figures may be far
-off, and so a copy may be on a busy route. If the entry point has copies, a warning says that its
-"traffic is rough".
+## Limits and timings
 
-Finding the lightest set of copies is a hard problem, so the search stops after a fixed number of
-steps. That's usually enough for 40 stages with many conflicts, or 30 with tight pools. Limits
-matter too, since each turn of a limited loop counts as that many more stages: with `limit 255`, a
-much smaller graph can use up the steps. If the search stops before it's sure, a warning says that
-the entry point's copies "may not be the lightest". The plan is still safe and fits its pools, but
-it may copy much more traffic than it has to, and the order of your lines can change how much.
-
-A graph of 100,000 stages usually takes about a second. It takes longer if many conflicts each span
-a long path: 20,000 of them, each across 20,000 stages, took 11 seconds. Each entry point also takes
-time for the whole graph: 4,096 with a conflict each took a second, and 20,000 took 30 seconds.
-
-With pools that call for copies, 10,000 stages usually take under a second for each entry point, and
-up to three if they're all in one limited loop.
+Two jobs stop after a fixed number of steps, and warn you if they weren't finished.
+- **Working out the traffic** in an entry point's loops gets about two seconds. That's enough for
+  any one loop of up to 2,000 stages, a grid of 10,000 or a chain of 100,000, but not for about
+  10,000 that are linked at random and seldom left. A loop inside a limited one counts once for each
+  turn. A loop that takes over 10^18 turns to leave isn't worked out either.
+- **The search for the lightest copies** usually finishes for 40 stages with many conflicts, or 30
+  with tight pools. Each turn of a limited loop counts as that many more stages, so with
+  `limit 255`, a much smaller graph can use up the steps.
 
 A fixed offset that calls for other copies takes a search of its own, about as long as one for
-pools, and can likewise copy too much on a very large graph. With both, 10,000 stages and a loop
-with a limit of up to 10 usually take under three seconds. The slowest of 400 random ones took 15 to
-20.
+pools.
+
+| Description | Time |
+|-|-|
+| 100,000 stages | Usually about a second |
+| 20,000 conflicts that each span 20,000 stages | 11 seconds |
+| Many entry points, with a conflict each | A second for 4,096, and 30 seconds for 20,000 |
+| 10,000 stages, with pools that call for copies | Usually under a second for each entry point, or up to three in one limited loop |
+| 10,000 stages, with pools, a fixed offset and a limit of up to 10 | Usually under three seconds, but 15 to 20 for the slowest of 400 |
+
+## Finding your way in the code
+
+Start with src/plan.stet, which states the rules as claims and calls most of the rest.
+
+| Job | Files in src/ |
+|-|-|
+| Reading a description | parse, pipeline, stage |
+| Unrolling its loops into paths | loops, paths |
+| Working out the room and the alignment that they need | room, demands, fit |
+| Estimating the traffic | traffic, with chances, balance, rounds and sparse |
+| Choosing the copies | copies, search, conflicts, to_fit |
+| Checking the plan, and printing it | safety, report |
+
+A module's tests are beside it, and src/end_to_end/ tests the command's whole answers. The slow
+model is in src/model.tests. The scripts in test/ run the built program on very large descriptions.

@@ -11,6 +11,13 @@ expect_same() {
   [ "$1" = "$2" ] || { printf 'expected:\n%s\nbut got:\n%s\n' "$2" "$1"; exit 1; }
 }
 
+check "examples/tag.stages gives its table"
+"$PROGRAM" "$(dirname "$0")/../examples/tag.stages" > out
+expect_same "$(cat out)" "\
+buffer                 traffic  offset  size  base alignment
+entry radio            100.00%      14  1518               4
+  copy on tag -> send   10.00%      14  1520               4"
+
 check "examples/radio.stages gives its table"
 "$PROGRAM" "$(dirname "$0")/../examples/radio.stages" > out
 expect_same "$(cat out)" "\
