@@ -23,8 +23,7 @@ pub fn lightest(
   every_copy: Demands,
   max_steps: Int,
 ) -> Found {
-  routes = pipeline.route_ids()
-  busiest_first = routes.sorted_by(route => -traffic[route])
+  busiest_first = pipeline.route_ids().sorted_by(route => -traffic[route])
   var search = Search {
     pipeline,
     paths,
@@ -48,8 +47,9 @@ pub fn lightest(
     search.try_early_copies()
   }
 
-  // That can leave several light copies where a few would be lighter than their total. The full
-  // search finds the lightest set, but may not finish on a large graph, so a quick one goes first.
+  // The best trial so far may have several light copies where a few would be lighter than their
+  // total. The full search finds the lightest set, but may not finish on a large graph, so a quick
+  // one goes first.
   search.steps_left = max_steps
   search.try_single_copies()
 

@@ -283,7 +283,7 @@ test "the printed plan keeps the rules from fixed offsets" (
   _ = compare_with_model(fixed_sketch(scale, has_pools, seed))
 }
 
-test "1,000 graphs of each kind agree with the model from fixed offsets, with many of each outcome" {
+test "1,000 graphs of each kind with fixed offsets agree with the model, in each outcome" {
   set_time_limit(120s)
   (scale, has_pools) = (each(Scale.all), each(false, true))
   outcomes = List.filled_by(1000, seed => compare_with_model(fixed_sketch(scale, has_pools, seed)))
