@@ -167,8 +167,8 @@ or its packets would be too short to finish it. src/rules.stet says exactly what
 - A buffer's pool is the one that its entry point names for it, or else the smallest that it fits,
   and of equal sizes the first declared.
 
-**These are checked on every run, by checks that are proved.** If a check fails, the command crashes and
-prints no plan. That they pass is only tested.
+**These are checked on every run, by checks that are proved.** If a check fails, the command
+crashes and prints no plan. That they pass is only tested.
 - On every path, with any payload up to the largest, the packet never starts before its buffer or
   ends after it, and each `align` step is met.
 - With pools, every buffer has a pool, and fits it.
@@ -190,7 +190,7 @@ prints no plan. That they pass is only tested.
 **The tests compare thousands of generated graphs** with a separate model that follows packets a
 step at a time. The graphs have up to 12 stages and entry points, sizes and boundaries up to 1 GiB,
 several `align` steps in a stage, limits up to 60, up to four pools, and fixed offsets up to 1 GiB.
-On each of them, the tests check the following.
+Between them, the tests check the following.
 - The printed plan keeps the rules above, and its sizes, its base alignments and the offsets that
   aren't fixed are the smallest that would do for its copies.
 - No copy could be left out, and the right ones are marked `(to fit)`.
